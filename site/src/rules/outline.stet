@@ -1,15 +1,18 @@
 // Threadings and gates are judged in whole centimeters, so that their rules are exact.
-import ./ring { Ring }
+import ./ring { Ring, min_radius }
 
 // No tunnel is anywhere near ten kilometers long.
 const farthest = 1_000_000
 
 pub type Centimeters = Int where -farthest <= it <= farthest
 
+pub const tightest: Int = centimeters(min_radius)
+pub type Radius = Int where tightest <= it <= farthest
+
 // A ring's steam reaches this far to each side of its circle.
 pub const rim = 12
 
-pub data Outline { x: Centimeters, y: Centimeters, radius: Centimeters }
+pub data Outline { x: Centimeters, y: Centimeters, radius: Radius }
 
 pub fn Outline.of(ring: Ring) -> Outline {
   Outline { x: centimeters(ring.x), y: centimeters(ring.y), radius: centimeters(ring.radius) }
