@@ -14,19 +14,19 @@ pub const min_radius = 0.5
 pub const max_radius = 2.4
 
 // The train drags the tunnel's air along at this speed, and every ring rides on it.
-pub const draft = 3.5
+pub const draft = 3.0
 
-const whirl_power = 5.0
+const whirl_power = 5.5
 
 // A whirl's pull is smoothed within its core, and dies away quickly beyond its reach.
 const whirl_core = 0.45
-const whirl_reach = 4.5
+const whirl_reach = 3.2
 
 // The share of its steam that a ring with a radius of one meter loses in a second.
-const fade_rate = 0.045
+const fade_rate = 0.055
 
 // Steam is a ring's strength, from 0 to 1. A ring with less than this has faded away.
-pub const faintest_steam = 0.15
+pub const faintest_steam = 0.2
 
 pub data Ring { x: F64, y: F64, radius: F64, steam: F64 }
 

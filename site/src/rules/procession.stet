@@ -1,0 +1,47 @@
+// The player's ring and the engine's, as they are on one tick.
+import ./course { Course, is_puff_due }
+import ./ring { Ring, roof, ticks_per_second }
+import ./threading { Passage }
+
+// One of the engine's rings. No two are born on the same tick, so that's how each is known.
+// `passage` is how far the player's ring has got with threading it.
+pub data Puff { born: Int, ring: Ring, passage: Passage = :spoiled }
+
+pub data Procession { tick: Int, player: Ring, puffs: List<Puff> }
+
+// The engine has been puffing for this long when a race starts.
+const lead_in_ticks: Int = 13 * ticks_per_second
+
+pub fn Procession.at_start(course: Course) -> Procession {
+  // The player's ring isn't blown yet. A ring with no steam pulls on nothing.
+  unblown = Ring { x: 0.0, y: roof / 2.0, radius: 1.0, steam: 0.0 }
+  var procession = Procession { tick: -lead_in_ticks - 1, player: unblown, puffs: [] }
+  while procession.tick < 0 {
+    procession.drift()
+    procession.renew_puffs(course)
+  }
+
+  procession.player = Ring { ..unblown, steam: 1.0 }
+  procession
+}
+
+pub fn Procession.air(self) -> List<Ring> { [@player] + @puffs.map(puff => puff.ring) }
+
+// Moves every ring on by a tick.
+pub fn Procession.drift(edit self) {
+  // The same air, with every ring in it, carries the player's ring and each of the engine's.
+  spec everyone = [old @player] + (old @puffs).map(puff => puff.ring)
+  claim identical(@air(), everyone.map(ring => ring.carried_by(old @air())))
+  claim identical(old @air(), everyone)
+
+  air = @air()
+  @tick += 1
+  @player = @player.carried_by(air)
+  @puffs = @puffs.map(puff => Puff { ..puff, ring: puff.ring.carried_by(air) })
+}
+
+// Drops the puffs that have faded, and adds the engine's next if it's due.
+pub fn Procession.renew_puffs(edit self, course: Course) {
+  @puffs.retain(puff => not puff.ring.has_faded())
+  if is_puff_due(@tick) { @puffs.push(Puff { born: @tick, ring: course.puff(@tick) }) }
+}
