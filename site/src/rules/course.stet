@@ -1,18 +1,17 @@
 // The tunnels, with their gates and their engines.
-import math { tau }
 import ./gate { Gate }
 import ./outline { tightest }
 import ./ring { Ring, roof, tick_seconds }
 
 // The engine's chimney starts this many meters ahead of the player.
-pub const head_start = 28.0
+pub const head_start = 44.0
 
 // The line of puffs rises and falls by `weave` meters.
 pub table Course | title: Str      | length: F64 | engine_speed: F64 | weave: F64 {
-  primrose       | "Primrose Hill" | 200.0       | 5.3               | 0.3
-  kilsby         | "Kilsby"        | 250.0       | 5.4               | 0.8
-  severn         | "Severn"        | 290.0       | 5.4               | 1.2
-  woodhead       | "Woodhead"      | 340.0       | 5.5               | 1.5
+  primrose       | "Primrose Hill" | 200.0       | 5.2               | 0.7
+  kilsby         | "Kilsby"        | 250.0       | 5.3               | 1.1
+  severn         | "Severn"        | 290.0       | 5.3               | 1.4
+  woodhead       | "Woodhead"      | 340.0       | 5.35              | 1.7
 }
 
 pub fn Course.gates(self) -> [Gate] {
@@ -85,6 +84,7 @@ pub fn is_puff_due(tick: Int) -> Bool { puff_ticks.has(tick.floor_mod(bar_ticks)
 
 // The ring that the engine would blow on this tick.
 pub fn Course.puff(self, tick: Int) -> Ring {
-  swing = (F64(tick) * tick_seconds * tau / 19.0).sin()
+  // The height changes twice in a bar, so the two puffs of a pair are level.
+  swing = (F64(tick.floor_div(bar_ticks / 2)) * 2.2).sin()
   Ring { x: @chimney_x(tick), y: roof / 2.0 + @weave * swing, radius: 1.5, steam: 0.5 }
 }

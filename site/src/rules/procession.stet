@@ -1,7 +1,8 @@
 // The player's ring and the engine's, as they are on one tick.
 import ./course { Course, is_puff_due }
+import ./outline { Outline }
 import ./ring { Ring, roof, ticks_per_second }
-import ./threading { Passage }
+import ./threading { Passage, Role }
 
 // One of the engine's rings. No two are born on the same tick, so that's how each is known.
 // `passage` is how far the player's ring has got with threading it.
@@ -9,8 +10,11 @@ pub data Puff { born: Int, ring: Ring, passage: Passage = :spoiled }
 
 pub data Procession { tick: Int, player: Ring, puffs: List<Puff> }
 
+// `puff` is the tick on which that puff was born, and `role` is the player's.
+pub data Threading { tick: Int, puff: Int, role: Role }
+
 // The engine has been puffing for this long when a race starts.
-const lead_in_ticks: Int = 13 * ticks_per_second
+const lead_in_ticks: Int = 21 * ticks_per_second
 
 pub fn Procession.at_start(course: Course) -> Procession {
   // The player's ring isn't blown yet. A ring with no steam pulls on nothing.
@@ -44,4 +48,28 @@ pub fn Procession.drift(edit self) {
 pub fn Procession.renew_puffs(edit self, course: Course) {
   @puffs.retain(puff => not puff.ring.has_faded())
   if is_puff_due(@tick) { @puffs.push(Puff { born: @tick, ring: course.puff(@tick) }) }
+}
+
+// Brings each puff's passage up to date, and returns the threadings that this completes.
+pub fn Procession.follow_passages(edit self) -> List<Threading> {
+  claim result == (old @puffs).filter_map(puff => puff.threading_by(old @player, old @tick))
+
+  // Nothing is left to be counted a second time.
+  claim every puff in @puffs { puff.threading_by(@player, @tick) is none }
+
+  threadings = @puffs.filter_map(puff => puff.threading_by(@player, @tick))
+  @puffs = @puffs.map(puff => puff.followed_by(@player))
+  threadings
+}
+
+fn Puff.place_of(self, player: Ring) -> threading.Place {
+  threading.place_of(Outline.of(player), Outline.of(@ring))
+}
+
+fn Puff.threading_by(self, player: Ring, tick: Int) -> Threading? {
+  Threading { tick, puff: @born, role: try threading.completed(@passage, @place_of(player)) }
+}
+
+fn Puff.followed_by(self, player: Ring) -> Puff {
+  Puff { ..self, passage: threading.next(@passage, @place_of(player)) }
 }

@@ -23,10 +23,10 @@ const whirl_core = 0.45
 const whirl_reach = 3.2
 
 // The share of its steam that a ring with a radius of one meter loses in a second.
-const fade_rate = 0.055
+const fade_rate = 0.05
 
 // Steam is a ring's strength, from 0 to 1. A ring with less than this has faded away.
-pub const faintest_steam = 0.2
+pub const faintest_steam = 0.15
 
 pub data Ring { x: F64, y: F64, radius: F64, steam: F64 }
 

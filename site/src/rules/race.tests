@@ -1,0 +1,89 @@
+import ./pilot
+
+fn flown(course: Course, steer: fn(Race) -> Steering) -> Race {
+  var race = Race(course)
+  while race.outcome() is none { race.advance(steer(race)) }
+  race
+}
+
+test "the pilot can clear every gate and beat the engine in each tunnel" {
+  race = flown(each(Course.all), pilot.steer)
+  expect race.outcome() == :escaped and race.lead() > 0.0
+  expect race.gates_cleared() == race.course.gates().size
+}
+
+test "a ring that nobody steers never beats the engine" {
+  expect flown(each(Course.all), _ => Steering {}).lead() < -10.0
+}
+
+test "a ring that threads nothing fades before the end" {
+  race = flown(each(Course.all), _ => Steering { widen: 1.0 })
+  expect race.threadings.is_empty() and race.outcome() == :faded
+}
+
+test "a threading adds steam, and a missed gate takes a quarter" {
+  var race = Race(:kilsby)
+  while race.arrivals.is_empty() {
+    (steam, count) = (race.now.player.steam, race.threadings.size)
+    race.advance(Steering { widen: -1.0 })
+    gained = min(steam + 0.15 * F64(race.threadings.size - count), 1.0)
+    expect race.now.player.steam.is_near(
+      gained * if race.arrivals.is_empty() { 1.0 } else { 0.75 },
+      0.002,
+    )
+  }
+
+  expect race.threadings.size > 0 and race.gates_cleared() == 0
+}
+
+type Push = Int where -1 <= it <= 1
+
+// Holds each pair of controls for half a second in turn, and returns every tick of 15 seconds.
+fn filmed(edit race: Race, pushes: [(Push, Push)]) -> List<Procession> {
+  var frames = List<Procession>()
+  while race.now.tick < 900 and race.outcome() is none {
+    (widen, climb) = pushes.get(race.now.tick / 30) else (-1, 0)
+    race.advance(Steering { widen: F64(widen), climb: F64(climb) })
+    frames.push(race.now)
+  }
+
+  frames
+}
+
+// Looks back through the frames, to see if the player has just come wholly through this puff, or
+// it through the player.
+fn has_just_threaded(frames: [Procession], born: Int) -> Bool {
+  var exit_lead = 0
+  for i, frame in reverse frames {
+    puff = frame.puffs.first_where(other => other.born == born) else return false
+    (mine, its) = (Outline.of(frame.player), Outline.of(puff.ring))
+    lead = mine.x - its.x
+    if i == frames.size - 1 {
+      if lead.abs() <= 24 { return false }
+      exit_lead = lead
+    } else if lead.abs() > 24 {
+      return lead * exit_lead < 0
+    } else if (mine.y - its.y).abs() + 24 > (mine.radius - its.radius).abs() {
+      return false
+    }
+  }
+
+  false
+}
+
+// This would also notice a ring that went through too fast to be seen inside.
+test "a race counts just the threadings that a look back over its frames finds" (
+  course: Course,
+  pushes: List<(Push, Push)>,
+) {
+  var race = Race(course)
+  frames = filmed(edit race, pushes)
+  var found = List<(Int, Int)>()
+  for i, frame in frames {
+    for puff in frame.puffs {
+      if has_just_threaded(frames[..i + 1], puff.born) { found.push((frame.tick, puff.born)) }
+    }
+  }
+
+  expect race.threadings.map(threading => (threading.tick, threading.puff)) == found
+}
