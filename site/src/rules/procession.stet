@@ -31,6 +31,10 @@ pub fn Procession.at_start(course: Course) -> Procession {
 
 pub fn Procession.air(self) -> List<Ring> { [@player] + @puffs.map(puff => puff.ring) }
 
+pub fn Procession.puff_born(self, born: Int) -> Ring? {
+  @puffs.first_where(puff => puff.born == born)?.ring
+}
+
 // Moves every ring on by a tick.
 pub fn Procession.drift(edit self) {
   // The same air, with every ring in it, carries the player's ring and each of the engine's.

@@ -1,5 +1,6 @@
 // One run through a tunnel, a tick at a time.
 import ./course { Course }
+import ./film { Film }
 import ./gate { Gate, Verdict }
 import ./outline { Outline }
 import ./procession { Procession, Threading }
@@ -11,16 +12,21 @@ const threading_steam = 0.15
 // The share of its steam that a ring keeps when it misses a gate.
 const kept_after_miss = 0.75
 
+const run_out_ticks = 130
+
 // A gate that has been reached, and the player's ring as it was just then.
 pub data Arrival { tick: Int, gate: Gate, ring: Outline }
 
 pub fn Arrival.verdict(self) -> Verdict { @gate.judge(@ring) }
 
-pub type Outcome = escaped | faded
+pub type Outcome = beat_engine | followed_engine | faded
+pub data Ending { tick: Int, outcome: Outcome }
 
 pub type Race {
   pub readonly course: Course,
   pub readonly now: Procession,
+  pub readonly film: Film,
+  pub readonly ending: Ending? = none,
   pub readonly threadings: List<Threading> = [],
   pub readonly arrivals: List<Arrival> = [],
 }
@@ -30,12 +36,14 @@ pub type Race {
     arrival.gate == @course.gates()[i] and arrival.ring.x >= arrival.gate.x
   }
 
-pub fn Race.new(course: Course) -> Race { Race { course, now: Procession.at_start(course) } }
+pub fn Race.new(course: Course) -> Race {
+  now = Procession.at_start(course)
+  Race { course, now, film: Film(now) }
+}
 
-pub fn Race.outcome(self) -> Outcome? {
-  if @now.player.x >= @course.length { return :escaped }
-  if @now.player.has_faded() { return :faded }
-  none
+// Whether the race has ended, and the rings have had time to sail out into the open.
+pub fn Race.is_played_out(self) -> Bool {
+  @ending is some(ending) and @now.tick >= ending.tick + run_out_ticks
 }
 
 pub fn Race.next_gate(self) -> Gate? { @course.gates().get(@arrivals.size) }
@@ -44,18 +52,37 @@ pub fn Race.gates_cleared(self) -> Size {
   @arrivals.count(arrival => arrival.verdict() == :cleared)
 }
 
-// How many meters the player's ring is ahead of the engine's chimney.
-pub fn Race.lead(self) -> F64 { @now.player.x - @course.chimney_x(@now.tick) }
-
 pub fn Race.advance(edit self, steering: Steering) {
-  claim if old @outcome() is not none { identical(self, old self) }
+  claim identical(@film.frames, old @film.frames + [@now])
 
-  if @outcome() is not none { return }
-  @now.player = steering.applied_to(@now.player)
+  // The rings drift on after the end, but nothing more counts.
+  claim if old @ending is not none {
+    identical((@ending, @threadings, @arrivals), old (@ending, @threadings, @arrivals))
+  }
+
+  is_racing = @ending is none
+  if is_racing { @now.player = steering.applied_to(@now.player) }
   @now.drift()
-  @count_threadings()
   @now.renew_puffs(@course)
-  @judge_gate()
+  if is_racing {
+    @count_threadings()
+    @judge_gate()
+    @ending = @ending_now()
+  }
+
+  @film.add(@now)
+}
+
+fn Race.ending_now(self) -> Ending? {
+  outcome: Outcome = if @now.player.x >= @course.length {
+    if @course.chimney_x(@now.tick) < @course.length { :beat_engine } else { :followed_engine }
+  } else if @now.player.has_faded() {
+    :faded
+  } else {
+    return none
+  }
+
+  Ending { tick: @now.tick, outcome }
 }
 
 fn Race.count_threadings(edit self) {

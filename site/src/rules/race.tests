@@ -2,23 +2,23 @@ import ./pilot
 
 fn flown(course: Course, steer: fn(Race) -> Steering) -> Race {
   var race = Race(course)
-  while race.outcome() is none { race.advance(steer(race)) }
+  while race.ending is none { race.advance(steer(race)) }
   race
 }
 
 test "the pilot can clear every gate and beat the engine in each tunnel" {
   race = flown(each(Course.all), pilot.steer)
-  expect race.outcome() == :escaped and race.lead() > 0.0
+  expect race.ending?.outcome == :beat_engine
   expect race.gates_cleared() == race.course.gates().size
 }
 
-test "a ring that nobody steers never beats the engine" {
-  expect flown(each(Course.all), _ => Steering {}).lead() < -10.0
+test "a ring that nobody steers fades before the end" {
+  expect flown(each(Course.all), _ => Steering {}).ending?.outcome == :faded
 }
 
 test "a ring that threads nothing fades before the end" {
   race = flown(each(Course.all), _ => Steering { widen: 1.0 })
-  expect race.threadings.is_empty() and race.outcome() == :faded
+  expect race.threadings.is_empty() and race.ending?.outcome == :faded
 }
 
 test "a threading adds steam, and a missed gate takes a quarter" {
@@ -38,16 +38,10 @@ test "a threading adds steam, and a missed gate takes a quarter" {
 
 type Push = Int where -1 <= it <= 1
 
-// Holds each pair of controls for half a second in turn, and returns every tick of 15 seconds.
-fn filmed(edit race: Race, pushes: [(Push, Push)]) -> List<Procession> {
-  var frames = List<Procession>()
-  while race.now.tick < 900 and race.outcome() is none {
-    (widen, climb) = pushes.get(race.now.tick / 30) else (-1, 0)
-    race.advance(Steering { widen: F64(widen), climb: F64(climb) })
-    frames.push(race.now)
-  }
-
-  frames
+// Holds each pair of controls for half a second in turn, and then just tightens.
+fn pushed(race: Race, pushes: [(Push, Push)]) -> Steering {
+  (widen, climb) = pushes.get(race.now.tick / 30) else (-1, 0)
+  Steering { widen: F64(widen), climb: F64(climb) }
 }
 
 // Looks back through the frames, to see if the player has just come wholly through this puff, or
@@ -76,8 +70,8 @@ test "a race counts just the threadings that a look back over its frames finds" 
   course: Course,
   pushes: List<(Push, Push)>,
 ) {
-  var race = Race(course)
-  frames = filmed(edit race, pushes)
+  race = flown(course, so_far => pushed(so_far, pushes))
+  frames = race.film.frames
   var found = List<(Int, Int)>()
   for i, frame in frames {
     for puff in frame.puffs {
