@@ -1,0 +1,64 @@
+// Puts the whole picture together, from the back to the front.
+import browser
+import ../rules/course { Course }
+import ../rules/procession { Procession }
+import ../rules/race { Race }
+import ../rules/ring { Ring, tick_seconds }
+import ./brush { Pen }
+import ./camera { Camera }
+import ./rings { Cloud, player_color, puff_color }
+import ./tunnel
+
+// The pictures that are drawn once for a tunnel.
+pub type Stamps { pub readonly course: Course, bay: HTMLCanvasElement, player: Cloud, puff: Cloud }
+
+pub fn Stamps.new(course: Course) -> Stamps {
+  Stamps {
+    course,
+    bay: tunnel.new_bay(course),
+    player: Cloud(player_color),
+    puff: Cloud(puff_color),
+  }
+}
+
+// Paints the race as it was at a moment, with the player's ring at the share `across` of the width.
+pub fn paint(canvas: HTMLCanvasElement, stamps: Stamps, race: Race, moment: F64, across: F64) {
+  pen = brush.sharp_pen(canvas) else return
+  frame = race.film.at(moment)
+  camera = Camera(F64(canvas.client_width), F64(canvas.client_height), frame.player.x, across)
+  brush.look_through(pen, camera)
+
+  tunnel.paint_wall(pen, camera, stamps.bay)
+  tunnel.paint_track(pen, camera)
+  paint_rings(pen, camera, stamps, frame, moment)
+}
+
+data Wreath { ring: Ring, cloud: Cloud, age: F64 }
+
+// Nested rings look right if the far halves go from large to small, and the near halves go back.
+fn paint_rings(pen: Pen, camera: Camera, stamps: Stamps, frame: Procession, moment: F64) {
+  player = frame.player
+  var wreaths = frame.puffs.map(puff => {
+    Wreath { ring: puff.ring, cloud: stamps.puff, age: (moment - F64(puff.born)) * tick_seconds }
+  })
+
+  wreaths.push(Wreath { ring: player, cloud: stamps.player, age: moment * tick_seconds })
+  wreaths.retain(wreath => camera.sees(wreath.ring.x - 1.0, wreath.ring.x + 1.0))
+  wreaths.sort_by(wreath => wreath.ring.radius)
+
+  brush.glow(
+    pen,
+    player.x,
+    player.y,
+    player.radius + 2.2,
+    player_color,
+    0.3 * rings.opacity_of(player),
+  )
+  for wreath in reverse wreaths {
+    rings.paint_half(pen, wreath.ring, :far, wreath.cloud, wreath.age)
+  }
+
+  for wreath in wreaths {
+    rings.paint_half(pen, wreath.ring, :near, wreath.cloud, wreath.age)
+  }
+}

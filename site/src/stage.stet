@@ -1,0 +1,28 @@
+// The canvas that shows the tunnel.
+import browser
+import ./game
+import ./paint/scene { Stamps }
+
+// A hidden tab gets no frames, so a longer gap than this counts as no more.
+const longest_frame_ms = 125.0
+
+fn animate(canvas: HTMLCanvasElement) {
+  var stamps = Stamps(game.race.course)
+  var last_frame = await Window.next_frame()
+  loop {
+    now = await Window.next_frame()
+    game.pass_time(min(now - last_frame, longest_frame_ms) / 1000.0)
+    last_frame = now
+    if stamps.course != game.race.course { stamps = Stamps(game.race.course) }
+    scene.paint(canvas, stamps, game.race, game.moment, 0.3)
+  }
+}
+
+pub view Stage() {
+  <canvas
+    class="tunnel"
+    role="img"
+    aria-label="The tunnel"
+    on.mount={await animate(element)}
+  ></canvas>
+}
