@@ -44,6 +44,14 @@ pub fn look_through(pen: Pen, camera: Camera) {
   pen.translate(-camera.left, -camera.top)
 }
 
+// Paints with the origin moved to a point, and then puts the pen back as it was.
+pub fn shifted(pen: Pen, x: F64, y: F64, paint: fn()) {
+  pen.save()
+  pen.translate(x, y)
+  paint()
+  pen.restore()
+}
+
 pub fn box(pen: Pen, x: F64, y: F64, width: F64, height: F64, color: Str, corner: F64 = 0.0) {
   pen.fill_style = color
   pen.begin_path()

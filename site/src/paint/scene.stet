@@ -1,12 +1,16 @@
 // Puts the whole picture together, from the back to the front.
 import browser
-import ../rules/course { Course }
+import math { pi }
+import ../rules/course { Course, is_puff_due }
 import ../rules/procession { Procession }
 import ../rules/race { Race }
 import ../rules/ring { Ring, tick_seconds }
 import ./brush { Pen }
 import ./camera { Camera }
-import ./rings { Cloud, player_color, puff_color }
+import ./daylight
+import ./engine { chimney_top }
+import ./rings { Half, Cloud, player_color, puff_color }
+import ./train
 import ./tunnel
 
 // The pictures that are drawn once for a tunnel.
@@ -29,8 +33,32 @@ pub fn paint(canvas: HTMLCanvasElement, stamps: Stamps, race: Race, moment: F64,
   brush.look_through(pen, camera)
 
   tunnel.paint_wall(pen, camera, stamps.bay)
+  daylight.paint(pen, camera, race.course)
   tunnel.paint_track(pen, camera)
+  train.paint(pen, camera, race.course, moment)
+  paint_rising_puff(pen, stamps, frame.tick, moment)
   paint_rings(pen, camera, stamps, frame, moment)
+}
+
+const rising_ticks = 40
+
+// A puff leaves the chimney lying flat, and has tipped upright by the time that it joins the race.
+fn paint_rising_puff(pen: Pen, stamps: Stamps, tick: Int, moment: F64) {
+  for due in tick + 1..=tick + rising_ticks {
+    if not is_puff_due(due) { continue }
+    progress = (1.0 - (F64(due) - moment) / F64(rising_ticks)).clamp(0.0, 1.0)
+    grown = progress * (2.0 - progress)
+    puff = stamps.course.puff(due)
+    y = chimney_top + (puff.y - chimney_top) * grown
+    brush.shifted(pen, stamps.course.chimney_x(moment), y, () => {
+      pen.rotate((1.0 - progress * progress) * pi / 2.0)
+      pen.scale(0.15 + 0.85 * grown, 0.15 + 0.85 * grown)
+      age = (moment - F64(due)) * tick_seconds
+      for half in Half.all {
+        rings.paint_half(pen, Ring { ..puff, x: 0.0, y: 0.0 }, half, stamps.puff, age)
+      }
+    })
+  }
 }
 
 data Wreath { ring: Ring, cloud: Cloud, age: F64 }

@@ -72,8 +72,9 @@ fn signal(distance: Int, y: Int, smallest: Int, largest: Int) -> Gate {
   Gate { kind: :signal, x: distance * 100, y, smallest, largest }
 }
 
-pub fn Course.chimney_x(self, tick: Int) -> F64 {
-  head_start + @engine_speed * F64(tick) * tick_seconds
+// A moment is a number of ticks, which needn't be whole.
+pub fn Course.chimney_x(self, moment: F64) -> F64 {
+  head_start + @engine_speed * moment * tick_seconds
 }
 
 // The engine puffs on these ticks of each bar. Two come close together, so that they leapfrog.
@@ -86,5 +87,5 @@ pub fn is_puff_due(tick: Int) -> Bool { puff_ticks.has(tick.floor_mod(bar_ticks)
 pub fn Course.puff(self, tick: Int) -> Ring {
   // The height changes twice in a bar, so the two puffs of a pair are level.
   swing = (F64(tick.floor_div(bar_ticks / 2)) * 2.2).sin()
-  Ring { x: @chimney_x(tick), y: roof / 2.0 + @weave * swing, radius: 1.5, steam: 0.5 }
+  Ring { x: @chimney_x(F64(tick)), y: roof / 2.0 + @weave * swing, radius: 1.5, steam: 0.5 }
 }

@@ -16,5 +16,5 @@ test "a race starts with a line of puffs between the player and the engine" {
   course = each(Course.all)
   start = Procession.at_start(course)
   expect start.tick == 0 and start.puffs.size >= 3
-  expect start.puffs.all(puff => 3.0 < puff.ring.x <= course.chimney_x(0))
+  expect start.puffs.all(puff => 3.0 < puff.ring.x <= course.chimney_x(0.0))
 }

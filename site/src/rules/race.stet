@@ -75,7 +75,7 @@ pub fn Race.advance(edit self, steering: Steering) {
 
 fn Race.ending_now(self) -> Ending? {
   outcome: Outcome = if @now.player.x >= @course.length {
-    if @course.chimney_x(@now.tick) < @course.length { :beat_engine } else { :followed_engine }
+    if @course.chimney_x(F64(@now.tick)) < @course.length { :beat_engine } else { :followed_engine }
   } else if @now.player.has_faded() {
     :faded
   } else {
