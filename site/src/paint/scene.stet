@@ -2,6 +2,8 @@
 import browser
 import math { pi }
 import ../rules/course { Course, is_puff_due }
+import ../rules/gate { Gate }
+import ../rules/outline { Outline, meters }
 import ../rules/procession { Procession }
 import ../rules/race { Race }
 import ../rules/ring { Ring, tick_seconds }
@@ -9,7 +11,9 @@ import ./brush { Pen }
 import ./camera { Camera }
 import ./daylight
 import ./engine { chimney_top }
+import ./gates { Aspect }
 import ./rings { Half, Cloud, player_color, puff_color }
+import ./trails
 import ./train
 import ./tunnel
 
@@ -35,9 +39,30 @@ pub fn paint(canvas: HTMLCanvasElement, stamps: Stamps, race: Race, moment: F64,
   tunnel.paint_wall(pen, camera, stamps.bay)
   daylight.paint(pen, camera, race.course)
   tunnel.paint_track(pen, camera)
+  in_view = gates_in_view(camera, race, frame)
+  for (gate, aspect) in in_view { gates.paint_back(pen, gate, aspect) }
   train.paint(pen, camera, race.course, moment)
   paint_rising_puff(pen, stamps, frame.tick, moment)
+  trails.paint_strands(pen, race.film, moment, 50)
   paint_rings(pen, camera, stamps, frame, moment)
+  for (gate, aspect) in in_view { gates.paint_front(pen, gate, aspect) }
+  for threading in race.threadings { trails.paint_sparks(pen, race.film, moment, threading) }
+}
+
+fn gates_in_view(camera: Camera, race: Race, frame: Procession) -> List<(Gate, Aspect)> {
+  arrivals = race.arrivals_by(frame.tick)
+  var found = List<(Gate, Aspect)>()
+  for i, gate in race.course.gates() {
+    if not camera.sees(meters(gate.x) - gates.beam_length, meters(gate.x) + 3.0) { continue }
+    aspect: Aspect = match arrivals.get(i) {
+      some(arrival) => if arrival.verdict() == :cleared { :clear } else { :missed }
+      none => if gate.judge(Outline.of(frame.player)) == :cleared { :clear } else { :waiting }
+    }
+
+    found.push((gate, aspect))
+  }
+
+  found
 }
 
 const rising_ticks = 40

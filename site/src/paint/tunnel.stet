@@ -10,7 +10,7 @@ import ./scenery { scenery_of }
 pub const rail_y = -3.6
 pub const lamplight = rgb(255, 186, 102)
 
-const ceiling: F64 = roof + 0.35
+pub const ceiling: F64 = roof + 0.35
 const rock = "#0d0b0e"
 
 // The wall is one bay of brickwork, stamped over and over.

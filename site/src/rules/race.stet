@@ -48,6 +48,10 @@ pub fn Race.is_played_out(self) -> Bool {
 
 pub fn Race.next_gate(self) -> Gate? { @course.gates().get(@arrivals.size) }
 
+pub fn Race.arrivals_by(self, tick: Int) -> List<Arrival> {
+  @arrivals.filter(arrival => arrival.tick <= tick)
+}
+
 pub fn Race.gates_cleared(self) -> Size {
   @arrivals.count(arrival => arrival.verdict() == :cleared)
 }
