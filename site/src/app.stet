@@ -1,7 +1,54 @@
+// A race in which the player flies a steam ring out of a railway tunnel.
+import widgets/dialog
+import widgets/shortcuts { Command }
+import ./controls
+import ./game
 import ./stage { Stage }
 
+type Action = pause | restart
+
+const commands: List<Command<Action>> = [
+  Command { id: Action.pause, label: "Pause", keys: "escape" },
+  Command { id: Action.restart, label: "Start again", keys: "r" },
+]
+
+var listener = shortcuts.Listener()
+
+fn press_key(event: KeyEvent) {
+  if game.phase == :racing { controls.press_key(event) }
+  match @listener.press(event, commands) else return {
+    :pause => game.pause()
+    :restart => game.start()
+  }
+}
+
 view Page() {
-  <main class="dark">
-    <div class="stage"><Stage/></div>
+  <main class="dark" on.keydown={press_key(event)} on.keyup={controls.release_key(event)}>
+    <div class="stage">
+      <Stage/>
+      match game.phase {
+        :menu => <button class="menu" autofocus on.click={game.start()}>"Fly"</button>
+        :racing => <Countdown/>
+        :paused => <PauseDialog/>
+      }
+    </div>
   </main>
+}
+
+view Countdown() {
+  if game.countdown > 0 {
+    <p class="countdown" key={game.countdown}>"{game.countdown}"</p>
+  }
+}
+
+view PauseDialog() {
+  <dialog.Dialog aria-label="Paused" on.close={game.resume()}>
+    <h2>"Held at the signal"</h2>
+    <shortcuts.Sheet commands={commands}/>
+    <footer class="row">
+      <button on.click={game.show_menu(game.race.course)}>"Tunnels"</button>
+      <button on.click={game.start()}>"Start again"</button>
+      <button class="primary" autofocus on.click={game.resume()}>"Carry on"</button>
+    </footer>
+  </dialog.Dialog>
 }

@@ -1,28 +1,45 @@
-import test_tabs { css, open_tab, wait }
+import test_tabs { css, wait }
+import ./playing { hold, open_game, pixels_per_meter, shows_ring, start_race }
 
 with test_tabs
 
-test "the player's ring is drawn in gold, on a dark wall" {
-  tab = open_tab("/")
-  tab.resize(1000, 610)
-  wait(50ms)
-
-  // That's 50 pixels to a meter. The ring's middle is 4.4 m from the top, and its radius is 1 m.
-  rim = tab.color_at(css(".tunnel"), 300.0, 170.0)
-  expect rim.r > 200 and rim.r > rim.b + 40
-  expect tab.color_at(css(".tunnel"), 300.0, 220.0).r < 150
-}
-
-test "the train runs under the ring, and there's open sky past the tunnel's end" {
-  tab = open_tab("/")
-  tab.resize(1000, 610)
-  tab.set_frame_rate(8)
-  wait(130ms)
+test "the ring waits over the train while the race is counted in" {
+  tab = open_game()
+  tab.press("enter")
+  expect tab.texts(css(".countdown")) == ["3"]
+  hold(tab, "up", 1700ms)
+  expect tab.texts(css(".countdown")) == ["1"] and shows_ring(tab, 2.5, 4.5)
 
   // This is the maroon side of a carriage, 2.76 m below the rings.
-  side = tab.color_at(css(".tunnel"), 200.0, 533.0)
+  side = tab.color_at(css(".tunnel"), 200.0, (7.9 + 2.76) * pixels_per_meter(tab))
   expect (side.r, side.g, side.b) == (0x43, 0x1b, 0x1f)
+  wait(500ms)
+  expect tab.count(css(".countdown")) == 0
+}
+
+test "behind the menu, the pilot flies out to the open sky" {
+  tab = open_game()
+  wait(300ms)
   expect tab.color_at(css(".tunnel"), 990.0, 10.0).b < 40
-  wait(30s)
+  wait(14s)
   expect tab.color_at(css(".tunnel"), 990.0, 10.0).b > 180
+}
+
+test "leaving the tab pauses a race, and Escape carries on" {
+  tab = start_race()
+  tab.hide()
+  tab.show()
+  expect tab.is_visible("Carry on")
+  tab.press("escape")
+  expect not tab.is_visible("Carry on")
+  hold(tab, "up", 500ms)
+  expect shows_ring(tab, 3.9, 5.9)
+}
+
+test "R starts the race again" {
+  tab = start_race()
+  hold(tab, "up", 500ms)
+  tab.press("r")
+  wait(200ms)
+  expect tab.texts(css(".countdown")) == ["3"] and shows_ring(tab, 2.5, 4.5)
 }

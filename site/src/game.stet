@@ -1,18 +1,72 @@
 // The race that's on the screen, and the clock that moves it.
+import ./controls
+import ./rules/course { Course }
 import ./rules/pilot
 import ./rules/race { Race }
 import ./rules/ring { ticks_per_second }
 
+// Behind the menu, the pilot flies the chosen tunnel.
+pub type Phase = menu | racing | paused
+
+const ticks_per_count = 40.0
+
+// The pilot's race is joined this far in, when it's among the puffs and nearing the engine.
+const demo_start = 960.0
+
+pub var phase = Phase.menu
 pub var race = Race(:primrose)
 
-// The moment that's shown, in ticks since the race's start.
-pub var moment = 0.0
+// The moment that's shown, in ticks since the race's start. It's negative during the countdown.
+pub var moment = demo_start
+
+pub live countdown = (-@moment / ticks_per_count).ceil().to_int_clamped(0, 3)
+
+pub fn show_menu(course: Course) {
+  @phase = :menu
+  @race = Race(course)
+  @moment = demo_start
+}
+
+pub fn start() {
+  @phase = :racing
+  @race = Race(@race.course)
+  @moment = -3.0 * ticks_per_count
+}
+
+// A key that's let go in a dialog or in another window is never reported, so this lets go of all.
+pub fn pause() {
+  controls.let_go()
+  if @phase == :racing { @phase = :paused }
+}
+
+pub fn resume() {
+  if @phase == :paused { @phase = :racing }
+}
+
+task pause_when_left {
+  loop {
+    await Window.wait_for(["blur", "visibilitychange"])
+    pause()
+  }
+}
 
 pub fn pass_time(seconds: F64) {
-  @moment += seconds * F64(ticks_per_second)
-  while F64(@race.now.tick) < @moment { @race.advance(pilot.steer(@race)) }
-  if @race.is_played_out() {
-    @race = Race(@race.course)
-    @moment = 0.0
+  ticks = seconds * F64(ticks_per_second)
+  match @phase {
+    :menu => run_demo(ticks)
+    :racing => run_race(ticks)
+    :paused => {}
   }
+}
+
+fn run_demo(ticks: F64) {
+  @moment += ticks
+  while F64(@race.now.tick) < @moment { @race.advance(pilot.steer(@race)) }
+  if @race.is_played_out() { show_menu(@race.course) }
+}
+
+fn run_race(ticks: F64) {
+  @moment += ticks
+  while F64(@race.now.tick) < @moment { @race.advance(controls.steering_for(@race.now.player)) }
+  if @race.is_played_out() { show_menu(@race.course) }
 }

@@ -1,5 +1,6 @@
 // The canvas that shows the tunnel.
 import browser
+import ./controls
 import ./game
 import ./paint/scene { Stamps }
 
@@ -23,6 +24,10 @@ pub view Stage() {
     class="tunnel"
     role="img"
     aria-label="The tunnel"
+    on.pointerdown={controls.start_drag(event, game.race.now.player)}
+    on.pointermove={controls.move_drag(event)}
+    on.pointerup={controls.end_drag(event)}
+    on.pointercancel={controls.end_drag(event)}
     on.mount={await animate(element)}
   ></canvas>
 }

@@ -1,0 +1,72 @@
+import test_tabs { css, wait }
+import ./playing { hold, pixels_per_meter, shows_ring, start_race }
+
+with test_tabs
+
+// The ring starts out from 2.5 m up to 4.5 m. It climbs at 2.8 m/s, and widens at 1.9 m/s.
+test "each key moves the ring while it's held, and no longer" {
+  (key, bottom, top) = each(
+    ("up", 3.9, 5.9),
+    ("down", 1.1, 3.1),
+    ("left", 1.55, 5.45),
+    ("right", 3.0, 4.0),
+    ("w", 3.9, 5.9),
+    ("s", 1.1, 3.1),
+    ("a", 1.55, 5.45),
+    ("d", 3.0, 4.0),
+  )
+  tab = start_race()
+  expect shows_ring(tab, 2.5, 4.5)
+  hold(tab, key, 500ms)
+  wait(300ms)
+  expect shows_ring(tab, bottom, top)
+}
+
+test "dragging up lifts the ring as far, and dragging left widens it" {
+  tab = start_race()
+  meter = pixels_per_meter(tab)
+  tab.point_at(css(".tunnel"), 700.0, 300.0)
+  tab.pointer_down()
+  tab.point_at(css(".tunnel"), 700.0 - 2.0 * meter, 300.0 - meter)
+  wait(800ms)
+  expect shows_ring(tab, 2.6, 6.4)
+}
+
+test "a pointer that isn't pressed does nothing" {
+  tab = start_race()
+  tab.click(css(".tunnel"))
+  tab.point_at(css(".tunnel"), 700.0, 100.0)
+  wait(500ms)
+  expect shows_ring(tab, 2.5, 4.5)
+}
+
+test "a second finger neither steers nor ends the first one's drag" {
+  tab = start_race()
+  tab.finger_down(css(".tunnel"), 700.0, 300.0)
+  tab.finger_down(css(".tunnel"), 500.0, 300.0, finger: 2)
+  tab.finger_move(css(".tunnel"), 400.0, 100.0, finger: 2)
+  tab.finger_up(finger: 2)
+  tab.finger_move(css(".tunnel"), 700.0, 300.0 + pixels_per_meter(tab))
+  wait(600ms)
+  expect shows_ring(tab, 1.5, 3.5)
+}
+
+test "a touch that's interrupted stops steering" {
+  tab = start_race()
+  tab.finger_down(css(".tunnel"), 700.0, 300.0)
+  tab.finger_move(css(".tunnel"), 700.0, 100.0)
+  tab.cancel_touch()
+  wait(500ms)
+  expect shows_ring(tab, 2.5, 4.5)
+}
+
+test "a key that's let go during a pause isn't still held afterward" {
+  tab = start_race()
+  tab.key_down("up")
+  tab.press("escape")
+  wait(1s)
+  tab.key_up("up")
+  tab.click("Carry on")
+  wait(500ms)
+  expect shows_ring(tab, 2.5, 4.5)
+}
