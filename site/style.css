@@ -4,13 +4,33 @@
 
 :root {
   --font-heading: "Iowan Old Style", "Palatino Linotype", Georgia, serif;
+  --soot: #0d0b0e;
+  --gold: #ffc857;
+  --cleared: #5ceb96;
+  --missed: #ff7a70;
 }
 
 main {
   display: flex;
   flex-direction: column;
   height: 100dvh;
-  background: #0d0b0e;
+  overflow: hidden;
+  background: var(--soot);
+}
+
+.top-bar {
+  display: flex;
+  align-items: center;
+  justify-content: space-between;
+  gap: clamp(0.25rem, 2vw, 2rem);
+  padding: 0.5rem clamp(0.6rem, 2vw, 1.5rem) 0.25rem;
+}
+
+.top-bar h1 {
+  margin: 0;
+  font-size: 1.35rem;
+  white-space: nowrap;
+  color: var(--gold);
 }
 
 .stage {
@@ -28,17 +48,6 @@ main {
 }
 
 .menu { position: absolute }
-
-.countdown {
-  position: absolute;
-  inset: 14% 0 auto;
-  margin: 0;
-  font: 700 clamp(4rem, 22vmin, 10rem) / 1 var(--font-heading);
-  text-align: center;
-  color: #ffe9b0;
-  pointer-events: none;
-  animation: land 0.3s ease-out;
-}
 
 @keyframes land {
   from { opacity: 0; scale: 1.25 }

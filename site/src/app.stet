@@ -1,7 +1,9 @@
 // A race in which the player flies a steam ring out of a railway tunnel.
+import icons { Icon }
 import widgets/dialog
 import widgets/shortcuts { Command }
 import ./controls
+import ./dashboard
 import ./game
 import ./stage { Stage }
 
@@ -24,21 +26,31 @@ fn press_key(event: KeyEvent) {
 
 view Page() {
   <main class="dark" on.keydown={press_key(event)} on.keyup={controls.release_key(event)}>
+    if game.phase != :menu { <TopBar/> }
     <div class="stage">
       <Stage/>
       match game.phase {
         :menu => <button class="menu" autofocus on.click={game.start()}>"Fly"</button>
-        :racing => <Countdown/>
+        :racing => {
+          <dashboard.Countdown/>
+          <dashboard.Lesson/>
+          <dashboard.Notices/>
+        }
         :paused => <PauseDialog/>
       }
     </div>
   </main>
 }
 
-view Countdown() {
-  if game.countdown > 0 {
-    <p class="countdown" key={game.countdown}>"{game.countdown}"</p>
-  }
+view TopBar() {
+  <header class="top-bar">
+    <h1 class="wide-only">{game.course.title}</h1>
+    <dashboard.Gauges/>
+    <button class="ghost icon" aria-label="Pause" on.click={game.pause()}>
+      <Icon name={icons.pause}/>
+    </button>
+  </header>
+  <dashboard.Route/>
 }
 
 view PauseDialog() {
@@ -46,7 +58,7 @@ view PauseDialog() {
     <h2>"Held at the signal"</h2>
     <shortcuts.Sheet commands={commands}/>
     <footer class="row">
-      <button on.click={game.show_menu(game.race.course)}>"Tunnels"</button>
+      <button on.click={game.show_menu(game.course)}>"Tunnels"</button>
       <button on.click={game.start()}>"Start again"</button>
       <button class="primary" autofocus on.click={game.resume()}>"Carry on"</button>
     </footer>

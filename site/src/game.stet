@@ -3,6 +3,7 @@ import ./controls
 import ./rules/course { Course }
 import ./rules/pilot
 import ./rules/race { Race }
+import ./rules/readings { Readings }
 import ./rules/ring { ticks_per_second }
 
 // Behind the menu, the pilot flies the chosen tunnel.
@@ -18,6 +19,12 @@ pub var race = Race(:primrose)
 
 // The moment that's shown, in ticks since the race's start. It's negative during the countdown.
 pub var moment = demo_start
+
+pub live course = @race.course
+
+// The gauges stop where the race ended.
+pub live tick = @moment.to_int_clamped(0, max(@race.ending?.tick else @race.now.tick, 0))
+pub live readings = Readings.of(@race, @tick)
 
 pub live countdown = (-@moment / ticks_per_count).ceil().to_int_clamped(0, 3)
 

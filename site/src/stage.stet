@@ -8,13 +8,13 @@ import ./paint/scene { Stamps }
 const longest_frame_ms = 125.0
 
 fn animate(canvas: HTMLCanvasElement) {
-  var stamps = Stamps(game.race.course)
+  var stamps = Stamps(game.course)
   var last_frame = await Window.next_frame()
   loop {
     now = await Window.next_frame()
     game.pass_time(min(now - last_frame, longest_frame_ms) / 1000.0)
     last_frame = now
-    if stamps.course != game.race.course { stamps = Stamps(game.race.course) }
+    if stamps.course != game.course { stamps = Stamps(game.course) }
     scene.paint(canvas, stamps, game.race, game.moment, 0.3)
   }
 }

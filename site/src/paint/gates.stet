@@ -2,12 +2,13 @@
 import browser
 import ../rules/gate { Gate }
 import ../rules/outline { meters }
+import ../rules/readings { sighting_distance }
 import ./brush { Color, Pen, box, disc, glow, line, polygon, rgb }
 import ./rings { Half }
 import ./tunnel { ceiling, rail_y }
 import ./wheels { brass, iron }
 
-pub const beam_length = 22.0
+pub const beam_length: F64 = sighting_distance
 
 // A gate that's ahead shows `clear` whenever the ring would get through it just as it is.
 pub table Aspect | color: Color {

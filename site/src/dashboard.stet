@@ -1,0 +1,90 @@
+// The gauges above the tunnel, and the notices that are laid over it.
+import icons { Icon }
+import ./game
+import ./rules/outline { meters }
+import ./rules/readings { time_of }
+
+const low_steam_percent = 20
+
+pub view Gauges() {
+  <dl class="gauges">
+    <div class="steam" class.low={game.readings.steam_percent <= low_steam_percent}>
+      <dt>"Steam"</dt>
+      <dd>
+        <progress aria-label="Steam" max="100" value={game.readings.steam_percent}></progress>
+        "{game.readings.steam_percent}%"
+      </dd>
+    </div>
+    <div class="wide-only"><dt>"Speed"</dt><dd>"{game.readings.kilometers_per_hour} km/h"</dd></div>
+    <div>
+      <dt>"Threadings"</dt>
+      <dd class="tally" key={game.readings.threadings}>"{game.readings.threadings}"</dd>
+    </div>
+    <div>
+      <dt>"Gates"</dt>
+      <dd>"{game.readings.gates_cleared} of {game.course.gates().size}"</dd>
+    </div>
+    <div class="wide-only"><dt>"Engine"</dt><dd>{game.readings.engine_gap()}</dd></div>
+    <div><dt>"Time"</dt><dd>{time_of(game.tick)}</dd></div>
+  </dl>
+}
+
+fn percent_along(distance: F64) -> F64 { min(distance / game.course.length, 1.0) * 100.0 }
+
+// The whole tunnel as a line, with its gates, the engine and the player's ring.
+pub view Route() {
+  live verdicts = game.race.arrivals_by(game.tick).map(arrival => arrival.verdict())
+
+  <div class="route" aria-hidden="true">
+    for i, gate in game.course.gates() key i {
+      <span
+        class="gate {gate.kind.name}"
+        class.cleared={@verdicts.get(i) == :cleared}
+        class.missed={@verdicts.get(i) is some(verdict) and verdict != :cleared}
+        style.left="{percent_along(meters(gate.x))}%"
+      ></span>
+    }
+    <span class="engine" style.left="{percent_along(game.readings.engine_distance)}%">
+      <Icon name={icons.train_front}/>
+    </span>
+    <span class="player" style.left="{percent_along(game.readings.distance)}%"></span>
+  </div>
+}
+
+// What the first tunnel teaches, by how many meters have been flown.
+table lesson_at(distance: Int) -> Str? {
+  0..=27   => "You're the gold ring. Tighten it with → or by dragging right, and fly through the puffs."
+  28..=49  => "Keep your whole ring inside a hoop's beam. Use ↑ ↓ or drag."
+  50..=69  => "Each threading slings you on, and tops up your steam."
+  70..=94  => "A signal wants your top in one beam and your bottom in the other. Widen with ← or drag left."
+  95..=119 => "Caught in a leapfrog? Keep tightening to break free."
+  else     => none
+}
+
+pub view Lesson() {
+  live lesson = lesson_at(game.readings.distance.to_int_clamped())
+
+  if game.course == :primrose and @lesson is some(lesson) { <p class="lesson">{lesson}</p> }
+}
+
+pub view Notices() {
+  <div class="notices">
+    <div role="status">
+      if game.readings.latest_arrival is some(arrival) {
+        <p
+          class={if arrival.verdict() == :cleared { "cleared" } else { "missed" }}
+          key={arrival.tick}
+        >
+          "{arrival.gate.kind.label} {arrival.verdict().words()}"
+        </p>
+      }
+    </div>
+    if game.readings.advice is some(advice) { <p class="advice">{advice}</p> }
+  </div>
+}
+
+pub view Countdown() {
+  if game.countdown > 0 {
+    <p class="countdown" key={game.countdown}>"{game.countdown}"</p>
+  }
+}

@@ -1,0 +1,54 @@
+import test_tabs { css, role, wait }
+import ./playing { hold, open_game, start_race }
+
+with test_tabs
+
+test "the gauges at the start" {
+  tab = open_game()
+  tab.click("Fly")
+  expect tab.texts(css(".gauges dd")) == ["100%", "0 km/h", "0", "0 of 4", "44 m ahead", "0.00 s"]
+  expect tab.has_text(css(".lesson"), "You're the gold ring.")
+
+  // The engine starts 44 m into a tunnel of 200.
+  (route, engine) = (tab.bounding_box(css(".route")), tab.bounding_box(css(".route .engine")))
+  expect (engine.x + engine.width / 2.0).is_near(route.x + route.width * 0.22, 1.0)
+}
+
+// Half a second of tightening leaves 0.959 of the steam, which is 95.2% of what the ring can lose,
+// and the gauge rounds up. It makes 3 m/s from the draft and 4 m/s by itself, which is 25 km/h.
+test "tightening speeds the ring up, and takes it through the first puff and the first hoop" {
+  tab = start_race()
+  tab.key_down("right")
+  wait(500ms)
+  expect tab.texts(css(".gauges dd"))[..3] == ["96%", "25 km/h", "0"]
+  wait(4500ms)
+  expect tab.texts(css(".tally")) == ["1"]
+  expect tab.texts(css(".advice")) == ["Hoop ahead: hold steady"]
+  wait(3s)
+  expect tab.texts(role(:status)) == ["Hoop cleared"] and tab.is_visible("1 of 4")
+  expect (tab.count(css(".gate.cleared")), tab.count(css(".gate.missed"))) == (1, 0)
+}
+
+test "a hoop that's missed for its size says so" {
+  tab = start_race()
+  hold(tab, "left", 16s)
+  expect tab.texts(role(:status)) == ["Hoop missed on size: too wide"] and tab.is_visible("0 of 4")
+  expect (tab.count(css(".gate.cleared")), tab.count(css(".gate.missed"))) == (0, 1)
+}
+
+test "a hoop that's missed for its position says so" {
+  tab = start_race()
+  tab.key_down("right")
+  hold(tab, "down", 10s)
+  expect tab.texts(role(:status)) == ["Hoop missed on position: too low"]
+}
+
+test "the clock stands still in a pause" {
+  tab = start_race()
+  wait(1s)
+  tab.click("Pause")
+  before = tab.texts(css(".gauges dd"))
+  wait(2s)
+  expect tab.texts(css(".gauges dd")) == before
+  expect before[5] is "0.98 s" | "1.00 s"
+}

@@ -1,0 +1,60 @@
+// The figures and the notices for one tick of a race, whether it's being flown or replayed.
+import ./outline { Outline, meters }
+import ./race { Arrival, Race }
+import ./ring { faintest_steam, tick_seconds, ticks_per_second }
+
+// A gate is announced from this many meters away, and its verdict stays up for this many ticks.
+pub const sighting_distance = 22.0
+const verdict_ticks: Int = 3 * ticks_per_second
+
+pub data Readings {
+  distance: F64,
+  engine_distance: F64,
+  steam_percent: Int,
+  kilometers_per_hour: Int,
+  threadings: Size,
+  gates_cleared: Size,
+  advice: Text?,
+  latest_arrival: Arrival?,
+}
+
+pub fn Readings.of(race: Race, tick: Int) -> Readings {
+  player = race.film.frames[tick].player
+  arrivals = race.arrivals_by(tick)
+  step = player.x - race.film.frames[max(tick - 1, 0)].player.x
+  steam = (player.steam - faintest_steam) / (1.0 - faintest_steam)
+  Readings {
+    distance: player.x,
+    engine_distance: race.course.chimney_x(F64(tick)),
+    steam_percent: (steam * 100.0).ceil().to_int_clamped(0, 100),
+    kilometers_per_hour: (step / tick_seconds * 3.6).round().to_int_clamped(),
+    threadings: race.threadings.count(threading => threading.tick <= tick),
+    gates_cleared: arrivals.count(arrival => arrival.verdict() == :cleared),
+    advice: advice(race, tick),
+    latest_arrival: arrivals.last_where(arrival => tick < arrival.tick + verdict_ticks),
+  }
+}
+
+// What the ring would have to do to clear the next gate, once that's in sight.
+fn advice(race: Race, tick: Int) -> Text? {
+  player = race.film.frames[tick].player
+  gate = try race.course.gates().get(race.arrivals_by(tick).size)
+  if meters(gate.x) - player.x > sighting_distance or player.has_faded() { return none }
+
+  action: Text = match gate.judge(Outline.of(player)) {
+    :cleared => "hold steady"
+    :wrong_size(size) => size.advice
+    :wrong_position(position) => position.advice
+    :both_wrong(size, position) => "{size.advice} and {position.advice}"
+  }
+
+  "{gate.kind.label} ahead: {action}"
+}
+
+pub fn Readings.engine_gap(self) -> Text {
+  gap = @engine_distance - @distance
+  if gap.abs() < 0.5 { return "level" }
+  "{gap.abs().round()} m {if gap > 0.0 { "ahead" } else { "behind" }}"
+}
+
+pub fn time_of(ticks: Int) -> Text { "{(F64(ticks) * tick_seconds).to_fixed(2)} s" }
