@@ -11,6 +11,7 @@
 }
 
 main {
+  position: relative;
   display: flex;
   flex-direction: column;
   height: 100dvh;
@@ -47,7 +48,9 @@ main {
   user-select: none;
 }
 
-.menu { position: absolute }
+.star { display: inline-flex; color: #6f665e }
+.star.earned { color: var(--gold) }
+.star.earned svg { fill: currentColor }
 
 @keyframes land {
   from { opacity: 0; scale: 1.25 }

@@ -5,6 +5,7 @@ import widgets/shortcuts { Command }
 import ./controls
 import ./dashboard
 import ./game
+import ./menu { ControlsGuide, Menu }
 import ./stage { Stage }
 
 type Action = pause | restart
@@ -29,16 +30,17 @@ view Page() {
     if game.phase != :menu { <TopBar/> }
     <div class="stage">
       <Stage/>
-      match game.phase {
-        :menu => <button class="menu" autofocus on.click={game.start()}>"Fly"</button>
-        :racing => {
-          <dashboard.Countdown/>
-          <dashboard.Lesson/>
-          <dashboard.Notices/>
-        }
-        :paused => <PauseDialog/>
+      if game.phase == :racing {
+        <dashboard.Countdown/>
+        <dashboard.Lesson/>
       }
+      if game.phase != :menu { <dashboard.Notices/> }
     </div>
+    match game.phase {
+      :menu => <Menu/>
+      :racing => {}
+      :paused => <PauseDialog/>
+    }
   </main>
 }
 
@@ -56,6 +58,7 @@ view TopBar() {
 view PauseDialog() {
   <dialog.Dialog aria-label="Paused" on.close={game.resume()}>
     <h2>"Held at the signal"</h2>
+    <ControlsGuide/>
     <shortcuts.Sheet commands={commands}/>
     <footer class="row">
       <button on.click={game.show_menu(game.course)}>"Tunnels"</button>

@@ -1,5 +1,6 @@
 // The race that's on the screen, and the clock that moves it.
 import ./controls
+import ./records
 import ./rules/course { Course }
 import ./rules/pilot
 import ./rules/race { Race }
@@ -16,6 +17,7 @@ const demo_start = 960.0
 
 pub var phase = Phase.menu
 pub var race = Race(:primrose)
+pub var is_new_best = false
 
 // The moment that's shown, in ticks since the race's start. It's negative during the countdown.
 pub var moment = demo_start
@@ -73,7 +75,11 @@ fn run_demo(ticks: F64) {
 }
 
 fn run_race(ticks: F64) {
+  was_racing = @race.ending is none
   @moment += ticks
   while F64(@race.now.tick) < @moment { @race.advance(controls.steering_for(@race.now.player)) }
+
+  // The score is saved at the line, since the player may leave while the rings run out.
+  if was_racing and @race.ending is not none { @is_new_best = records.enter(@race) }
   if @race.is_played_out() { show_menu(@race.course) }
 }

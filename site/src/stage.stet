@@ -2,10 +2,16 @@
 import browser
 import ./controls
 import ./game
-import ./paint/scene { Stamps }
+import ./paint/scene { Shot, Stamps }
 
 // A hidden tab gets no frames, so a longer gap than this counts as no more.
 const longest_frame_ms = 125.0
+
+// The menu covers the left of the picture, and a player needs to see ahead.
+table shot_for(phase: game.Phase) -> Shot {
+  :menu              => Shot { across: 0.68, strand_ticks: 200 }
+  :racing or :paused => Shot { across: 0.3, strand_ticks: 50 }
+}
 
 fn animate(canvas: HTMLCanvasElement) {
   var stamps = Stamps(game.course)
@@ -15,7 +21,7 @@ fn animate(canvas: HTMLCanvasElement) {
     game.pass_time(min(now - last_frame, longest_frame_ms) / 1000.0)
     last_frame = now
     if stamps.course != game.course { stamps = Stamps(game.course) }
-    scene.paint(canvas, stamps, game.race, game.moment, 0.3)
+    scene.paint(canvas, stamps, game.race, game.moment, shot_for(game.phase))
   }
 }
 

@@ -29,11 +29,14 @@ pub fn Stamps.new(course: Course) -> Stamps {
   }
 }
 
-// Paints the race as it was at a moment, with the player's ring at the share `across` of the width.
-pub fn paint(canvas: HTMLCanvasElement, stamps: Stamps, race: Race, moment: F64, across: F64) {
+// The player's ring is at the share `across` of the picture's width.
+pub data Shot { across: F64, strand_ticks: Int }
+
+// Paints the race as it was at a moment.
+pub fn paint(canvas: HTMLCanvasElement, stamps: Stamps, race: Race, moment: F64, shot: Shot) {
   pen = brush.sharp_pen(canvas) else return
   frame = race.film.at(moment)
-  camera = Camera(F64(canvas.client_width), F64(canvas.client_height), frame.player.x, across)
+  camera = Camera(F64(canvas.client_width), F64(canvas.client_height), frame.player.x, shot.across)
   brush.look_through(pen, camera)
 
   tunnel.paint_wall(pen, camera, stamps.bay)
@@ -43,7 +46,7 @@ pub fn paint(canvas: HTMLCanvasElement, stamps: Stamps, race: Race, moment: F64,
   for (gate, aspect) in in_view { gates.paint_back(pen, gate, aspect) }
   train.paint(pen, camera, race.course, moment)
   paint_rising_puff(pen, stamps, frame.tick, moment)
-  trails.paint_strands(pen, race.film, moment, 50)
+  trails.paint_strands(pen, race.film, moment, shot.strand_ticks)
   paint_rings(pen, camera, stamps, frame, moment)
   for (gate, aspect) in in_view { gates.paint_front(pen, gate, aspect) }
   for threading in race.threadings { trails.paint_sparks(pen, race.film, moment, threading) }

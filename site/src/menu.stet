@@ -1,0 +1,75 @@
+// The first screen, where a tunnel is chosen.
+import icons { Icon }
+import widgets/tabs
+import ./game
+import ./records
+import ./rules/course { Course }
+import ./rules/readings { time_of }
+import ./rules/score { Goal }
+
+table blurb(course: Course) -> Str {
+  :primrose => "Roomy gates, and tips as you go."
+  :kilsby   => "The puffs wander, and the gates close in."
+  :severn   => "Long climbs and dives under the river."
+  :woodhead => "Thin beams, tiny hoops and no rest."
+}
+
+pub view Menu() {
+  <section class="title-card">
+    <h1>"Leapfrogging " <span>"Steam Rings"</span></h1>
+    <p class="pitch">
+      "You're a ring of steam. Thread the engine's puffs to slingshot ahead, fit every gate, and "
+      "beat the train to daylight before you fade."
+    </p>
+    <Tunnels/>
+    <button class="primary fly" autofocus on.click={game.start()}>
+      <Icon name={icons.wind}/>"Fly"
+    </button>
+    <ControlsGuide/>
+  </section>
+}
+
+view Tunnels() {
+  <div class="tunnels">
+    <tabs.Tabs
+      id="tunnels"
+      aria-label="Tunnel"
+      items={Course.all}
+      selected={game.course}
+      on.select={game.show_menu(value)}
+    >
+      view label(course) {
+        {course.title}
+        <Stars count={records.best_in(course)?.stars else 0}/>
+      }
+    </tabs.Tabs>
+    <tabs.Panel id="tunnels">
+      <p>{blurb(game.course)}</p>
+      <p class="muted facts">
+        "{game.course.length} m · {game.course.gates().size} gates"
+        if records.best_in(game.course) is some(best) { " · best run {time_of(best.ticks)}" }
+      </p>
+    </tabs.Panel>
+  </div>
+}
+
+view Stars(count: Int) {
+  <span class="stars" role="img" aria-label={count.with_noun("star", "stars")}>
+    for star in 0..Goal.all.size {
+      <span class="star" class.earned={star < count}><Icon name={icons.star}/></span>
+    }
+  </span>
+}
+
+pub view ControlsGuide() {
+  <dl class="guide">
+    <dt><kbd>"→"</kbd></dt>
+    <dd><b>"Tighten"</b> " to speed up, and burn more steam"</dd>
+    <dt><kbd>"←"</kbd></dt>
+    <dd><b>"Widen"</b> " to slow down, and let puffs through"</dd>
+    <dt><kbd>"↑"</kbd> <kbd>"↓"</kbd></dt>
+    <dd><b>"Climb and dive"</b></dd>
+    <dt><Icon name={icons.pointer}/></dt>
+    <dd>"Or drag in those directions, or use WASD"</dd>
+  </dl>
+}

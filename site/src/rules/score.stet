@@ -1,0 +1,52 @@
+// The stars that a race earns, and which of two races was the better.
+import json { Json }
+import ./race { Race }
+
+pub table Goal | label: Str {
+  escape       | "Reach daylight"
+  clear_gates  | "Clear every gate"
+  beat_engine  | "Beat the engine"
+}
+
+// A ring that fades in the tunnel earns nothing.
+pub fn Goal.is_met_by(self, race: Race) -> Bool {
+  outcome = race.ending?.outcome else return false
+  if outcome == :faded { return false }
+
+  match self {
+    :escape => true
+    :clear_gates => race.gates_cleared() == race.course.gates().size
+    :beat_engine => outcome == :beat_engine
+  }
+}
+
+pub type Stars = Int where 1 <= it <= 3
+
+pub data Score { stars: Stars, ticks: Int }
+pub Score is Json
+
+pub fn Score.of(race: Race) -> Score? {
+  stars = try Stars.of(Goal.all.count(goal => goal.is_met_by(race)))
+  Score { stars, ticks: try race.ending?.tick }
+}
+
+// Stars come before time, so that skipping the gates can't set a record.
+pub fn Score.beats(self, best: Score?) -> Bool {
+  other = best else return true
+  @stars > other.stars or (@stars == other.stars and @ticks < other.ticks)
+}
+
+// The best score in each tunnel, by the tunnel's name.
+pub data Bests { scores: Map<Text, Score> = Map() }
+pub Bests is Json
+
+pub fn Bests.offer(edit self, tunnel: Str, score: Score) {
+  // No race ever costs the player a star that they've earned, in this tunnel or another.
+  claim every name, before in old @scores {
+    @scores.get(name) is some(after) and after.stars >= before.stars and not before.beats(after)
+  }
+
+  claim not score.beats(@scores.get(tunnel))
+
+  if score.beats(@scores.get(tunnel)) { @scores[tunnel] = score }
+}

@@ -1,0 +1,34 @@
+import ./pilot
+import ./steering { Steering }
+
+fn goals_met(steer: fn(Race) -> Steering) -> (List<Goal>, Int) {
+  var race = Race(:primrose)
+  while race.ending is none {
+    expect Score.of(race) is none
+    race.advance(steer(race))
+  }
+
+  (Goal.all.filter(goal => goal.is_met_by(race)), Score.of(race)?.stars else 0)
+}
+
+test "a star is earned for each goal that's met" {
+  expect goals_met(pilot.steer) == ([:escape, :clear_gates, :beat_engine], 3)
+  expect goals_met(_ => Steering { widen: -1.0 }) == ([:escape, :beat_engine], 2)
+  expect goals_met(_ => Steering {}) == ([], 0)
+}
+
+test "a ring that dawdles after the last gate loses to the engine" {
+  met = goals_met(race => if race.next_gate() is none {
+    Steering { widen: 1.0, climb: 1.0 }
+  } else {
+    pilot.steer(race)
+  })
+
+  expect met == ([:escape, :clear_gates], 2)
+}
+
+test "more stars beat a faster time, and a tie beats nothing" {
+  best = Score { stars: 2, ticks: 1800 }
+  expect each(Score { stars: 3, ticks: 2500 }, Score { stars: 2, ticks: 1799 }).beats(best)
+  expect not each(Score { stars: 1, ticks: 100 }, best).beats(best)
+}
