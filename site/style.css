@@ -55,3 +55,15 @@ main {
 @keyframes land {
   from { opacity: 0; scale: 1.25 }
 }
+
+.deck {
+  display: grid;
+  grid-template-columns: minmax(0, 25rem) minmax(16rem, 1fr);
+  gap: 0.8rem 1.5rem;
+  padding: clamp(0.4rem, 2vh, 1rem) clamp(0.8rem, 2vw, 1.5rem);
+  border-top: 1px solid var(--border);
+}
+
+@media (width < 40rem) {
+  .deck { grid-template-columns: minmax(0, 1fr) }
+}

@@ -2,13 +2,14 @@
 import ./controls
 import ./records
 import ./rules/course { Course }
+import ./rules/film { Pace }
 import ./rules/pilot
 import ./rules/race { Race }
 import ./rules/readings { Readings }
 import ./rules/ring { ticks_per_second }
 
 // Behind the menu, the pilot flies the chosen tunnel.
-pub type Phase = menu | racing | paused
+pub type Phase = menu | racing | paused | replay
 
 const ticks_per_count = 40.0
 
@@ -18,6 +19,8 @@ const demo_start = 960.0
 pub var phase = Phase.menu
 pub var race = Race(:primrose)
 pub var is_new_best = false
+pub var is_replaying = false
+pub var pace = Pace.half
 
 // The moment that's shown, in ticks since the race's start. It's negative during the countdown.
 pub var moment = demo_start
@@ -36,9 +39,9 @@ pub fn show_menu(course: Course) {
   @moment = demo_start
 }
 
-pub fn start() {
+pub fn start(course: Course) {
   @phase = :racing
-  @race = Race(@race.course)
+  @race = Race(course)
   @moment = -3.0 * ticks_per_count
 }
 
@@ -65,6 +68,7 @@ pub fn pass_time(seconds: F64) {
     :menu => run_demo(ticks)
     :racing => run_race(ticks)
     :paused => {}
+    :replay => run_replay(ticks)
   }
 }
 
@@ -81,5 +85,31 @@ fn run_race(ticks: F64) {
 
   // The score is saved at the line, since the player may leave while the rings run out.
   if was_racing and @race.ending is not none { @is_new_best = records.enter(@race) }
-  if @race.is_played_out() { show_menu(@race.course) }
+  if @race.is_played_out() { start_replay() }
 }
+
+fn start_replay() {
+  @phase = :replay
+  @moment = 0.0
+  @is_replaying = true
+}
+
+fn run_replay(ticks: F64) {
+  if not @is_replaying { return }
+  end = F64(@race.film.last_tick())
+  @moment = min(@moment + ticks * @pace.rate, end)
+  @is_replaying = @moment < end
+}
+
+pub fn toggle_replay() {
+  if @moment >= F64(@race.film.last_tick()) { @moment = 0.0 }
+  @is_replaying = not @is_replaying
+}
+
+// The replay stops, so that it doesn't run out from under the hand that's moving it.
+pub fn seek(to: Int) {
+  @moment = F64(to)
+  @is_replaying = false
+}
+
+pub fn set_pace(chosen: Pace) { @pace = chosen }

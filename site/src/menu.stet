@@ -22,7 +22,7 @@ pub view Menu() {
       "beat the train to daylight before you fade."
     </p>
     <Tunnels/>
-    <button class="primary fly" autofocus on.click={game.start()}>
+    <button class="primary fly" autofocus on.click={game.start(game.course)}>
       <Icon name={icons.wind}/>"Fly"
     </button>
     <ControlsGuide/>

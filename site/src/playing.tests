@@ -1,5 +1,5 @@
 // Helpers for the page's tests.
-import test_tabs { BrowserTab, css, open_tab, wait }
+import test_tabs { BrowserTab, becomes_true, css, open_tab, wait }
 
 pub fn open_game() -> BrowserTab {
   tab = open_tab("/")
@@ -21,6 +21,17 @@ pub fn hold(tab: BrowserTab, key: Str, time: Duration) {
   tab.key_down(key)
   wait(time)
   tab.key_up(key)
+}
+
+// Flies the first tunnel to its replay with some keys held. A small window makes that quicker.
+pub fn finish_race(keys: [Str]) -> BrowserTab {
+  tab = start_race()
+  tab.resize(320, 240)
+  for key in keys { tab.key_down(key) }
+  expect becomes_true(1m, () => tab.count(css(".deck")) == 1)
+  for key in keys { tab.key_up(key) }
+  tab.resize(1000, 610)
+  tab
 }
 
 // The canvas covers 12.2 m from top to bottom.

@@ -11,6 +11,7 @@ const longest_frame_ms = 125.0
 table shot_for(phase: game.Phase) -> Shot {
   :menu              => Shot { across: 0.68, strand_ticks: 200 }
   :racing or :paused => Shot { across: 0.3, strand_ticks: 50 }
+  :replay            => Shot { across: 0.55, strand_ticks: 480 }
 }
 
 fn animate(canvas: HTMLCanvasElement) {

@@ -32,3 +32,10 @@ fn blend(from: Ring, to: Ring, share: F64) -> Ring {
     steam: from.steam + (to.steam - from.steam) * share,
   }
 }
+
+// How fast a replay runs.
+pub table Pace | label: Str | rate: F64 {
+  half         | "½×"       | 0.5
+  quarter      | "¼×"       | 0.25
+  eighth       | "⅛×"       | 0.125
+}

@@ -1,0 +1,10 @@
+.results { display: grid; align-content: space-between; gap: 0.4rem }
+h2 { margin: 0; font-size: clamp(1.15rem, 4vmin, 1.75rem); color: var(--gold) }
+p { margin: 0 }
+strong { color: var(--cleared) }
+
+.goals { display: flex; flex-wrap: wrap; gap: 0.2rem 0.7rem; margin: 0; padding: 0; font-size: 0.85rem }
+.goals li { display: flex; align-items: center; gap: 0.25rem; margin: 0; color: var(--muted-foreground) }
+.goals .met { color: var(--foreground) }
+
+.choices { display: flex; flex-wrap: wrap; gap: 0.3rem }

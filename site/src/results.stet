@@ -1,0 +1,60 @@
+// How a race went, and what to do next.
+import icons { Icon }
+import ./game
+import ./rules/course { Course }
+import ./rules/race { Ending }
+import ./rules/readings { time_of }
+import ./rules/score { Goal }
+
+fn headline(ending: Ending) -> Text {
+  shortfall = game.course.length - game.race.film.frames[ending.tick].player.x
+  match ending.outcome {
+    :beat_engine => "First out, in {time_of(ending.tick)}!"
+    :followed_engine => "Out after the engine, in {time_of(ending.tick)}"
+    :faded => "Faded {shortfall.ceil()} m from daylight"
+  }
+}
+
+pub view Results(ending: Ending) {
+  live next_course = Course.all.get(Int(game.course) + 1)
+
+  <section class="results" aria-label="Result">
+    <h2>{headline(ending)}</h2>
+    <p class="totals">
+      "{game.race.threadings.size.with_noun("threading", "threadings")} · "
+      "{game.race.gates_cleared()} of {game.course.gates().size} gates"
+      if game.is_new_best { <strong>" · new best"</strong> }
+    </p>
+    if ending.outcome == :faded {
+      <p class="muted">"Thread puffs to top up your steam. A missed gate spills it."</p>
+    } else {
+      <Goals/>
+    }
+    <div class="choices">
+      <button class="primary" autofocus on.click={game.start(game.course)}>"Fly again"</button>
+      if ending.outcome != :faded and @next_course is some(next) {
+        <button on.click={game.start(next)}>"Next tunnel"</button>
+      }
+      <button class="ghost" on.click={game.show_menu(game.course)}>"Menu"</button>
+    </div>
+  </section>
+}
+
+view Goals() {
+  <ul class="goals">
+    for goal in Goal.all {
+      is_met = goal.is_met_by(game.race)
+      <li class.met={is_met}>
+        <span
+          class="star"
+          class.earned={is_met}
+          role="img"
+          aria-label={if is_met { "Earned" } else { "Not earned" }}
+        >
+          <Icon name={icons.star}/>
+        </span>
+        {goal.label}
+      </li>
+    }
+  </ul>
+}

@@ -1,0 +1,38 @@
+import test_tabs { css, role }
+import ./playing { finish_race }
+import ./rules/race { Race }
+import ./rules/steering { Steering }
+
+with test_tabs
+
+test "a ring that only tightens beats the engine, but misses gates" {
+  set_time_limit(3m)
+  var race = Race(:primrose)
+  while race.now.player.x < 200.0 { race.advance(Steering { widen: -1.0 }) }
+
+  tab = finish_race(["right"])
+  expect tab.texts(css(".results h2"))
+    == ["First out, in {(F64(race.now.tick) / 60.0).to_fixed(2)} s!"]
+  expect tab.texts(css(".totals")) == ["16 threadings · 1 of 4 gates · new best"]
+  expect tab.texts(css(".goals .met")) == ["Reach daylight", "Beat the engine"]
+
+  tab.resize(360, 700)
+  expect not tab.overflows_horizontally(css("main"))
+  tab.resize(1000, 610)
+  tab.click("Next tunnel")
+  expect tab.texts(role(:heading)) == ["Kilsby"] and tab.is_visible("0.00 s")
+}
+
+test "a ring that stays under the puffs fades, and earns nothing" {
+  set_time_limit(3m)
+  var race = Race(:primrose)
+  while race.now.player.steam >= 0.15 { race.advance(Steering { widen: -1.0, climb: -1.0 }) }
+
+  tab = finish_race(["right", "down"])
+  expect tab.texts(css(".results h2"))
+    == ["Faded {200.0 - race.now.player.x.floor()} m from daylight"]
+  expect tab.texts(css(".totals")) == ["0 threadings · 0 of 4 gates"]
+  expect tab.is_focused("Fly again") and not tab.is_visible("Next tunnel")
+  tab.click("Menu")
+  expect tab.is_visible("Fly") and tab.count(css(".earned")) == 0
+}
