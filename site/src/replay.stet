@@ -1,7 +1,13 @@
-// The controls of the slow-motion replay.
+// The controls of the slow-motion replay, whose slider lies over the race's braid.
+import browser
 import icons { Icon }
 import ./game
+import ./paint/braid_chart
 import ./rules/film { Pace }
+
+fn keep_painted(canvas: HTMLCanvasElement) {
+  ResizeObserver(_ => braid_chart.paint(canvas, game.race)).observe(canvas)
+}
 
 pub view ReplayControls() {
   live play_label = if game.is_replaying { "Pause the replay" } else { "Play the replay" }
@@ -23,9 +29,17 @@ pub view ReplayControls() {
           </button>
         }
       </div>
-      <p class="muted">"Slow motion"</p>
+      <p class="muted">
+        "Each strand is a ring, with the leader on top. Beads are your threadings."
+      </p>
     </div>
     <div class="timeline">
+      <canvas
+        class="braid"
+        role="img"
+        aria-label="The order of the rings through the race"
+        on.mount={keep_painted(element)}
+      ></canvas>
       <input
         type="range"
         aria-label="Replay position"

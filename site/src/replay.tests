@@ -1,5 +1,7 @@
 import test_tabs { BrowserTab, css, role, wait }
 import ./playing { finish_race }
+import ./rules/race { Race }
+import ./rules/steering { Steering }
 
 with test_tabs
 
@@ -33,4 +35,24 @@ test "the finish replays the race from its start, slowly, and stops at its end" 
   expect position(tab) == end
   tab.click("Play the replay")
   expect position(tab) == 0
+}
+
+test "the braid marks each gate at its time, and ends with the winner's strand on top" {
+  set_time_limit(3m)
+  var race = Race(:primrose)
+  while not race.is_played_out() { race.advance(Steering { widen: -1.0 }) }
+
+  tab = finish_race(["right"])
+  tab.press_in("Replay position", "end")
+  wait(200ms)
+  size = tab.bounding_box(css(".braid"))
+  marks = race.arrivals.map(arrival => {
+    color = tab.color_at(css(".braid"), size.width * F64(arrival.tick) / F64(position(tab)), 2.0)
+    if color.g > 150 { "green" } else if color.r > 150 { "red" } else { "nothing" }
+  })
+
+  expect marks == ["green", "red", "red", "red"]
+
+  leader = tab.color_at(css(".braid"), size.width * 0.85, 9.0)
+  expect (leader.r, leader.g, leader.b) == (255, 200, 87)
 }

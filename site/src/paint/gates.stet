@@ -1,6 +1,6 @@
 // Hoops and signal posts, and the beams that show from afar what each one wants.
 import browser
-import ../rules/gate { Gate }
+import ../rules/gate { Gate, Verdict }
 import ../rules/outline { meters }
 import ../rules/readings { sighting_distance }
 import ./brush { Color, Pen, box, disc, glow, line, polygon, rgb }
@@ -15,6 +15,10 @@ pub table Aspect | color: Color {
   waiting        | rgb(140, 185, 255)
   clear          | rgb(92, 235, 150)
   missed         | rgb(255, 92, 80)
+}
+
+pub fn Aspect.after(verdict: Verdict) -> Aspect {
+  if verdict == :cleared { :clear } else { :missed }
 }
 
 // Paints all of a gate that's behind the rings.

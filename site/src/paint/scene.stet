@@ -58,7 +58,7 @@ fn gates_in_view(camera: Camera, race: Race, frame: Procession) -> List<(Gate, A
   for i, gate in race.course.gates() {
     if not camera.sees(meters(gate.x) - gates.beam_length, meters(gate.x) + 3.0) { continue }
     aspect: Aspect = match arrivals.get(i) {
-      some(arrival) => if arrival.verdict() == :cleared { :clear } else { :missed }
+      some(arrival) => Aspect.after(arrival.verdict())
       none => if gate.judge(Outline.of(frame.player)) == :cleared { :clear } else { :waiting }
     }
 

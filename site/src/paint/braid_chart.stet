@@ -1,0 +1,52 @@
+// The braid of a finished race, with time running across and the leading ring at the top.
+import browser
+import ../rules/braid { Braid, Strand }
+import ../rules/race { Race }
+import ./brush { Pen, disc, line }
+import ./gates { Aspect }
+import ./rings { player_color }
+
+const margin = 9.0
+const background = "#17141a"
+
+// Turns ticks and places into pixels.
+data Axes { pixels_per_tick: F64, pixels_per_place: F64 }
+
+fn Axes.point(self, tick: Int, place: F64) -> (F64, F64) {
+  (F64(tick) * @pixels_per_tick, margin + place * @pixels_per_place)
+}
+
+pub fn paint(canvas: HTMLCanvasElement, race: Race) {
+  pen = brush.sharp_pen(canvas) else return
+  (width, height) = (F64(canvas.client_width), F64(canvas.client_height))
+  strands = Braid.of(race.film)
+  axes = Axes {
+    pixels_per_tick: width / F64(max(race.film.last_tick(), 1)),
+    pixels_per_place: (height - 2.0 * margin) / max(strands.last_place(), 1.0),
+  }
+
+  brush.box(pen, 0.0, 0.0, width, height, background)
+  for arrival in race.arrivals {
+    (x, _) = axes.point(arrival.tick, 0.0)
+    line(pen, [(x, 0.0), (x, height)], 3.0, Aspect.after(arrival.verdict()).color.css(0.7))
+  }
+
+  thickness = (axes.pixels_per_place * 0.3).clamp(1.0, 2.5)
+  for i, strand in strands.puffs {
+    paint_strand(pen, axes, strand, thickness, "hsl({185 + i % 3 * 38} 40% {74 - i % 3 * 5}%)")
+  }
+
+  paint_strand(pen, axes, strands.player, thickness + 1.5, player_color.css())
+  for threading in race.threadings {
+    frame = race.film.frames[threading.tick]
+    (x, y) = axes.point(threading.tick, braid.place_of(frame.player, frame))
+    disc(pen, x, y, thickness + 2.5, background)
+    disc(pen, x, y, thickness + 1.2, "#fff")
+  }
+}
+
+// A dark edge makes each strand seem to pass over those that were painted before it.
+fn paint_strand(pen: Pen, axes: Axes, strand: Strand, thickness: F64, color: Str) {
+  line(pen, strand.map(((tick, place)) => axes.point(tick, place)), thickness * 2.0, background)
+  brush.stroke(pen, thickness, color)
+}

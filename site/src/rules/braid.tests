@@ -1,0 +1,23 @@
+import ./procession { Puff }
+
+fn ring_at(x: F64, radius: F64) -> Ring { Ring { x, y: 3.0, radius, steam: 0.5 } }
+
+// Two old puffs stand at 10 m and 20 m.
+fn frame(tick: Int, player_x: F64) -> Procession {
+  puffs = [
+    Puff { born: -200, ring: ring_at(10.0, 1.5) },
+    Puff { born: -100, ring: ring_at(20.0, 1.5) },
+  ]
+  Procession { tick, player: ring_at(player_x, 0.5), puffs }
+}
+
+test "two strands cross where one ring overtakes the other, and the rest run straight" {
+  var film = Film(frame(0, 5.0))
+  for tick in 1..=8 { film.add(frame(tick, 5.0 + 1.25 * F64(tick))) }
+
+  braid = Braid.of(film)
+  expect braid.player == [(0, 2.0), (4, 1.5), (8, 1.0)]
+  expect braid.puffs[0] == [(0, 1.0), (4, 1.5), (8, 2.0)]
+  expect braid.puffs[1] == [(0, 0.0), (4, 0.0), (8, 0.0)]
+  expect braid.last_place() == 2.0
+}
