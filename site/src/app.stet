@@ -7,6 +7,7 @@ import ./controls
 import ./dashboard
 import ./game
 import ./menu { ControlsGuide, Menu }
+import ./notices { Notices }
 import ./replay { ReplayControls }
 import ./results { Results }
 import ./stage { Stage }
@@ -37,11 +38,7 @@ view Page() {
     if game.phase != :menu { <TopBar/> }
     <div class="stage">
       <Stage/>
-      if game.phase == :racing {
-        <dashboard.Countdown/>
-        <dashboard.Lesson/>
-      }
-      if game.phase != :menu { <dashboard.Notices/> }
+      if game.phase != :menu { <Notices/> }
     </div>
     match game.phase {
       :menu => <Menu/>

@@ -52,40 +52,3 @@ progress { width: clamp(2rem, 8vw, 7rem) }
   border-radius: 50%;
   box-shadow: 0 0 10px #ffc85799;
 }
-
-.notices, .lesson, .countdown {
-  position: absolute;
-  margin: 0;
-  text-align: center;
-  pointer-events: none;
-}
-
-.notices {
-  inset: 69% 0.5rem auto;
-  display: grid;
-  justify-items: center;
-  gap: 0.4rem;
-}
-
-.notices p, .lesson {
-  margin: 0 auto;
-  width: fit-content;
-  padding: 0.35rem 1.1rem;
-  border-radius: 1.4rem;
-  font-size: clamp(0.9rem, 3vmin, 1.25rem);
-  background: #0d0b0eeb;
-  animation: land 0.2s ease-out;
-}
-
-.notices p { border: 2px solid; font-weight: 600 }
-p.cleared { color: var(--cleared) }
-p.missed { color: var(--missed) }
-.advice { color: #b5d2ff }
-.lesson { inset: 0.25rem 0.5rem auto; font-size: clamp(0.85rem, 2.6vmin, 1.1rem); color: #ffe9b0 }
-
-.countdown {
-  inset: 24% 0 auto;
-  font: 700 clamp(4rem, 22vmin, 10rem) / 1 var(--font-heading);
-  color: #ffe9b0;
-  animation: land 0.3s ease-out;
-}

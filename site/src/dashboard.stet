@@ -1,4 +1,4 @@
-// The gauges above the tunnel, and the notices that are laid over it.
+// The gauges above the tunnel.
 import icons { Icon }
 import ./game
 import ./rules/outline { meters }
@@ -49,42 +49,4 @@ pub view Route() {
     </span>
     <span class="player" style.left="{percent_along(game.readings.distance)}%"></span>
   </div>
-}
-
-// What the first tunnel teaches, by how many meters have been flown.
-table lesson_at(distance: Int) -> Str? {
-  0..=27   => "You're the gold ring. Tighten it with → or by dragging right, and fly through the puffs."
-  28..=49  => "Keep your whole ring inside a hoop's beam. Use ↑ ↓ or drag."
-  50..=69  => "Each threading slings you on, and tops up your steam."
-  70..=94  => "A signal wants your top in one beam and your bottom in the other. Widen with ← or drag left."
-  95..=119 => "Caught in a leapfrog? Keep tightening to break free."
-  else     => none
-}
-
-pub view Lesson() {
-  live lesson = lesson_at(game.readings.distance.to_int_clamped())
-
-  if game.course == :primrose and @lesson is some(lesson) { <p class="lesson">{lesson}</p> }
-}
-
-pub view Notices() {
-  <div class="notices">
-    <div role="status">
-      if game.readings.latest_arrival is some(arrival) {
-        <p
-          class={if arrival.verdict() == :cleared { "cleared" } else { "missed" }}
-          key={arrival.tick}
-        >
-          "{arrival.gate.kind.label} {arrival.verdict().words()}"
-        </p>
-      }
-    </div>
-    if game.readings.advice is some(advice) { <p class="advice">{advice}</p> }
-  </div>
-}
-
-pub view Countdown() {
-  if game.countdown > 0 {
-    <p class="countdown" key={game.countdown}>"{game.countdown}"</p>
-  }
 }

@@ -36,6 +36,7 @@ test "stars are kept, even if the page is reloaded just after the line" {
   tab = start_race()
   tab.resize(390, 400)
   hold(tab, "right", 30500ms)
+  expect tab.is_visible("First out!")
   tab.reload()
   expect tab.count(css("[aria-selected=true] .earned")) == 2
 }

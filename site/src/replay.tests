@@ -13,7 +13,7 @@ test "the finish replays the race from its start, slowly, and stops at its end" 
   set_time_limit(3m)
   tab = finish_race(["right"])
   expect position(tab) < 60 and tab.is_visible("Pause the replay")
-  expect tab.texts(css(".tally")) == ["0"]
+  expect tab.texts(css(".tally")) == ["0"] and tab.is_visible("Slow-motion replay")
 
   // Moving the slider stops the replay. A second of it is then 30 ticks, or 15 at a quarter speed.
   tab.type("Replay position", "840")

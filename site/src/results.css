@@ -1,5 +1,5 @@
 .results { display: grid; align-content: space-between; gap: 0.4rem }
-h2 { margin: 0; font-size: clamp(1.15rem, 4vmin, 1.75rem); color: var(--gold) }
+h2 { margin: 0; font: 700 clamp(1.3rem, 4vmin, 1.8rem) / 1.2 var(--font-heading); color: var(--gold) }
 p { margin: 0 }
 strong { color: var(--cleared) }
 

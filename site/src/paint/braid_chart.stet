@@ -5,6 +5,7 @@ import ../rules/race { Race }
 import ./brush { Pen, disc, line }
 import ./gates { Aspect }
 import ./rings { player_color }
+import ./trails { strand_color }
 
 const margin = 9.0
 const background = "#17141a"
@@ -32,8 +33,8 @@ pub fn paint(canvas: HTMLCanvasElement, race: Race) {
   }
 
   thickness = (axes.pixels_per_place * 0.3).clamp(1.0, 2.5)
-  for i, strand in strands.puffs {
-    paint_strand(pen, axes, strand, thickness, "hsl({185 + i % 3 * 38} 40% {74 - i % 3 * 5}%)")
+  for born, strand in strands.puffs {
+    paint_strand(pen, axes, strand, thickness, strand_color(born).css(0.8))
   }
 
   paint_strand(pen, axes, strands.player, thickness + 1.5, player_color.css())

@@ -29,8 +29,9 @@ pub fn Stamps.new(course: Course) -> Stamps {
   }
 }
 
-// The player's ring is at the share `across` of the picture's width.
-pub data Shot { across: F64, strand_ticks: Int }
+// The player's ring is at the share `across` of the picture's width. A dimmed wall sets off the
+// strands.
+pub data Shot { across: F64, strand_ticks: Int, is_dimmed: Bool = false }
 
 // Paints the race as it was at a moment.
 pub fn paint(canvas: HTMLCanvasElement, stamps: Stamps, race: Race, moment: F64, shot: Shot) {
@@ -40,6 +41,10 @@ pub fn paint(canvas: HTMLCanvasElement, stamps: Stamps, race: Race, moment: F64,
   brush.look_through(pen, camera)
 
   tunnel.paint_wall(pen, camera, stamps.bay)
+  if shot.is_dimmed {
+    brush.box(pen, camera.left, camera.bottom(), camera.width, camera.height, "#08071080")
+  }
+
   daylight.paint(pen, camera, race.course)
   tunnel.paint_track(pen, camera)
   in_view = gates_in_view(camera, race, frame)

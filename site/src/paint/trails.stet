@@ -1,11 +1,12 @@
 // What the rings leave in the air: a strand from each rim, and sparks from each threading.
 import browser
 import math { tau }
+import ../rules/course { puff_number }
 import ../rules/film { Film }
 import ../rules/procession { Procession, Threading }
 import ../rules/ring { Ring, draft, tick_seconds }
-import ./brush { Color, Pen, scatter }
-import ./rings { Half, player_color, puff_color }
+import ./brush { Color, Pen, rgb, scatter }
+import ./rings { Half, player_color }
 
 const ticks_per_point = 3
 const spark_ticks = 45.0
@@ -14,18 +15,20 @@ const spark_ticks = 45.0
 pub fn paint_strands(pen: Pen, film: Film, moment: F64, length: Int) {
   frame = film.at(moment)
   for puff in frame.puffs {
-    paint_strand(
-      pen,
-      wake(film, moment, length, past => past.puff_born(puff.born)),
-      puff_color,
-      0.04,
-    )
+    path = wake(film, moment, length, past => past.puff_born(puff.born))
+    paint_strand(pen, path, strand_color(puff.born), 0.06)
   }
 
-  paint_strand(pen, wake(film, moment, length, past => past.player), player_color, 0.07)
+  paint_strand(pen, wake(film, moment, length, past => past.player), player_color, 0.09)
 }
 
-// One ring's past, newest first. It hangs in the air, so it has drifted on with the draft.
+// Puffs take turns at these colors, so that the strands of a braid can be told apart.
+pub fn strand_color(born: Int) -> Color {
+  colors = [rgb(140, 225, 225), rgb(150, 175, 255), rgb(220, 160, 240)]
+  colors[puff_number(born).floor_mod(colors.size)]
+}
+
+// One ring's past, newest first.
 fn wake(film: Film, moment: F64, length: Int, ring_in: fn(Procession) -> Ring?) -> List<Ring> {
   frame = film.at(moment)
   var path: List<Ring> = [ring_in(frame) else return []]
@@ -39,13 +42,14 @@ fn wake(film: Film, moment: F64, length: Int, ring_in: fn(Procession) -> Ring?) 
   path
 }
 
-fn drift_since(tick: Int, moment: F64) -> F64 { draft * (moment - F64(tick)) * tick_seconds }
+// What's left in the air drifts a little slower than the draft, which draws the braid out.
+fn drift_since(tick: Int, moment: F64) -> F64 { 0.8 * draft * (moment - F64(tick)) * tick_seconds }
 
 fn paint_strand(pen: Pen, path: [Ring], color: Color, width: F64) {
   newest = path.first() else return
   oldest = path[path.size - 1]
   fading = pen.create_linear_gradient(newest.x, 0, oldest.x, 0)
-  fading.add_color_stop(0, color.css(0.7 * rings.opacity_of(newest)))
+  fading.add_color_stop(0, color.css(0.85 * rings.opacity_of(newest)))
   fading.add_color_stop(1, color.css(0.0))
   pen.stroke_style = fading
   pen.line_width = width
@@ -61,7 +65,7 @@ pub fn paint_sparks(pen: Pen, film: Film, moment: F64, threading: Threading) {
   if not 0.0 <= age < 1.0 { return }
 
   player = film.frames[threading.tick].player
-  x = player.x + drift_since(threading.tick, moment) * 1.5
+  x = player.x + drift_since(threading.tick, moment) * 2.0
   spread = age * (2.0 - age)
   for half in Half.all {
     rings.trace_half(pen, x, player.y, player.radius + 0.3 + 1.8 * spread, half)

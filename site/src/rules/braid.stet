@@ -13,7 +13,8 @@ const arrival_ticks = 45.0
 // A strand's points are a tick and a place.
 pub type Strand = List<(Int, F64)>
 
-pub data Braid { player: Strand, puffs: List<Strand> }
+// Each puff's strand is found by the tick on which it was born.
+pub data Braid { player: Strand, puffs: Map<Int, Strand> }
 
 pub fn Braid.of(film: Film) -> Braid {
   var player = List<(Int, F64)>(), puffs = Map<Int, Strand>()
@@ -25,12 +26,12 @@ pub fn Braid.of(film: Film) -> Braid {
     }
   }
 
-  Braid { player, puffs: puffs.values() }
+  Braid { player, puffs }
 }
 
 pub fn Braid.last_place(self) -> F64 {
   var last = 0.0
-  for strand in @puffs + [@player] {
+  for strand in @puffs.values() + [@player] {
     for (_, place) in strand { last = max(last, place) }
   }
 

@@ -7,3 +7,5 @@ test "each tunnel's gates are in order, well apart, and inside it" {
     last_x = gate.x
   }
 }
+
+expect [-170, 0, 70, 330, 500].map(puff_number) == [-1, 0, 1, 2, 3]
