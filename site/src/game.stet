@@ -12,6 +12,7 @@ import ./rules/ring { ticks_per_second }
 pub type Phase = menu | racing | paused | replay
 
 const ticks_per_count = 40.0
+const approach_ticks = 75
 
 // The pilot's race is joined this far in, when it's among the puffs and nearing the engine.
 const demo_start = 960.0
@@ -85,12 +86,13 @@ fn run_race(ticks: F64) {
 
   // The score is saved at the line, since the player may leave while the rings run out.
   if was_racing and @race.ending is not none { @is_new_best = records.enter(@race) }
-  if @race.is_played_out() { start_replay() }
+  if @race.is_played_out() { replay_approach_to(0) }
 }
 
-fn start_replay() {
+// Plays the replay from a little before this tick.
+pub fn replay_approach_to(target: Int) {
   @phase = :replay
-  @moment = 0.0
+  @moment = F64(max(target - approach_ticks, 0))
   @is_replaying = true
 }
 

@@ -1,6 +1,7 @@
 // How a race went, and what to do next.
 import icons { Icon }
 import ./game
+import ./report { Report }
 import ./rules/course { Course }
 import ./rules/race { Ending }
 import ./rules/readings { time_of }
@@ -16,6 +17,7 @@ fn headline(ending: Ending) -> Text {
 }
 
 pub view Results(ending: Ending) {
+  var shows_report = false
   live next_course = Course.all.get(Int(game.course) + 1)
 
   <section class="results" aria-label="Result">
@@ -35,8 +37,10 @@ pub view Results(ending: Ending) {
       if ending.outcome != :faded and @next_course is some(next) {
         <button on.click={game.start(next)}>"Next tunnel"</button>
       }
+      <button on.click={@shows_report = true}>"Gate report"</button>
       <button class="ghost" on.click={game.show_menu(game.course)}>"Menu"</button>
     </div>
+    if @shows_report { <Report on.close={@shows_report = false}/> }
   </section>
 }
 

@@ -1,0 +1,1 @@
+.report { width: 56rem; max-width: calc(100vw - 1.5rem) }
