@@ -34,6 +34,8 @@ main {
   color: var(--gold);
 }
 
+.bar-buttons { display: flex }
+
 .stage {
   position: relative;
   flex: 1;

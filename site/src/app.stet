@@ -10,17 +10,19 @@ import ./menu { ControlsGuide, Menu }
 import ./notices { Notices }
 import ./replay { ReplayControls }
 import ./results { Results }
+import ./speaker
 import ./stage { Stage }
 
-type Action = pause | restart
+type Action = pause | restart | toggle_sound
 
 const pause_command = Command { id: Action.pause, label: "Pause", keys: "escape" }
 const restart_command = Command { id: Action.restart, label: "Start again", keys: "r" }
+const sound_command = Command { id: Action.toggle_sound, label: "Sound on or off", keys: "m" }
 
 live commands: List<Command<Action>> = match game.phase {
   :menu => []
-  :racing => [pause_command, restart_command]
-  :paused | :replay => [restart_command]
+  :racing => [pause_command, restart_command, sound_command]
+  :paused | :replay => [restart_command, sound_command]
 }
 
 var listener = shortcuts.Listener()
@@ -30,6 +32,7 @@ fn press_key(event: KeyEvent) {
   match @listener.press(event, @commands) else return {
     :pause => game.pause()
     :restart => game.start(game.course)
+    :toggle_sound => speaker.toggle()
   }
 }
 
@@ -57,6 +60,22 @@ view TopBar() {
   <header class="top-bar">
     <h1 class="wide-only">{game.course.title}</h1>
     <dashboard.Gauges/>
+    <Buttons/>
+  </header>
+  <dashboard.Route/>
+}
+
+view Buttons() {
+  <div class="bar-buttons">
+    <button
+      class="ghost icon"
+      aria-label={if speaker.is_on { "Mute" } else { "Unmute" }}
+      data-tip="Sound"
+      data-tip-keys="M"
+      on.click={speaker.toggle()}
+    >
+      <Icon name={if speaker.is_on { icons.volume_2 } else { icons.volume_x }}/>
+    </button>
     <button
       class="ghost icon"
       aria-label="Pause"
@@ -67,15 +86,14 @@ view TopBar() {
     >
       <Icon name={icons.pause}/>
     </button>
-  </header>
-  <dashboard.Route/>
+  </div>
 }
 
 view PauseDialog() {
   <dialog.Dialog aria-label="Paused" on.close={game.resume()} on.keydown={press_key(event)}>
     <h2>"Held at the signal"</h2>
     <ControlsGuide/>
-    <shortcuts.Sheet commands={[pause_command, restart_command]}/>
+    <shortcuts.Sheet commands={[pause_command, restart_command, sound_command]}/>
     <footer class="row">
       <button on.click={game.show_menu(game.course)}>"Menu"</button>
       <button on.click={game.start(game.course)}>"Start again"</button>

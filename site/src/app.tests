@@ -43,3 +43,13 @@ test "R starts the race again" {
   wait(200ms)
   expect tab.texts(css(".countdown")) == ["3"] and shows_ring(tab, 2.5, 4.5)
 }
+
+test "M turns the sound off, and it stays off after a reload" {
+  tab = start_race()
+  expect tab.is_visible("Mute")
+  tab.press("m")
+  tab.reload()
+  tab.click("Fly")
+  tab.click("Unmute")
+  expect tab.is_visible("Mute")
+}

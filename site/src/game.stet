@@ -2,16 +2,18 @@
 import ./controls
 import ./records
 import ./rules/course { Course }
+import ./rules/cues { cues_on }
 import ./rules/film { Pace }
 import ./rules/pilot
 import ./rules/race { Race }
 import ./rules/readings { Readings }
 import ./rules/ring { ticks_per_second }
+import ./speaker
 
 // Behind the menu, the pilot flies the chosen tunnel.
 pub type Phase = menu | racing | paused | replay
 
-const ticks_per_count = 40.0
+const ticks_per_count = 40
 const approach_ticks = 75
 
 // The pilot's race is joined this far in, when it's among the puffs and nearing the engine.
@@ -32,7 +34,7 @@ pub live course = @race.course
 pub live tick = @moment.to_int_clamped(0, max(@race.ending?.tick else @race.now.tick, 0))
 pub live readings = Readings.of(@race, @tick)
 
-pub live countdown = (-@moment / ticks_per_count).ceil().to_int_clamped(0, 3)
+pub live countdown = (-@moment / F64(ticks_per_count)).ceil().to_int_clamped(0, 3)
 
 pub fn show_menu(course: Course) {
   @phase = :menu
@@ -43,7 +45,9 @@ pub fn show_menu(course: Course) {
 pub fn start(course: Course) {
   @phase = :racing
   @race = Race(course)
-  @moment = -3.0 * ticks_per_count
+  @moment = F64(-3 * ticks_per_count)
+  speaker.wake()
+  speaker.play(:count)
 }
 
 // A key that's let go in a dialog or in another window is never reported, so this lets go of all.
@@ -81,12 +85,28 @@ fn run_demo(ticks: F64) {
 
 fn run_race(ticks: F64) {
   was_racing = @race.ending is none
-  @moment += ticks
-  while F64(@race.now.tick) < @moment { @race.advance(controls.steering_for(@race.now.player)) }
+  while F64(@race.now.tick) < @moment + ticks {
+    @race.advance(controls.steering_for(@race.now.player))
+  }
+
+  play_on_to(@moment + ticks)
 
   // The score is saved at the line, since the player may leave while the rings run out.
   if was_racing and @race.ending is not none { @is_new_best = records.enter(@race) }
   if @race.is_played_out() { replay_approach_to(0) }
+}
+
+// Moves on to a later moment, and sounds whatever happens on the way.
+fn play_on_to(later: F64) {
+  for passed in @moment.floor().to_int_clamped() + 1..=later.floor().to_int_clamped() {
+    if passed >= 0 {
+      for cue in cues_on(@race, passed) { speaker.play(cue) }
+    } else if passed % ticks_per_count == 0 {
+      speaker.play(:count)
+    }
+  }
+
+  @moment = later
 }
 
 // Plays the replay from a little before this tick.
@@ -99,7 +119,7 @@ pub fn replay_approach_to(target: Int) {
 fn run_replay(ticks: F64) {
   if not @is_replaying { return }
   end = F64(@race.film.last_tick())
-  @moment = min(@moment + ticks * @pace.rate, end)
+  play_on_to(min(@moment + ticks * @pace.rate, end))
   @is_replaying = @moment < end
 }
 

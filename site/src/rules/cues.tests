@@ -1,0 +1,11 @@
+import ./steering { Steering }
+
+test "each threading and each gate is heard once, between two whistles" {
+  var race = Race(:primrose)
+  while not race.is_played_out() { race.advance(Steering { widen: -1.0 }) }
+
+  heard = race.film.frames.flat_map(frame => cues_on(race, frame.tick))
+  expect heard.count(cue => cue is :threading(_)) == race.threadings.size
+  expect heard.filter(cue => cue is :whistle | :cleared | :missed | :sigh)
+    == [:whistle, :cleared, :missed, :missed, :missed, :whistle]
+}
