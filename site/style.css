@@ -54,8 +54,10 @@ main {
 .star.earned { color: var(--gold) }
 .star.earned svg { fill: currentColor }
 
-@keyframes land {
-  from { opacity: 0; scale: 1.25 }
+@media (prefers-reduced-motion: no-preference) {
+  @keyframes land {
+    from { opacity: 0; scale: 1.25 }
+  }
 }
 
 .deck {

@@ -21,7 +21,7 @@ test "behind the menu, the pilot flies out to the open sky" {
   tab = open_game()
   wait(300ms)
   expect tab.color_at(css(".tunnel"), 990.0, 10.0).b < 40
-  wait(14s)
+  wait(9s)
   expect tab.color_at(css(".tunnel"), 990.0, 10.0).b > 180
 }
 

@@ -16,8 +16,8 @@ pub type Phase = menu | racing | paused | replay
 const ticks_per_count = 40
 const approach_ticks = 75
 
-// The pilot's race is joined this far in, when it's among the puffs and nearing the engine.
-const demo_start = 960.0
+// The pilot's race is joined this far in, when it's in sight of the engine.
+const demo_start = 1260.0
 
 pub var phase = Phase.menu
 pub var race = Race(:primrose)

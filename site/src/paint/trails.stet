@@ -42,8 +42,8 @@ fn wake(film: Film, moment: F64, length: Int, ring_in: fn(Procession) -> Ring?) 
   path
 }
 
-// What's left in the air drifts a little slower than the draft, which draws the braid out.
-fn drift_since(tick: Int, moment: F64) -> F64 { 0.8 * draft * (moment - F64(tick)) * tick_seconds }
+// What's left in the air drifts slower than the draft, which draws the braid out.
+fn drift_since(tick: Int, moment: F64) -> F64 { 0.6 * draft * (moment - F64(tick)) * tick_seconds }
 
 fn paint_strand(pen: Pen, path: [Ring], color: Color, width: F64) {
   newest = path.first() else return
@@ -65,7 +65,7 @@ pub fn paint_sparks(pen: Pen, film: Film, moment: F64, threading: Threading) {
   if not 0.0 <= age < 1.0 { return }
 
   player = film.frames[threading.tick].player
-  x = player.x + drift_since(threading.tick, moment) * 2.0
+  x = player.x + drift_since(threading.tick, moment) * 2.5
   spread = age * (2.0 - age)
   for half in Half.all {
     rings.trace_half(pen, x, player.y, player.radius + 0.3 + 1.8 * spread, half)

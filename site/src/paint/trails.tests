@@ -13,5 +13,5 @@ test "a strand runs back to its puff's birth, and has drifted with the air" {
   }
 
   path = wake(film, 8.0, 50, past => past.puff_born(1))
-  expect path.map(past => (past.x.round_to(2), past.y)) == [(8.0, 8.0), (6.08, 6.0), (3.2, 3.0)]
+  expect path.map(past => (past.x.round_to(2), past.y)) == [(8.0, 8.0), (6.06, 6.0), (3.15, 3.0)]
 }
