@@ -60,6 +60,8 @@ main {
   }
 }
 
+dl.shortcuts { margin-top: 1rem }
+
 .deck {
   display: grid;
   grid-template-columns: minmax(0, 25rem) minmax(16rem, 1fr);

@@ -65,13 +65,12 @@ view TopBar() {
   <dashboard.Route/>
 }
 
+// These have no tooltips, since one that's open would take the Escape that should pause the race.
 view Buttons() {
   <div class="bar-buttons">
     <button
       class="ghost icon"
       aria-label={if speaker.is_on { "Mute" } else { "Unmute" }}
-      data-tip="Sound"
-      data-tip-keys="M"
       on.click={speaker.toggle()}
     >
       <Icon name={if speaker.is_on { icons.volume_2 } else { icons.volume_x }}/>
@@ -79,8 +78,6 @@ view Buttons() {
     <button
       class="ghost icon"
       aria-label="Pause"
-      data-tip="Pause"
-      data-tip-keys="Esc"
       disabled={game.phase == :replay}
       on.click={game.pause()}
     >
@@ -91,7 +88,7 @@ view Buttons() {
 
 view PauseDialog() {
   <dialog.Dialog aria-label="Paused" on.close={game.resume()} on.keydown={press_key(event)}>
-    <h2>"Held at the signal"</h2>
+    <h2>"Paused"</h2>
     <ControlsGuide/>
     <shortcuts.Sheet commands={[pause_command, restart_command, sound_command]}/>
     <footer class="row">

@@ -53,3 +53,27 @@ test "M turns the sound off, and it stays off after a reload" {
   tab.click("Unmute")
   expect tab.is_visible("Mute")
 }
+
+test "Escape pauses again after a pause that the button began" {
+  tab = start_race()
+  tab.click("Pause")
+  tab.press("enter")
+  wait(600ms)
+  tab.press("escape")
+  expect tab.is_visible("Carry on")
+  tab.press("r")
+  expect tab.texts(css(".countdown")) == ["3"] and not tab.is_visible("Carry on")
+}
+
+test "the menu and the race fit a small phone" {
+  tab = open_game()
+  tab.resize(320, 568)
+  expect not tab.overflows_horizontally(css("main, .title-card"))
+  tab.click("Fly")
+  expect not tab.overflows_horizontally(css("main, .gauges"))
+}
+
+test "nothing breaks when the page is used at random" {
+  set_time_limit(3m)
+  open_game().run_random_steps(40)
+}

@@ -52,3 +52,9 @@ progress { width: clamp(2rem, 8vw, 7rem) }
   border-radius: 50%;
   box-shadow: 0 0 10px #ffc85799;
 }
+
+@media (width < 26rem) {
+  .gauges > div, .gauges > .steam { flex: auto }
+  dt { font-size: 0.6rem; letter-spacing: 0 }
+  progress { width: 1.2rem }
+}

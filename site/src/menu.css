@@ -57,4 +57,5 @@ p { margin: 0 }
 @media (height < 30rem) {
   .title-card { padding: 0.5rem 9rem 0.5rem 1.5rem }
   .fly { height: 2.4rem }
+  h1 span { display: inline; font-size: 1.6em }
 }

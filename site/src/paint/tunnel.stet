@@ -3,7 +3,7 @@ import browser
 import math { pi }
 import ../rules/course { Course }
 import ../rules/ring { roof }
-import ./brush { Pen, box, disc, glow, line, polygon, rgb, scatter }
+import ./brush { Pen, box, glow, line, polygon, rgb, scatter }
 import ./camera { Camera }
 import ./scenery { scenery_of }
 

@@ -1,4 +1,5 @@
 import ./pilot
+import ./ring { Ring }
 
 fn flown(course: Course, steer: fn(Race) -> Steering) -> Race {
   var race = Race(course)
@@ -80,4 +81,34 @@ test "a race counts just the threadings that a look back over its frames finds" 
   }
 
   expect race.threadings.map(threading => (threading.tick, threading.puff)) == found
+}
+
+test "in a race, an unsteered ring and every puff go just where the air carries them" {
+  frames = flown(each(Course.all), _ => Steering {}).film.frames
+  for tick in 1..frames.size {
+    (before, after) = (frames[tick - 1], frames[tick])
+    air = before.air()
+    expect after.tick == tick
+    expect after.player == Ring { ..before.player.carried_by(air), steam: after.player.steam }
+    for puff in before.puffs {
+      carried = puff.ring.carried_by(air)
+      expect after.puff_born(puff.born) == if carried.has_faded() { none } else { some(carried) }
+    }
+  }
+}
+
+test "threading a puff slings a ring along faster than it could go alone" {
+  race = flown(:primrose, pilot.steer)
+  frame = race.film.frames[race.threadings[1].tick]
+  alone = frame.player.carried_by([frame.player]).x - frame.player.x
+  threading = frame.player.carried_by(frame.air()).x - frame.player.x
+  expect threading > alone * 1.2
+}
+
+test "a gate is judged on the first tick that the ring reaches it, as the ring is then" {
+  race = flown(each(Course.all), pilot.steer)
+  for arrival in race.arrivals {
+    expect arrival.ring == Outline.of(race.film.frames[arrival.tick].player)
+    expect Outline.of(race.film.frames[arrival.tick - 1].player).x < arrival.gate.x
+  }
 }
