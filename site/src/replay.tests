@@ -29,6 +29,10 @@ test "the finish replays the race from its start, slowly, and stops at its end" 
 
   tab.press_in("Replay position", "end")
   end = position(tab)
+  (route, marker) = (tab.bounding_box(css(".route")), tab.bounding_box(css(".route .player")))
+  expect (marker.x + marker.width / 2.0).is_near(route.x + route.width, 1.0)
+  expect tab.is_visible("2 m behind")
+
   tab.type("Replay position", "{end - 5}")
   tab.click("Play the replay")
   wait(1s)

@@ -1,5 +1,5 @@
 import test_tabs { css, role }
-import ./playing { finish_race }
+import ./playing { finish_race, open_game }
 import ./rules/race { Race }
 import ./rules/steering { Steering }
 
@@ -35,4 +35,16 @@ test "a ring that stays under the puffs fades, and earns nothing" {
   expect tab.is_focused("Fly again") and not tab.is_visible("Next tunnel")
   tab.click("Menu")
   expect tab.is_visible("Fly") and tab.count(css(".earned")) == 0
+}
+
+test "a faster run with fewer stars leaves the best run as it was" {
+  set_time_limit(3m)
+  earlier = open_game()
+  earlier.store(:local, "bests", `{"scores":{"primrose":{"stars":3,"ticks":1800}}}`)
+  earlier.close()
+
+  tab = finish_race(["right"])
+  expect tab.texts(css(".totals")) == ["16 threadings · 1 of 4 gates"]
+  tab.click("Menu")
+  expect tab.texts(css(".facts")) == ["200 m · 4 gates · best run 30.00 s"]
 }

@@ -87,7 +87,10 @@ pub proof fn counts_only_whole_passages(places: [Place], tick: Int, role: Role) 
     == ((has_entered(places, tick, :behind, role) and places[tick] == :apart(:ahead))
       or (has_entered(places, tick, :ahead, role) and places[tick] == :apart(:behind)))
 
+  // The ring may have overtaken the other.
   underway_means_entered(places, tick, :behind, role)
+
+  // Or it may have been overtaken.
   underway_means_entered(places, tick, :ahead, role)
 }
 

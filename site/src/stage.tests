@@ -1,0 +1,27 @@
+import test_tabs { BrowserTab, css, wait }
+import ./playing { pixels_per_meter, start_race }
+
+with test_tabs
+
+// The heights at which a blue beam lights the red wall, just behind the player's ring. A beam dims
+// with distance, so look from within a few meters of its gate.
+fn lit_heights(tab: BrowserTab, heights: [F64]) -> List<F64> {
+  heights.filter(y => {
+    tab.color_at(css(".tunnel"), 280.0, (7.9 - y) * pixels_per_meter(tab)).b > 60
+  })
+}
+
+test "the beams are drawn just where the gates want the ring" {
+  set_time_limit(3m)
+  tab = start_race()
+  tab.key_down("down")
+
+  // The first hoop reaches 1.4 m to each side of 3.5 m.
+  wait(10400ms)
+  expect lit_heights(tab, [2.0, 2.2, 3.5, 4.8, 5.0]) == [2.2, 3.5, 4.8]
+
+  // The first signal's beams are from 1.15 m to 2.4 m to each side of 3.5 m.
+  wait(13100ms)
+  heights = [1.0, 1.2, 2.25, 2.45, 4.55, 4.75, 5.8, 6.0]
+  expect lit_heights(tab, heights) == [1.2, 2.25, 4.75, 5.8]
+}
