@@ -70,3 +70,13 @@ test "a key that's let go during a pause isn't still held afterward" {
   wait(500ms)
   expect shows_ring(tab, 2.5, 4.5)
 }
+
+test "a key that was held when the tab was left isn't still held afterward" {
+  tab = start_race()
+  tab.key_down("up")
+  tab.hide()
+  tab.show()
+  tab.click("Carry on")
+  wait(500ms)
+  expect shows_ring(tab, 2.5, 4.5)
+}

@@ -52,3 +52,14 @@ test "the clock stands still in a pause" {
   expect tab.texts(css(".gauges dd")) == before
   expect before[5] is "0.98 s" | "1.00 s"
 }
+
+test "the route marks each gate at its distance" {
+  tab = open_game()
+  tab.click("Fly")
+  route = tab.bounding_box(css(".route"))
+  distances = tab.bounding_boxes(css(".route .gate")).map(mark => {
+    ((mark.x + mark.width / 2.0 - route.x) / route.width * 200.0).round()
+  })
+
+  expect distances == [50.0, 95.0, 135.0, 175.0]
+}

@@ -1,5 +1,6 @@
 import test_tabs { BrowserTab, css, wait }
-import ./playing { pixels_per_meter, start_race }
+import ./playing { open_game, pixels_per_meter, start_race }
+import ./rules/procession { Procession }
 
 with test_tabs
 
@@ -24,4 +25,19 @@ test "the beams are drawn just where the gates want the ring" {
   wait(13100ms)
   heights = [1.0, 1.2, 2.25, 2.45, 4.55, 4.75, 5.8, 6.0]
   expect lit_heights(tab, heights) == [1.2, 2.25, 4.75, 5.8]
+}
+
+test "a puff is drawn where it is, and as large as it is" {
+  puff = Procession.at_start(:primrose).puffs[0].ring
+  tab = open_game()
+  tab.click("Fly")
+  wait(300ms)
+
+  meter = pixels_per_meter(tab)
+  heights = [puff.bottom() - 0.5, puff.bottom(), puff.y, puff.top(), puff.top() + 0.5]
+  is_steam = heights.map(y => {
+    tab.color_at(css(".tunnel"), 300.0 + puff.x * meter, (7.9 - y) * meter).b > 80
+  })
+
+  expect is_steam == [false, true, false, true, false]
 }
