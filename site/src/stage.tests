@@ -36,7 +36,7 @@ test "a puff is drawn where it is, and as large as it is" {
   meter = pixels_per_meter(tab)
   heights = [puff.bottom() - 0.5, puff.bottom(), puff.y, puff.top(), puff.top() + 0.5]
   is_steam = heights.map(y => {
-    tab.color_at(css(".tunnel"), 300.0 + puff.x * meter, (7.9 - y) * meter).b > 80
+    tab.color_at(css(".tunnel"), 300.0 + puff.x * meter, (7.9 - y) * meter).b > 150
   })
 
   expect is_steam == [false, true, false, true, false]

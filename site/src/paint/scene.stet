@@ -51,7 +51,10 @@ pub fn paint(canvas: HTMLCanvasElement, stamps: Stamps, race: Race, moment: F64,
   for (gate, aspect) in in_view { gates.paint_back(pen, gate, aspect) }
   train.paint(pen, camera, race.course, moment)
   paint_rising_puff(pen, stamps, frame.tick, moment)
-  trails.paint_strands(pen, race.film, moment, shot.strand_ticks)
+  if moment > 0.0 {
+    trails.paint_strands(pen, race.film, moment, shot.strand_ticks)
+  }
+
   paint_rings(pen, camera, stamps, frame, moment)
   for (gate, aspect) in in_view { gates.paint_front(pen, gate, aspect) }
   for threading in race.threadings { trails.paint_sparks(pen, race.film, moment, threading) }
