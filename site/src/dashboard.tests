@@ -43,6 +43,15 @@ test "a hoop that's missed for its position says so" {
   expect tab.texts(role(:status)) == ["Hoop missed on position: too low"]
 }
 
+test "a hoop that's missed for both its size and its position says so" {
+  tab = start_race()
+  tab.key_down("left")
+  hold(tab, "up", 16s)
+  expect tab.texts(role(:status)) == ["Hoop missed on size and position: too wide, too high"]
+  expect (tab.count(css(".notices .cleared")), tab.count(css(".notices .missed"))) == (0, 1)
+  expect (tab.count(css(".gate.cleared")), tab.count(css(".gate.missed"))) == (0, 1)
+}
+
 test "the clock stands still in a pause" {
   tab = start_race()
   wait(1s)

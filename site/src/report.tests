@@ -23,3 +23,29 @@ test "the report gives the cause of every miss, and can replay one" with test_ta
   wait(3500ms)
   expect tab.texts(css(".notices p")) == ["Hoop missed on position: too low"]
 }
+
+// The ring is 4.8 m across and 3.5 m up all the way. The gates' centers are at 3.5, 3.5, 4.6 and
+// 3.3 m. The last miss spills the last of the steam, so that verdict comes on the race's last tick.
+test "each line of the report has its own gate's figures, verdict and replay" with test_tabs {
+  set_time_limit(3m)
+  tab = finish_race(["left"])
+  tab.click("Gate report")
+  expect tab.texts(css("tbody tr")) == [
+    "Hoop 1 up to 2.80 m 4.80 m, centered missed on size: too wide Watch",
+    "Signal 2 2.30 to 4.80 m 4.80 m, centered cleared Watch",
+    "Hoop 3 up to 2.60 m 4.80 m, 110 cm below center missed on size and position: too wide, too low Watch",
+    "Signal 4 2.00 to 4.20 m 4.80 m, 20 cm above center missed on size: too wide Watch",
+  ]
+  expect tab.texts(css("tbody .success")) == ["cleared"] and tab.count(css("tbody .danger")) == 3
+
+  for (name, notice) in [
+    ("Signal 2", "Signal cleared"),
+    ("Hoop 3", "Hoop missed on size and position: too wide, too low"),
+    ("Signal 4", "Signal missed on size: too wide"),
+  ] {
+    tab.click("Watch {name}")
+    wait(3s)
+    expect tab.texts(css(".notices p")) == [notice]
+    tab.click("Gate report")
+  }
+}
