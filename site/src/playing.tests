@@ -23,15 +23,20 @@ pub fn hold(tab: BrowserTab, key: Str, time: Duration) {
   tab.key_up(key)
 }
 
-// Flies the first tunnel to its replay with some keys held. A small window makes that quicker.
+// Flies the first tunnel to its replay with some keys held.
 pub fn finish_race(keys: [Str]) -> BrowserTab {
   tab = start_race()
+  fly_to_replay(tab, keys)
+  tab
+}
+
+// Holds some keys for the rest of a race. A small window makes that quicker.
+pub fn fly_to_replay(tab: BrowserTab, keys: [Str]) {
   tab.resize(320, 240)
   for key in keys { tab.key_down(key) }
   expect becomes_true(1m, () => tab.count(css(".deck")) == 1)
   for key in keys { tab.key_up(key) }
   tab.resize(1000, 610)
-  tab
 }
 
 // The canvas covers 12.2 m from top to bottom.

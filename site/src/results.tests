@@ -1,5 +1,5 @@
-import test_tabs { css, role }
-import ./playing { finish_race, open_game }
+import test_tabs { css, role, wait }
+import ./playing { finish_race, fly_to_replay, hold, open_game, start_race }
 import ./rules/race { Race }
 import ./rules/steering { Steering }
 
@@ -47,4 +47,17 @@ test "a faster run with fewer stars leaves the best run as it was" {
   expect tab.texts(css(".totals")) == ["16 threadings · 1 of 4 gates"]
   tab.click("Menu")
   expect tab.texts(css(".facts")) == ["200 m · 4 gates · best run 30.00 s"]
+}
+
+test "a puff that goes through the player's ring counts on the gauge and in the result" {
+  set_time_limit(3m)
+  tab = start_race()
+  hold(tab, "right", 3s)
+  tab.key_down("left")
+  wait(400ms)
+  expect tab.texts(css(".tally")) == ["1"]
+  wait(600ms)
+  expect tab.texts(css(".tally")) == ["2"]
+  fly_to_replay(tab, [])
+  expect tab.texts(css(".totals")) == ["2 threadings · 0 of 4 gates"]
 }

@@ -1,5 +1,6 @@
 import ./pilot
 import ./ring { Ring }
+import ./threading { Role }
 
 fn flown(course: Course, steer: fn(Race) -> Steering) -> Race {
   var race = Race(course)
@@ -46,41 +47,61 @@ fn pushed(race: Race, pushes: [(Push, Push)]) -> Steering {
 }
 
 // Looks back through the frames, to see if the player has just come wholly through this puff, or
-// it through the player.
-fn has_just_threaded(frames: [Procession], born: Int) -> Bool {
-  var exit_lead = 0
+// it through the player. If so, it returns the player's role.
+fn role_just_played(frames: [Procession], born: Int) -> Role? {
+  var exit_lead = 0, role: Role? = none
   for i, frame in reverse frames {
-    puff = frame.puffs.first_where(other => other.born == born) else return false
+    puff = try frame.puffs.first_where(other => other.born == born)
     (mine, its) = (Outline.of(frame.player), Outline.of(puff.ring))
     lead = mine.x - its.x
     if i == frames.size - 1 {
-      if lead.abs() <= 24 { return false }
+      if lead.abs() <= 24 { return none }
       exit_lead = lead
     } else if lead.abs() > 24 {
-      return lead * exit_lead < 0
+      if lead * exit_lead > 0 { return none }
+      return role else panic("a ring went past another too fast to be seen beside it")
     } else if (mine.y - its.y).abs() + 24 > (mine.radius - its.radius).abs() {
-      return false
+      return none
+    } else {
+      role = if mine.radius < its.radius { :inner } else { :outer }
     }
   }
 
-  false
+  none
 }
 
-// This would also notice a ring that went through too fast to be seen inside.
+fn looked_back(frames: [Procession]) -> List<Threading> {
+  var found = List<Threading>()
+  for tick, frame in frames {
+    for puff in frame.puffs {
+      role = role_just_played(frames[..tick + 1], puff.born) else continue
+      found.push(Threading { tick, puff: puff.born, role })
+    }
+  }
+
+  found
+}
+
 test "a race counts just the threadings that a look back over its frames finds" (
   course: Course,
   pushes: List<(Push, Push)>,
 ) {
   race = flown(course, so_far => pushed(so_far, pushes))
-  frames = race.film.frames
-  var found = List<(Int, Int)>()
-  for i, frame in frames {
-    for puff in frame.puffs {
-      if has_just_threaded(frames[..i + 1], puff.born) { found.push((frame.tick, puff.born)) }
-    }
-  }
+  expect race.threadings == looked_back(race.film.frames)
+}
 
-  expect race.threadings.map(threading => (threading.tick, threading.puff)) == found
+// Random steering seldom lets a puff through, so this shoots the first one and then opens up.
+test "a puff that comes back through the player's ring is a threading too, and adds steam" {
+  race =
+    flown(:primrose, so_far => Steering { widen: if so_far.now.tick < 180 { -1.0 } else { 1.0 } })
+  frames = race.film.frames
+  first = frames[0].puffs[0].born
+  expect race.threadings.map(found => (found.puff, found.role))
+    == [(first, :inner), (first, :outer)]
+  expect race.threadings == looked_back(frames)
+
+  tick = race.threadings[1].tick
+  expect frames[tick - 1].player.steam < 0.9 and frames[tick].player.steam == 1.0
 }
 
 test "in a race, an unsteered ring and every puff go just where the air carries them" {

@@ -19,6 +19,15 @@ pub data Readings {
 }
 
 pub fn Readings.of(race: Race, tick: Int) -> Readings {
+  // Every threading so far is on the gauge, whichever ring went through the other.
+  claim result.threadings == race.threadings.count(threading => threading.tick <= tick)
+  claim result.gates_cleared
+    == race.arrivals.count(arrival => arrival.tick <= tick and arrival.verdict() == :cleared)
+
+  // Whatever a verdict is, it's up for three seconds, unless a later one takes its place.
+  claim result.latest_arrival
+    == race.arrivals.last_where(arrival => 0 <= tick - arrival.tick < 3 * ticks_per_second)
+
   player = race.film.frames[tick].player
   arrivals = race.arrivals_by(tick)
   step = player.x - race.film.frames[max(tick - 1, 0)].player.x
