@@ -15,6 +15,10 @@ pub table Course | title: Str      | length: F64 | engine_speed: F64 | weave: F6
 }
 
 pub fn Course.gates(self) -> [Gate] {
+  claim every later, gate in result {
+    every earlier in 0..later { result[earlier].x < gate.x }
+  }
+
   match self {
     :primrose => primrose_gates
     :kilsby => kilsby_gates
@@ -62,6 +66,13 @@ const woodhead_gates = [
   hoop(278, 560, 90),
   signal(314, 380, 150, 220),
 ]
+
+// A ring that's in daylight has reached every gate.
+pub proof fn gates_are_inside(course: Course, ring: Ring) {
+  claim if ring.x >= course.length {
+    every gate in course.gates() { gate.is_reached_by(ring) }
+  }
+}
 
 // A gate's distance is in meters, and the rest in centimeters.
 fn hoop(distance: Int, y: Int, opening: Int) -> Gate {

@@ -1,5 +1,6 @@
 // Hoops and signal posts, and why a ring misses one.
-import ./outline { Centimeters, Outline, Radius, tightest }
+import ./outline { Centimeters, Outline, Radius, rounded, tightest }
+import ./ring { Ring }
 
 // A ring has to fit inside a hoop. A signal post throws two beams, and a ring needs its top in one
 // and its bottom in the other.
@@ -38,6 +39,8 @@ pub table Verdict.position_fault(self) -> PositionFault? {
   :wrong_position(fault) or :both_wrong(_, fault) => fault
   _ => none
 }
+
+pub spec fn Gate.is_reached_by(self, ring: Ring) -> Bool { rounded(ring).x >= @x }
 
 // What the player sees: whether a ring's top and bottom are inside the hoop, or in the two beams.
 spec fn fits(gate: Gate, y: Int, radius: Int) -> Bool {

@@ -14,7 +14,18 @@ pub const rim = 12
 
 pub data Outline { x: Centimeters, y: Centimeters, radius: Radius }
 
+// What claims say in place of `Outline.of`, since this can't panic.
+pub spec fn rounded(ring: Ring) -> Outline {
+  Outline { x: nearest(ring.x), y: nearest(ring.y), radius: max(nearest(ring.radius), tightest) }
+}
+
+spec fn nearest(length: F64) -> Centimeters {
+  (length * 100.0).round().to_int_clamped(-farthest, farthest)
+}
+
 pub fn Outline.of(ring: Ring) -> Outline {
+  claim result == rounded(ring)
+
   Outline { x: centimeters(ring.x), y: centimeters(ring.y), radius: centimeters(ring.radius) }
 }
 

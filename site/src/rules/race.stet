@@ -1,8 +1,8 @@
 // One run through a tunnel, a tick at a time.
-import ./course { Course }
+import ./course { Course, gates_are_inside }
 import ./film { Film }
 import ./gate { Gate, Verdict }
-import ./outline { Outline }
+import ./outline { Outline, rounded }
 import ./procession { Procession, Threading }
 import ./steering { Steering }
 
@@ -19,6 +19,14 @@ pub data Arrival { tick: Int, gate: Gate, ring: Outline }
 
 pub fn Arrival.verdict(self) -> Verdict { @gate.judge(@ring) }
 
+// Whether this is the first tick on which the ring was at the gate, and the ring as it was then.
+spec fn Arrival.is_shown_in(self, frames: [Procession]) -> Bool {
+  0 <= @tick < frames.size
+    and @ring == rounded(frames[@tick].player)
+    and @ring.x >= @gate.x
+    and every earlier in 0..@tick { not @gate.is_reached_by(frames[earlier].player) }
+}
+
 pub type Outcome = beat_engine | followed_engine | faded
 pub data Ending { tick: Int, outcome: Outcome }
 
@@ -30,11 +38,26 @@ pub type Race {
   pub readonly threadings: List<Threading> = [],
   pub readonly arrivals: List<Arrival> = [],
 }
-  // Each gate is judged once, in order, and only when the ring has reached it.
+  // The film has a frame for each tick, up to this one.
+  claim @now.tick == @film.last_tick() and identical(@film.frames[@now.tick], @now)
+  // Each gate is judged once, in order, as the ring was when it first got there.
   claim @arrivals.size <= @course.gates().size
   claim every i, arrival in @arrivals {
-    arrival.gate == @course.gates()[i] and arrival.ring.x >= arrival.gate.x
+    arrival.gate == @course.gates()[i] and arrival.is_shown_in(@film.frames)
   }
+  // No gate that the ring got to while it was racing is left without a verdict.
+  claim 0 <= @last_raced_tick() <= @now.tick
+  claim every i in @arrivals.size..@course.gates().size {
+    every tick in 0..=@last_raced_tick() {
+      not @course.gates()[i].is_reached_by(@film.frames[tick].player)
+    }
+  }
+  // A ring that reaches daylight has had a verdict at every gate.
+  claim if @ending is some(ending) and ending.outcome != :faded {
+    @arrivals.size == @course.gates().size
+  }
+
+spec fn Race.last_raced_tick(self) -> Int { @ending?.tick else @now.tick }
 
 pub fn Race.new(course: Course) -> Race {
   now = Procession.at_start(course)
@@ -69,43 +92,40 @@ pub fn Race.advance(edit self, steering: Steering) {
   @now.drift()
   @now.renew_puffs(@course)
   if is_racing {
-    @count_threadings()
-    @judge_gate()
-    @ending = @ending_now()
+    @threadings.append(thread_puffs(edit @now))
+    judge_gates(@course, edit @now, edit @arrivals)
+    @ending = ending_at(@course, @now)
+    proof gates_are_inside(@course, @now.player)
   }
 
   @film.add(@now)
 }
 
-fn Race.ending_now(self) -> Ending? {
-  outcome: Outcome = if @now.player.x >= @course.length {
-    if @course.chimney_x(F64(@now.tick)) < @course.length { :beat_engine } else { :followed_engine }
-  } else if @now.player.has_faded() {
+fn ending_at(course: Course, now: Procession) -> Ending? {
+  outcome: Outcome = if now.player.x >= course.length {
+    if course.chimney_x(F64(now.tick)) < course.length { :beat_engine } else { :followed_engine }
+  } else if now.player.has_faded() {
     :faded
   } else {
     return none
   }
 
-  Ending { tick: @now.tick, outcome }
+  Ending { tick: now.tick, outcome }
 }
 
-fn Race.count_threadings(edit self) {
-  threadings = @now.follow_passages()
-  @now.player.steam = min(@now.player.steam + threading_steam * F64(threadings.size), 1.0)
-  @threadings.append(threadings)
+// Returns the threadings that this tick completes, and gives the player's ring their steam.
+fn thread_puffs(edit now: Procession) -> List<Threading> {
+  threadings = now.follow_passages()
+  now.player.steam = min(now.player.steam + threading_steam * F64(threadings.size), 1.0)
+  threadings
 }
 
-fn Race.judge_gate(edit self) {
-  claim if old @next_gate() is some(due) and Outline.of(old @now.player).x >= due.x {
-    @arrivals.last()?.ring == Outline.of(old @now.player)
-      and @arrivals.size == old @arrivals.size + 1
+// Judges every gate that the ring has got to, so that none is skipped however fast it's going.
+fn judge_gates(course: Course, edit now: Procession, edit arrivals: List<Arrival>) {
+  ring = Outline.of(now.player)
+  while course.gates().get(arrivals.size) is some(gate) and gate.x <= ring.x {
+    arrival = Arrival { tick: now.tick, gate, ring }
+    if arrival.verdict() != :cleared { now.player.steam *= kept_after_miss }
+    arrivals.push(arrival)
   }
-
-  gate = @next_gate() else return
-  ring = Outline.of(@now.player)
-  if ring.x < gate.x { return }
-
-  arrival = Arrival { tick: @now.tick, gate, ring }
-  if arrival.verdict() != :cleared { @now.player.steam *= kept_after_miss }
-  @arrivals.push(arrival)
 }

@@ -133,3 +133,16 @@ test "a gate is judged on the first tick that the ring reaches it, as the ring i
     expect Outline.of(race.film.frames[arrival.tick - 1].player).x < arrival.gate.x
   }
 }
+
+test "a ring that passed two gates in one tick would be judged at both, and spill steam at a miss" {
+  var now = Procession {
+    tick: 7,
+    player: Ring { x: 95.0, y: 3.5, radius: 1.0, steam: 1.0 },
+    puffs: [],
+  }
+
+  var arrivals = List<Arrival>()
+  judge_gates(:primrose, edit now, edit arrivals)
+  expect arrivals.map(arrival => arrival.verdict()) == [:cleared, :wrong_size(:too_tight)]
+  expect now.player.steam == 0.75
+}
