@@ -4,6 +4,7 @@ import ./film { Film }
 import ./gate { Gate, Verdict }
 import ./outline { Outline, rounded }
 import ./procession { Procession, Threading }
+import ./ring { Ring }
 import ./steering { Steering }
 
 // The steam that the player's ring scoops up in a threading.
@@ -56,8 +57,26 @@ pub type Race {
   claim if @ending is some(ending) and ending.outcome != :faded {
     @arrivals.size == @course.gates().size
   }
+  // A race ends on the first tick when the ring is out or has faded.
+  claim every tick in 0..=@last_raced_tick() {
+    (@ending?.tick == tick) == (@is_ring_out(tick) or @film.frames[tick].player.has_faded())
+  }
+  // A ring that's out hasn't faded, and it beats the engine only if the chimney is still inside.
+  claim if @ending is some(ending) {
+    (ending.outcome != :faded) == @is_ring_out(ending.tick)
+      and (ending.outcome == :beat_engine)
+        == (@is_ring_out(ending.tick) and @is_chimney_inside(ending.tick))
+  }
 
-spec fn Race.last_raced_tick(self) -> Int { @ending?.tick else @now.tick }
+pub spec fn Race.is_ring_out(self, tick: Int) -> Bool {
+  @film.frames.get(tick) is some(frame) and frame.player.x >= @course.length
+}
+
+pub spec fn Race.is_chimney_inside(self, tick: Int) -> Bool {
+  @course.chimney_x(F64(tick)) < @course.length
+}
+
+pub spec fn Race.last_raced_tick(self) -> Int { @ending?.tick else @now.tick }
 
 pub fn Race.new(course: Course) -> Race {
   now = Procession.at_start(course)
@@ -122,6 +141,25 @@ fn thread_puffs(edit now: Procession) -> List<Threading> {
 
 // Judges every gate that the ring has got to, so that none is skipped however fast it's going.
 fn judge_gates(course: Course, edit now: Procession, edit arrivals: List<Arrival>) {
+  proved require arrivals.size <= course.gates().size
+  claim old arrivals.size <= arrivals.size <= course.gates().size
+  claim every i, arrival in arrivals {
+    if i < old arrivals.size {
+      arrival == (old arrivals)[i]
+    } else {
+      arrival == Arrival { tick: now.tick, gate: course.gates()[i], ring: rounded(now.player) }
+        and arrival.gate.is_reached_by(now.player)
+    }
+  }
+
+  claim if course.gates().get(arrivals.size) is some(next) { not next.is_reached_by(now.player) }
+
+  // A gate moves no ring.
+  claim identical(now, Procession {
+    ..old now,
+    player: Ring { ..old now.player, steam: now.player.steam },
+  })
+
   ring = Outline.of(now.player)
   while course.gates().get(arrivals.size) is some(gate) and gate.x <= ring.x {
     arrival = Arrival { tick: now.tick, gate, ring }

@@ -146,3 +146,16 @@ test "a ring that passed two gates in one tick would be judged at both, and spil
   expect arrivals.map(arrival => arrival.verdict()) == [:cleared, :wrong_size(:too_tight)]
   expect now.player.steam == 0.75
 }
+
+// The chimney has 156 m to go at 5.2 m/s, which takes just 30 seconds.
+test "the engine wins a dead heat, and daylight counts even on the last of the steam" {
+  (tick, x, steam, outcome) = each(
+    (1799, 200.0, 1.0, some(Outcome.beat_engine)),
+    (1800, 200.0, 1.0, some(Outcome.followed_engine)),
+    (1799, 200.0, 0.1, some(Outcome.beat_engine)),
+    (1799, 199.99, 0.149, some(Outcome.faded)),
+    (1799, 199.99, 0.15, none),
+  )
+  now = Procession { tick, player: Ring { x, y: 3.5, radius: 1.0, steam }, puffs: [] }
+  expect ending_at(:primrose, now)?.outcome == outcome
+}

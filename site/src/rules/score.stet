@@ -10,6 +10,16 @@ pub table Goal | label: Str {
 
 // A ring that fades in the tunnel earns nothing.
 pub fn Goal.is_met_by(self, race: Race) -> Bool {
+  spec is_out = race.is_ring_out(race.last_raced_tick())
+  claim result
+    == (is_out and match self {
+      :escape => true
+      :clear_gates => every i, gate in race.course.gates() {
+        race.arrivals.get(i) is some(arrival) and gate.judge(arrival.ring) == :cleared
+      }
+      :beat_engine => race.is_chimney_inside(race.last_raced_tick())
+    })
+
   outcome = race.ending?.outcome else return false
   if outcome == :faded { return false }
 
@@ -26,6 +36,12 @@ pub data Score { stars: Stars, ticks: Int }
 pub Score is Json
 
 pub fn Score.of(race: Race) -> Score? {
+  claim (result is not none) == race.is_ring_out(race.last_raced_tick())
+  claim if result is some(score) {
+    score.stars == Goal.all.count(goal => goal.is_met_by(race))
+      and score.ticks == race.last_raced_tick()
+  }
+
   stars = try Stars.of(Goal.all.count(goal => goal.is_met_by(race)))
   Score { stars, ticks: try race.ending?.tick }
 }

@@ -17,6 +17,15 @@ test "a star is earned for each goal that's met" {
   expect goals_met(_ => Steering {}) == ([], 0)
 }
 
+test "one missed gate costs the star for clearing them all" {
+  var race = Race(:primrose)
+  while race.arrivals.size < 3 { race.advance(pilot.steer(race)) }
+  while race.ending is none { race.advance(Steering { widen: -1.0 }) }
+
+  expect race.gates_cleared() == 3
+  expect Goal.all.filter(goal => goal.is_met_by(race)) == [:escape, :beat_engine]
+}
+
 test "a ring that dawdles after the last gate loses to the engine" {
   met = goals_met(race => if race.next_gate() is none {
     Steering { widen: 1.0, climb: 1.0 }
