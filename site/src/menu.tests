@@ -1,5 +1,5 @@
 import test_tabs { BrowserTab, css, role, wait }
-import ./playing { hold, open_game, start_race }
+import ./playing { fly_to_replay, hold, open_game, start_race }
 
 with test_tabs
 
@@ -39,4 +39,32 @@ test "stars are kept, even if the page is reloaded just after the line" {
   expect tab.is_visible("First out!")
   tab.reload()
   expect tab.count(css("[aria-selected=true] .earned")) == 2
+}
+
+test "runs in two tabs at once are each saved for their own tunnel" {
+  set_time_limit(3m)
+  (first, second) = (open_game(), open_game())
+  for (tab, title) in [(first, "Kilsby"), (second, "Severn")] {
+    choose(tab, title)
+    tab.click("Fly")
+    tab.resize(320, 240)
+    tab.key_down("right")
+  }
+
+  fly_to_replay(second, [])
+  expect first.texts(css(".results h2")) == ["First out, in 38.60 s!"]
+  expect second.texts(css(".results h2")) == ["Out after the engine, in 46.63 s"]
+
+  second.reload()
+  for (title, stars, facts) in [
+    ("Primrose Hill", 0, "200 m · 4 gates"),
+    ("Kilsby", 2, "250 m · 6 gates · best run 38.60 s"),
+    ("Severn", 1, "290 m · 8 gates · best run 46.63 s"),
+    ("Woodhead", 0, "340 m · 10 gates"),
+  ] {
+    choose(second, title)
+    expect second.texts(css(".facts")) == [facts]
+    expect second.count(css("[aria-selected=true] .earned")) == stars
+    expect second.count(css(".earned")) == 3
+  }
 }

@@ -6,13 +6,9 @@ import ./rules/score { Bests, Score }
 
 live bests = storage.slot("bests", Bests {})
 
-pub fn best_in(course: Course) -> Score? { @bests.value.scores.get(course.name) }
+pub fn best_in(course: Course) -> Score? { @bests.value.best_in(course) }
 
-// Saves a finished race's score, and returns whether it's a new best.
+// Saves a finished race's score, if it has one, and returns whether it's a new best.
 pub fn enter(race: Race) -> Bool {
-  score = Score.of(race) else return false
-  is_best = score.beats(best_in(race.course))
-  course = race.course
-  @bests.change(it => it.offer(course.name, score))
-  is_best
+  Score.of(race) is not none and @bests.change(it => it.enter(race))
 }

@@ -1,5 +1,6 @@
 // The stars that a race earns, and which of two races was the better.
 import json { Json }
+import ./course { Course }
 import ./race { Race }
 
 pub table Goal | label: Str {
@@ -56,13 +57,31 @@ pub fn Score.beats(self, best: Score?) -> Bool {
 pub data Bests { scores: Map<Text, Score> = Map() }
 pub Bests is Json
 
-pub fn Bests.offer(edit self, tunnel: Str, score: Score) {
-  // No race ever costs the player a star that they've earned, in this tunnel or another.
-  claim every name, before in old @scores {
-    @scores.get(name) is some(after) and after.stars >= before.stars and not before.beats(after)
+pub fn Bests.best_in(self, course: Course) -> Score? { @scores.get(course.name) }
+
+// Keeps a race's score if it's a new best, and returns whether it is.
+pub fn Bests.enter(edit self, race: Race) -> Bool {
+  claim result == (Score.of(race) is some(score) and score.beats(old @best_in(race.course)))
+
+  // A run counts in the tunnel where it was flown, and in no other.
+  claim every course: Course {
+    @best_in(course)
+      == if result and course == race.course { Score.of(race) } else { (old self).best_in(course) }
   }
 
-  claim not score.beats(@scores.get(tunnel))
+  // No race ever costs the player a star that they've earned, in this tunnel or another. A best
+  // time only gets slower in return for more stars.
+  claim every name, before in old @scores {
+    @scores.get(name) is some(after)
+      and after.stars >= before.stars
+      and not before.beats(after)
+      and (after.ticks <= before.ticks or after.stars > before.stars)
+  }
 
-  if score.beats(@scores.get(tunnel)) { @scores[tunnel] = score }
+  claim if Score.of(race) is some(score) { not score.beats(@best_in(race.course)) }
+
+  score = Score.of(race) else return false
+  is_best = score.beats(@best_in(race.course))
+  if is_best { @scores[race.course.name] = score }
+  is_best
 }

@@ -41,3 +41,20 @@ test "more stars beat a faster time, and a tie beats nothing" {
   expect each(Score { stars: 3, ticks: 2500 }, Score { stars: 2, ticks: 1799 }).beats(best)
   expect not each(Score { stars: 1, ticks: 100 }, best).beats(best)
 }
+
+// These names are in players' browsers, so a tunnel that's renamed would lose its record.
+test "a run is saved under its own tunnel's name" {
+  (course, name) = each(
+    (Course.primrose, "primrose"),
+    (Course.kilsby, "kilsby"),
+    (Course.severn, "severn"),
+    (Course.woodhead, "woodhead"),
+  )
+  var race = Race(course), bests = Bests {}
+  while race.ending is none { race.advance(pilot.steer(race)) }
+
+  expect bests.enter(race)
+  expect not bests.enter(race)
+  expect bests.scores.size == 1
+    and bests.scores.get(name) == Score { stars: 3, ticks: race.now.tick }
+}
