@@ -31,6 +31,8 @@ pub fn Procession.at_start(course: Course) -> Procession {
 
 pub fn Procession.air(self) -> List<Ring> { [@player] + @puffs.map(puff => puff.ring) }
 
+pub spec fn Procession.puff_rings(self) -> [Ring] { @puffs.map(puff => puff.ring) }
+
 pub fn Procession.puff_born(self, born: Int) -> Ring? {
   @puffs.first_where(puff => puff.born == born)?.ring
 }
@@ -48,8 +50,27 @@ pub fn Procession.drift(edit self) {
   @puffs = @puffs.map(puff => Puff { ..puff, ring: puff.ring.carried_by(air) })
 }
 
+pub spec fn unfaded(rings: [Ring]) -> [Ring] { rings.filter(ring => not ring.has_faded()) }
+
+// The ring that the engine blows on this tick, if there is one.
+pub spec fn Procession.newborn(self, course: Course) -> [Ring] {
+  if is_puff_due(@tick) { [course.puff(@tick)] } else { [] }
+}
+
+proof fn unfaded_puffs(puffs: [Puff]) {
+  claim identical(
+    puffs.filter(puff => not puff.ring.has_faded()).map(puff => puff.ring),
+    unfaded(puffs.map(puff => puff.ring)),
+  )
+
+  if puffs.size > 0 { unfaded_puffs(puffs[..puffs.size - 1]) }
+}
+
 // Drops the puffs that have faded, and adds the engine's next if it's due.
 pub fn Procession.renew_puffs(edit self, course: Course) {
+  claim identical(@puff_rings(), unfaded(old @puff_rings()) + @newborn(course))
+
+  proof unfaded_puffs(@puffs)
   @puffs.retain(puff => not puff.ring.has_faded())
   if is_puff_due(@tick) { @puffs.push(Puff { born: @tick, ring: course.puff(@tick) }) }
 }
@@ -57,6 +78,8 @@ pub fn Procession.renew_puffs(edit self, course: Course) {
 // Brings each puff's passage up to date, and returns the threadings that this completes.
 pub fn Procession.follow_passages(edit self) -> List<Threading> {
   claim result == (old @puffs).filter_map(puff => puff.threading_by(old @player, old @tick))
+
+  claim identical(@puff_rings(), old @puff_rings())
 
   // Nothing is left to be counted a second time.
   claim every puff in @puffs { puff.threading_by(@player, @tick) is none }

@@ -3,7 +3,7 @@ import ./course { Course, gates_are_inside }
 import ./film { Film }
 import ./gate { Gate, Verdict }
 import ./outline { Outline, rounded }
-import ./procession { Procession, Threading }
+import ./procession { Procession, Threading, unfaded }
 import ./ring { Ring }
 import ./steering { Steering }
 
@@ -101,6 +101,24 @@ pub fn Race.gates_cleared(self) -> Size {
 pub fn Race.advance(edit self, steering: Steering) {
   claim identical(@film.frames, old @film.frames + [@now])
 
+  // Once the player has steered, one air with every ring in it carries them all, and nothing else
+  // moves any. Only a threading or a gate does more to the player's steam.
+  spec steered = if old @ending is none {
+    steering.applied_to(old @now.player)
+  } else {
+    old @now.player
+  }
+
+  spec air = [steered] + (old @now).puff_rings()
+  claim identical(@now.player, Ring { ..steered.carried_by(air), steam: @now.player.steam })
+  claim identical(
+    @now.puff_rings(),
+    unfaded((old @now).puff_rings().map(ring => ring.carried_by(air))) + @now.newborn(@course),
+  )
+  claim if (@threadings.size, @arrivals.size) == old (@threadings.size, @arrivals.size) {
+    identical(@now.player, steered.carried_by(air))
+  }
+
   // The rings drift on after the end, but nothing more counts.
   claim if old @ending is not none {
     identical((@ending, @threadings, @arrivals), old (@ending, @threadings, @arrivals))
@@ -135,7 +153,10 @@ fn ending_at(course: Course, now: Procession) -> Ending? {
 // Returns the threadings that this tick completes, and gives the player's ring their steam.
 fn thread_puffs(edit now: Procession) -> List<Threading> {
   threadings = now.follow_passages()
-  now.player.steam = min(now.player.steam + threading_steam * F64(threadings.size), 1.0)
+  if not threadings.is_empty() {
+    now.player.steam = min(now.player.steam + threading_steam * F64(threadings.size), 1.0)
+  }
+
   threadings
 }
 
@@ -154,7 +175,8 @@ fn judge_gates(course: Course, edit now: Procession, edit arrivals: List<Arrival
 
   claim if course.gates().get(arrivals.size) is some(next) { not next.is_reached_by(now.player) }
 
-  // A gate moves no ring.
+  // A gate moves no ring, and can only spill the player's steam.
+  claim if arrivals.size == old arrivals.size { identical(now, old now) }
   claim identical(now, Procession {
     ..old now,
     player: Ring { ..old now.player, steam: now.player.steam },

@@ -65,11 +65,27 @@ pub fn Ring.confined(self) -> Ring {
   Ring { ..self, radius, y: min(max(@y, radius), roof - radius) }
 }
 
+// The draft, and one pull from each ring. A ring's place in the list gives it no more or less say.
+spec fn total_motion(air: [Ring], target: Ring) -> Motion {
+  last = air.last() else return Motion { x: draft }
+  total_motion(air[..air.size - 1], target) + pull(last, target)
+}
+
 // This ring one tick later. `air` is every ring in the tunnel, including this one.
 pub fn Ring.carried_by(self, air: [Ring]) -> Ring {
-  var motion = Motion { x: draft }
-  for source in air { motion += pull(source, self) }
+  claim identical(result, @moved_by(total_motion(air, self)))
 
+  var motion = Motion { x: draft }
+  for i, source in air {
+    invariant identical(motion, total_motion(air[..i], self))
+
+    motion += pull(source, self)
+  }
+
+  @moved_by(motion)
+}
+
+fn Ring.moved_by(self, motion: Motion) -> Ring {
   Ring {
     x: @x + motion.x * tick_seconds,
     y: @y + motion.y * tick_seconds,

@@ -1,13 +1,13 @@
-type Percent = Int where 0 <= it <= 100
+pub type Percent = Int where 0 <= it <= 100
 
 // A ring anywhere in ten meters of tunnel, of any size and strength.
-data Sample { along: Percent, up: Percent, size: Percent, steam: Percent }
+pub data Sample { along: Percent, up: Percent, size: Percent, steam: Percent }
 
 fn between(low: F64, high: F64, percent: Percent) -> F64 {
   low + (high - low) * F64(percent) / 100.0
 }
 
-fn Sample.ring(self) -> Ring {
+pub fn Sample.ring(self) -> Ring {
   Ring {
     x: between(0.0, 10.0, @along),
     y: between(0.0, roof, @up),
@@ -51,6 +51,17 @@ test "two rings that are left alone take turns passing through each other" {
 test "whatever impulse one ring gives another, it loses itself" (first: Sample, second: Sample) {
   (a, b) = (first.ring(), second.ring())
   expect (a.steam * pull(b, a).radius + b.steam * pull(a, b).radius).abs() < 1e-9
+}
+
+// Only the player's ring ever has more than half its steam, so a law could tell it by that.
+test "a ring pulls in proportion to its steam, and is pulled regardless of it" (
+  first: Sample,
+  second: Sample,
+) {
+  (source, target) = (first.ring(), second.ring())
+  full = pull(Ring { ..source, steam: 1.0 }, Ring { ..target, steam: 1.0 })
+  error = pull(source, target) - full * source.steam
+  expect error.x.abs() + error.y.abs() + error.radius.abs() < 1e-9
 }
 
 test "every ring fades slowly, and stays in the tunnel" (samples: List<Sample>) {

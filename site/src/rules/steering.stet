@@ -12,6 +12,9 @@ pub data Steering { widen: F64 = 0.0, climb: F64 = 0.0 }
 pub data Aim { y: F64, radius: F64 }
 
 pub fn Steering.applied_to(self, ring: Ring) -> Ring {
+  // Only the air drives a ring along the tunnel.
+  claim identical((result.x, result.steam), (ring.x, ring.steam))
+
   radius = ring.radius + @widen.clamp(-1.0, 1.0) * widening_speed * tick_seconds
   y = ring.y + @climb.clamp(-1.0, 1.0) * climbing_speed * tick_seconds
   Ring { ..ring, radius, y }.confined()
