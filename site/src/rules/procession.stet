@@ -1,8 +1,8 @@
 // The player's ring and the engine's, as they are on one tick.
 import ./course { Course, is_puff_due }
-import ./outline { Outline }
+import ./outline { Outline, rounded }
 import ./ring { Ring, roof, ticks_per_second }
-import ./threading { Passage, Role }
+import ./threading { Passage, Place, Role }
 
 // One of the engine's rings. No two are born on the same tick, so that's how each is known.
 // `passage` is how far the player's ring has got with threading it.
@@ -17,10 +17,16 @@ pub data Threading { tick: Int, puff: Int, role: Role }
 const lead_in_ticks: Int = 21 * ticks_per_second
 
 pub fn Procession.at_start(course: Course) -> Procession {
+  claim result.tick == 0 and result.tells_puffs_apart()
+  claim every puff in result.puffs { puff.passage == :spoiled }
+
   // The player's ring isn't blown yet. A ring with no steam pulls on nothing.
   unblown = Ring { x: 0.0, y: roof / 2.0, radius: 1.0, steam: 0.0 }
   var procession = Procession { tick: -lead_in_ticks - 1, player: unblown, puffs: [] }
   while procession.tick < 0 {
+    invariant procession.tick <= 0 and procession.tells_puffs_apart()
+    invariant every puff in procession.puffs { puff.passage == :spoiled }
+
     procession.drift()
     procession.renew_puffs(course)
   }
@@ -43,6 +49,12 @@ pub fn Procession.drift(edit self) {
   spec everyone = [old @player] + (old @puffs).map(puff => puff.ring)
   claim identical(@air(), everyone.map(ring => ring.carried_by(old @air())))
   claim identical(old @air(), everyone)
+
+  // Each puff is still the one that it was.
+  claim @tick == old @tick + 1 and @puffs.size == old @puffs.size
+  claim every i, puff in @puffs {
+    (puff.born, puff.passage) == ((old @puffs)[i].born, (old @puffs)[i].passage)
+  }
 
   air = @air()
   @tick += 1
@@ -69,6 +81,9 @@ proof fn unfaded_puffs(puffs: [Puff]) {
 // Drops the puffs that have faded, and adds the engine's next if it's due.
 pub fn Procession.renew_puffs(edit self, course: Course) {
   claim identical(@puff_rings(), unfaded(old @puff_rings()) + @newborn(course))
+  claim if old @tells_puffs_apart() and every puff in old @puffs { puff.born < @tick } {
+    @carries_on_from(old self)
+  }
 
   proof unfaded_puffs(@puffs)
   @puffs.retain(puff => not puff.ring.has_faded())
@@ -81,6 +96,8 @@ pub fn Procession.follow_passages(edit self) -> List<Threading> {
 
   claim identical(@puff_rings(), old @puff_rings())
 
+  claim if old @tells_puffs_apart() { @has_followed(old self, result) }
+
   // Nothing is left to be counted a second time.
   claim every puff in @puffs { puff.threading_by(@player, @tick) is none }
 
@@ -89,7 +106,7 @@ pub fn Procession.follow_passages(edit self) -> List<Threading> {
   threadings
 }
 
-fn Puff.place_of(self, player: Ring) -> threading.Place {
+fn Puff.place_of(self, player: Ring) -> Place {
   threading.place_of(Outline.of(player), Outline.of(@ring))
 }
 
@@ -99,4 +116,42 @@ fn Puff.threading_by(self, player: Ring, tick: Int) -> Threading? {
 
 fn Puff.followed_by(self, player: Ring) -> Puff {
   Puff { ..self, passage: threading.next(@passage, @place_of(player)) }
+}
+
+// Whether no puff can be taken for another, or for one that's still to be born.
+pub spec fn Procession.tells_puffs_apart(self) -> Bool {
+  @puffs.all_distinct(puff => puff.born) and every puff in @puffs { puff.born <= @tick }
+}
+
+// Where the player's ring is beside a puff. One that's unborn or gone can't be gone into or out of.
+pub spec fn Procession.place_beside(self, born: Int) -> Place {
+  puff = @puffs.first_where(other => other.born == born) else return :abreast
+  threading.place_of(rounded(@player), rounded(puff.ring))
+}
+
+pub spec fn Procession.passage_through(self, born: Int) -> Passage {
+  @puffs.first_where(puff => puff.born == born)?.passage else :spoiled
+}
+
+// Whether the puffs that are left have kept their passages, and a new one has taken over nobody's.
+pub spec fn Procession.carries_on_from(self, before: Procession) -> Bool {
+  @tells_puffs_apart()
+    and every puff in @puffs { puff.passage == before.passage_through(puff.born) }
+}
+
+// Whether every passage has been taken on from `before` to where the rings are now, and `found` has
+// each one that this completes, once.
+pub spec fn Procession.has_followed(self, before: Procession, found: [Threading]) -> Bool {
+  @tells_puffs_apart()
+    and @puffs.map(puff => puff.born) == before.puffs.map(puff => puff.born)
+    and found.all_distinct(one => one.puff)
+    and every born: Int {
+      @passage_through(born) == threading.next(before.passage_through(born), @place_beside(born))
+    }
+    and every one: Threading {
+      found.has(one)
+        == (one.tick == @tick
+          and threading.completed(before.passage_through(one.puff), @place_beside(one.puff))
+            == one.role)
+    }
 }

@@ -6,6 +6,7 @@ import ./outline { Outline, rounded }
 import ./procession { Procession, Threading, unfaded }
 import ./ring { Ring }
 import ./steering { Steering }
+import ./tally { is_tally_of, is_up_to_date, tally_goes_on }
 
 // The steam that the player's ring scoops up in a threading.
 const threading_steam = 0.15
@@ -57,6 +58,11 @@ pub type Race {
   claim if @ending is some(ending) and ending.outcome != :faded {
     @arrivals.size == @course.gates().size
   }
+  // The threadings are just the whole passages that the film shows up to the end, once each.
+  claim is_tally_of(@threadings, @film.frames[..@last_raced_tick() + 1])
+  claim if @ending is none {
+    @now.tells_puffs_apart() and is_up_to_date(@now, @film.frames)
+  }
   // A race ends on the first tick when the ring is out or has faded.
   claim every tick in 0..=@last_raced_tick() {
     (@ending?.tick == tick) == (@is_ring_out(tick) or @film.frames[tick].player.has_faded())
@@ -79,8 +85,11 @@ pub spec fn Race.is_chimney_inside(self, tick: Int) -> Bool {
 pub spec fn Race.last_raced_tick(self) -> Int { @ending?.tick else @now.tick }
 
 pub fn Race.new(course: Course) -> Race {
-  now = Procession.at_start(course)
-  Race { course, now, film: Film(now) }
+  var now = Procession.at_start(course)
+  spec unfollowed = now
+  threadings = now.follow_passages()
+  proof tally_goes_on([], [], unfollowed, unfollowed, now, threadings)
+  Race { course, now, film: Film(now), threadings }
 }
 
 // Whether the race has ended, and the rings have had time to sail out into the open.
@@ -129,10 +138,14 @@ pub fn Race.advance(edit self, steering: Steering) {
   @now.drift()
   @now.renew_puffs(@course)
   if is_racing {
-    @threadings.append(thread_puffs(edit @now))
+    spec moved = @now
+    prove moved.carries_on_from(old @now)
+    found = thread_puffs(edit @now)
     judge_gates(@course, edit @now, edit @arrivals)
     @ending = ending_at(@course, @now)
     proof gates_are_inside(@course, @now.player)
+    proof tally_goes_on(@film.frames, @threadings, old @now, moved, @now, found)
+    @threadings.append(found)
   }
 
   @film.add(@now)

@@ -53,12 +53,17 @@ pub table completed(passage: Passage, place: Place) -> Role? {
 }
 
 // The passage of two rings that have been in the first `count` of these places, one on each tick.
-spec fn passage_after(places: [Place], count: Int) -> Passage {
+pub spec fn passage_after(places: [Place], count: Int) -> Passage {
   if 0 < count <= places.size {
     next(passage_after(places, count - 1), places[count - 1])
   } else {
     :spoiled
   }
+}
+
+pub proof fn passage_ignores_what_follows(places: [Place], later: Place, count: Int) {
+  require 0 <= count <= places.size
+  claim passage_after(places + [later], count) == passage_after(places, count)
 }
 
 // Whether the ring came in from the `entry` side, and then stayed nested until just before `end`.
@@ -79,13 +84,20 @@ proof fn underway_means_entered(places: [Place], end: Int, entry: Side, role: Ro
   if end > 0 { underway_means_entered(places, end - 1, entry, role) }
 }
 
-// However two rings move, a threading counts on just those ticks when one comes out of the other,
-// having gone in on the far side and stayed within its hole all the way.
+// Whether one ring comes out of the other on this tick, having gone in on the far side and stayed
+// within its hole all the way.
+pub spec fn is_whole_passage(places: [Place], tick: Int, role: Role) -> Bool {
+  require 0 <= tick < places.size
+
+  (has_entered(places, tick, :behind, role) and places[tick] == :apart(:ahead))
+    or (has_entered(places, tick, :ahead, role) and places[tick] == :apart(:behind))
+}
+
+// However two rings move, a threading counts on just those ticks.
 pub proof fn counts_only_whole_passages(places: [Place], tick: Int, role: Role) {
   require 0 <= tick < places.size
   claim (completed(passage_after(places, tick), places[tick]) == role)
-    == ((has_entered(places, tick, :behind, role) and places[tick] == :apart(:ahead))
-      or (has_entered(places, tick, :ahead, role) and places[tick] == :apart(:behind)))
+    == is_whole_passage(places, tick, role)
 
   // The ring may have overtaken the other.
   underway_means_entered(places, tick, :behind, role)

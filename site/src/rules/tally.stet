@@ -1,0 +1,75 @@
+// What a race's list of threadings has to be, going only by where its film shows the rings. None of
+// this is built into the page.
+import ./procession { Procession, Threading }
+import ./threading {
+  Place, counts_only_whole_passages, is_whole_passage, passage_after, passage_ignores_what_follows,
+}
+
+spec fn places_beside(frames: [Procession], born: Int) -> [Place] {
+  frames.map(frame => frame.place_beside(born))
+}
+
+// Whether the frames show this puff and the player's ring pass wholly through one another, in these
+// roles, and come clear on this tick.
+spec fn shows(frames: [Procession], one: Threading) -> Bool {
+  0 <= one.tick < frames.size
+    and is_whole_passage(places_beside(frames[..one.tick + 1], one.puff), one.tick, one.role)
+}
+
+// Whether the list has every threading that the frames show, no other, and none of them twice.
+pub spec fn is_tally_of(threadings: [Threading], frames: [Procession]) -> Bool {
+  opaque
+
+  threadings.all_distinct(one => (one.tick, one.puff))
+    and every one: Threading { threadings.has(one) == shows(frames, one) }
+}
+
+// Whether each puff's passage is what its places in the frames have made it.
+pub spec fn is_up_to_date(now: Procession, frames: [Procession]) -> Bool {
+  opaque
+
+  every born: Int {
+    now.passage_through(born) == passage_after(places_beside(frames, born), frames.size)
+  }
+}
+
+// Following the passages for one more frame keeps the tally right. `moved` is the procession once
+// the rings have moved on from `before`, and `now` is the same with its passages followed.
+pub proof fn tally_goes_on(
+  frames: [Procession],
+  threadings: [Threading],
+  before: Procession,
+  moved: Procession,
+  now: Procession,
+  found: [Threading],
+) {
+  require is_tally_of(threadings, frames) and is_up_to_date(before, frames)
+  require moved.carries_on_from(before)
+    and now.has_followed(moved, found)
+    and now.tick == frames.size
+  claim is_tally_of(threadings + found, frames + [now])
+  claim is_up_to_date(now, frames + [now])
+
+  // A puff that has just faded makes no difference, since it's no longer beside anything.
+  prove every born: Int {
+    moved.passage_through(born) == before.passage_through(born)
+      or now.place_beside(born) == :abreast
+  }
+
+  prove every born: Int {
+    now.passage_through(born) == passage_after(places_beside(frames + [now], born), frames.size + 1)
+  } by {
+    passage_ignores_what_follows(places_beside(frames, born), now.place_beside(born), frames.size)
+  }
+
+  prove every one: Threading {
+    shows(frames + [now], one) == (shows(frames, one) or found.has(one))
+  } by {
+    passage_ignores_what_follows(
+      places_beside(frames, one.puff),
+      now.place_beside(one.puff),
+      frames.size,
+    )
+    counts_only_whole_passages(places_beside(frames + [now], one.puff), frames.size, one.role)
+  }
+}
