@@ -15,3 +15,15 @@ test "a gate turns green for a ring that's lined up, and red only once it has be
   expect aspects(Steering { widen: -1.0 }) == [:clear, :clear]
   expect aspects(Steering { widen: 1.0 }) == [:waiting, :missed]
 }
+
+test "each gate that has been passed shows its own verdict" {
+  var race = Race(:primrose)
+  while race.ending is none { race.advance(Steering { widen: 1.0 }) }
+
+  shown = race.arrivals.map(arrival => {
+    frame = race.film.frames[arrival.tick]
+    gates_in_view(Camera(1000.0, 610.0, frame.player.x, 0.3), race, frame)[0].1
+  })
+
+  expect shown == [:missed, :clear, :missed, :missed]
+}

@@ -9,3 +9,14 @@ test "each threading and each gate is heard once, between two whistles" {
   expect heard.filter(cue => cue is :whistle | :cleared | :missed | :sigh)
     == [:whistle, :cleared, :missed, :missed, :missed, :whistle]
 }
+
+test "a puff that comes back through chimes a note higher, and a ring that fades sighs" {
+  var race = Race(:primrose)
+  while not race.is_played_out() {
+    race.advance(Steering { widen: if race.now.tick < 180 { -1.0 } else { 1.0 } })
+  }
+
+  heard = race.film.frames.flat_map(frame => cues_on(race, frame.tick))
+  expect heard.filter(cue => cue is :whistle | :threading(_) | :sigh)
+    == [:whistle, :threading(0), :threading(1), :sigh]
+}

@@ -28,3 +28,9 @@ test "a missed signal says why" {
   expect said(signal, 311, each(150, 210)) == "missed on position: too high"
   expect said(signal, 259, 50) == "missed on size and position: too tight, too low"
 }
+
+test "a miss on both counts says which way each was wrong" {
+  (radius, size) = each((139, "too tight"), (221, "too wide"))
+  (y, position) = each((259, "too low"), (341, "too high"))
+  expect said(signal, y, radius) == "missed on size and position: {size}, {position}"
+}

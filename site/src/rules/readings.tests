@@ -13,6 +13,10 @@ test "the advice for a gate comes once it's in sight, and says what to change" {
     (29.0, Steering { widen: 1.0 }, "Hoop ahead: tighten"),
     (29.0, Steering { widen: -1.0, climb: -1.0 }, "Hoop ahead: climb"),
     (29.0, Steering { widen: 1.0, climb: 1.0 }, "Hoop ahead: tighten and dive"),
+    (72.0, Steering { widen: -1.0 }, "none"),
+    (94.0, Steering { widen: -1.0 }, "Signal ahead: widen"),
+    (134.0, Steering { widen: 1.0 }, "Hoop ahead: tighten and climb"),
+    (176.0, Steering { widen: -1.0 }, "none"),
   )
   race = flown_to(distance, steering)
   expect (Readings.of(race, race.now.tick).advice else "none") == expected
