@@ -1,4 +1,4 @@
-import test_tabs { css, role, wait }
+import test_tabs { becomes_true, css, role, wait }
 import ./playing { hold, open_game, start_race }
 
 with test_tabs
@@ -50,6 +50,17 @@ test "a hoop that's missed for both its size and its position says so" {
   expect tab.texts(role(:status)) == ["Hoop missed on size and position: too wide, too high"]
   expect (tab.count(css(".notices .cleared")), tab.count(css(".notices .missed"))) == (0, 1)
   expect (tab.count(css(".gate.cleared")), tab.count(css(".gate.missed"))) == (0, 1)
+}
+
+test "a miss that ends the race still says why, and the route marks each gate's own verdict" {
+  set_time_limit(3m)
+  tab = start_race()
+  tab.resize(320, 240)
+  tab.key_down("left")
+  expect becomes_true(1m, () => tab.is_visible("Out of steam"))
+  expect tab.is_visible("Signal missed on size: too wide")
+  expect tab.count(css(".gate.cleared:nth-child(2)")) == 1
+  expect (tab.count(css(".gate.cleared")), tab.count(css(".gate.missed"))) == (1, 3)
 }
 
 test "the clock stands still in a pause" {

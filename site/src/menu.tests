@@ -1,4 +1,4 @@
-import test_tabs { BrowserTab, css, role, wait }
+import test_tabs { BrowserTab, becomes_true, css, role, wait }
 import ./playing { fly_to_replay, hold, open_game, start_race }
 
 with test_tabs
@@ -31,6 +31,14 @@ test "records that can't be read don't stop the game" {
   expect tab.texts(css(".facts")) == ["200 m · 4 gates"]
 }
 
+// The pilot gets out with three stars some nine seconds after the page opens, and then starts over.
+test "the pilot's run behind the menu earns the player nothing" {
+  tab = open_game()
+  tab.resize(320, 568)
+  wait(20s)
+  expect tab.count(css(".earned")) == 0 and tab.stored(:local, "bests") is none
+}
+
 test "stars are kept, even if the page is reloaded just after the line" {
   set_time_limit(3m)
   tab = start_race()
@@ -51,6 +59,7 @@ test "runs in two tabs at once are each saved for their own tunnel" {
     tab.key_down("right")
   }
 
+  expect becomes_true(1m, () => second.is_visible("Daylight!"))
   fly_to_replay(second, [])
   expect first.texts(css(".results h2")) == ["First out, in 38.60 s!"]
   expect second.texts(css(".results h2")) == ["Out after the engine, in 46.63 s"]

@@ -26,6 +26,9 @@ test "the finish replays the race from its start, slowly, and stops at its end" 
   tab.click("¼×")
   wait(1s)
   expect position(tab) == 885
+  tab.click("⅛×")
+  wait(2s)
+  expect position(tab) == 900
 
   tab.press_in("Replay position", "end")
   end = position(tab)

@@ -15,6 +15,8 @@ test "a ring that only tightens beats the engine, but misses gates" {
     == ["First out, in {(F64(race.now.tick) / 60.0).to_fixed(2)} s!"]
   expect tab.texts(css(".totals")) == ["16 threadings · 1 of 4 gates · new best"]
   expect tab.texts(css(".goals .met")) == ["Reach daylight", "Beat the engine"]
+  expect tab.count(css(".met .earned[aria-label=Earned]")) == 2
+  expect (tab.count(css(".earned")), tab.count(css("[aria-label='Not earned']"))) == (2, 1)
 
   tab.resize(360, 700)
   expect not tab.overflows_horizontally(css("main"))
@@ -47,6 +49,15 @@ test "a faster run with fewer stars leaves the best run as it was" {
   expect tab.texts(css(".totals")) == ["16 threadings · 1 of 4 gates"]
   tab.click("Menu")
   expect tab.texts(css(".facts")) == ["200 m · 4 gates · best run 30.00 s"]
+}
+
+test "a second race starts afresh, and the same score again is no new best" {
+  set_time_limit(3m)
+  tab = finish_race(["right"])
+  expect tab.texts(css(".totals")) == ["16 threadings · 1 of 4 gates · new best"]
+  tab.click("Fly again")
+  fly_to_replay(tab, ["right"])
+  expect tab.texts(css(".totals")) == ["16 threadings · 1 of 4 gates"]
 }
 
 test "a puff that goes through the player's ring counts on the gauge and in the result" {
