@@ -20,26 +20,33 @@ Escape pauses, R starts again, and M turns the sound on or off.
 
 A hoop throws one beam, and wants your whole ring inside it. A signal throws two, and wants your top in one and your bottom in the other. The beams turn green when you're lined up. A miss spills some of your steam.
 
-There are four tunnels. Getting out of one earns a star, with another if you cleared every gate, and another if you got out before the engine's chimney. The browser keeps your best run in each, going by stars first and then by time.
+There are four tunnels. Getting out of one earns a star, with another if you cleared every gate, and another if you got out before the engine's chimney. The engine wins a dead heat. The browser keeps your best run in each, going by stars first and then by time.
 
 ## The rules
 
 **The player's ring and the engine's rings push on each other by the same law.** Each ring is a pair of whirls, and is carried by the wind from all of them. The law is made for the game, and isn't exact physics. Only the player's ring is steered, gains steam from a threading or loses it at a gate.
 
-- Proved: the step that moves the rings applies one function to every ring, and gives it the same list of all the rings.
-- Only tested: that a race moves an unsteered ring and the puffs in no other way, and all that the law itself does. That is, a tighter ring is faster, two rings leapfrog, what one gives another it loses, and every ring fades.
+- Proved: on each tick, once the player has steered, every ring moves by the same function of the draft and of one pull from each ring in the tunnel. A pull depends only on the two rings' positions, sizes and steam, and not on whose they are or where they come in the list. Nothing else moves a ring, and steering changes only height and size. A puff leaves only when it has faded. The player's steam follows the same law, except on a tick with a threading or a gate.
+- Only tested: the formulas for a pull and a move, which the claims share with the code. That is, a tighter ring is faster, two rings leapfrog, a pull is in proportion to steam, what one ring gives another it loses, and every ring fades. It's also only tested that the order of adding up the pulls changes no more than the last digits, how fast a ring can be steered, and how much steam a threading adds or a miss spills.
 
 **A threading counts once, and only when one ring passes wholly through another.** It counts whether you go through a puff or it goes through you. Each whole passage of a leapfrog is a new threading. Those between two puffs aren't scored.
 
-- Proved: for any history of two rings' positions, a threading counts exactly when one comes clear of the other, having entered from the far side and stayed inside its hole on every tick between. It can't count again until they have nested again.
-- Only tested: that a race follows every puff on every tick and adds up the counts, and the rounding of positions to centimeters.
+- Proved: however a race is steered, its threadings are exactly the whole passages that its film shows up to the finish. Each is listed once, with its tick, its puff, and which ring went through which. A whole passage is one in which a ring comes clear of the other, having entered from the far side and been inside its hole on every tick between, of which there's at least one. It can't count again until they have nested again. The figure for the gauge counts all of them so far.
+- Only tested: that no ring is so fast as to jump through another between two ticks, which wouldn't count, and that the gauge and the result show the count.
 
 **A failed gate always says whether size or position caused the miss.**
 
-- Proved: a gate is cleared exactly when the ring fits it. Size is blamed exactly when no height would have done. Position is blamed exactly when another height would have done, or when no size would have. The verdict's words name just the causes that were blamed. Gates are judged in order, at most once each, and never early.
-- Only tested: that each gate is judged as soon as it's reached, that the page shows the verdict, and that the beams are drawn where the gate wants the ring.
+- Proved: a gate is cleared exactly when the ring fits it. Size is blamed exactly when no height would have done. Position is blamed exactly when another height would have done, or when no size would have. The verdict's words name just the causes that were blamed. Every gate that the ring reaches before the race ends is judged once, in order, as the ring was on its first tick there. So a ring that reaches daylight has had a verdict at every gate. The verdict that's picked for the notice is the latest of the last three seconds, whatever it says.
+- Only tested: that the notice, the gate report and the route show each gate's own verdict, the words for which way the ring was wrong, and that the beams are drawn where the gate wants the ring.
 
-It's also proved that each tick is added to the replay's film, that no threading or gate counts after the finish, and that entering a score never makes a best run worse. Saving, the gauges, the stars, the controls, the replay and the drawings are only tested. So is the fact that three stars can be won in every tunnel. Tests check which sounds a race calls for, but not how they sound.
+**A star is given just when it's earned, and a best run is never lost to a worse one.**
+
+- Proved: a race ends on the first tick when the ring is out or has faded, and no threading or gate counts after that. It has a score just when the ring got out, with that tick as its time. The second star is given just when every gate was cleared, and the third just when the chimney was still inside. Entering a race keeps its score just when that's a new best for the tunnel where it was flown, and leaves the other tunnels alone. It never costs a star, and a best time gets slower only in return for more stars.
+- Only tested: where the chimney is on a tick, and that a faster time wins between equal stars. So is the page's part: that it enters the player's races and not the pilot's, saves the records, even from two tabs at once, and shows them.
+
+The claims about threadings and gates go by positions that are rounded to centimeters. Every claim is about calls that return, and none says that a race can't panic or must end.
+
+It's also proved that each tick is added to the replay's film, and that the figure for the Gates gauge counts those cleared so far. The other gauges, the advice, the controls and the replay are only tested. So is the fact that three stars can be won in every tunnel. Tests sample the drawings of the rings, the beams and the braid, but nothing checks a threading's sparks or its bead on the braid. They check which sounds a race calls for, but not that those are played or how they sound.
 
 ## The code
 

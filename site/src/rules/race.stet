@@ -67,7 +67,7 @@ pub type Race {
   claim every tick in 0..=@last_raced_tick() {
     (@ending?.tick == tick) == (@is_ring_out(tick) or @film.frames[tick].player.has_faded())
   }
-  // A ring that's out hasn't faded, and it beats the engine only if the chimney is still inside.
+  // Getting out counts whatever steam is left, and beats the engine if the chimney is still inside.
   claim if @ending is some(ending) {
     (ending.outcome != :faded) == @is_ring_out(ending.tick)
       and (ending.outcome == :beat_engine)
