@@ -1,4 +1,4 @@
-import test_tabs { css, wait }
+import test_tabs { becomes_true, css, wait }
 import ./playing { hold, pixels_per_meter, shows_ring, start_race }
 
 with test_tabs
@@ -79,4 +79,19 @@ test "a key that was held when the tab was left isn't still held afterward" {
   tab.click("Carry on")
   wait(500ms)
   expect shows_ring(tab, 2.5, 4.5)
+}
+
+test "a drag that's held through the replay in a short window doesn't break the next race" {
+  set_time_limit(3m)
+  tab = start_race()
+  tab.resize(568, 260)
+  tab.point_at(css(".tunnel"), 100.0, 50.0)
+  tab.pointer_down()
+  tab.point_at(css(".tunnel"), 200.0, 150.0)
+  expect becomes_true(1m, () => tab.count(css(".deck")) == 1)
+
+  for x in [200.0, 210.0] { tab.point_at(css("main"), x, 150.0) }
+  tab.press("r")
+  wait(3s)
+  expect tab.texts(css(".gauges dd")).last() is some("0.98 s" | "1.00 s")
 }
