@@ -8,10 +8,13 @@ const highest = 7.9
 // ahead.
 const least_width = 15.0
 
-// `width` and `height` are in meters, and `scale` is in CSS pixels to a meter.
-pub data Camera { left: F64, top: F64, width: F64, height: F64, scale: F64 }
+// CSS pixels to a meter, which it's always safe to divide by.
+pub type Scale = F64 where it > 0.0
 
-pub fn scale_for(width: F64, height: F64) -> F64 {
+// `width` and `height` are in meters.
+pub data Camera { left: F64, top: F64, width: F64, height: F64, scale: Scale }
+
+pub fn scale_for(width: F64, height: F64) -> Scale {
   min(width / least_width, height / (highest - lowest))
 }
 
