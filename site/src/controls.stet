@@ -53,7 +53,7 @@ pub fn move_drag(event: PointerEvent) {
   last = @drag else return
   if last.pointer != event.id { return }
 
-  scale = camera.scale_for(event.width, event.height)
+  scale = camera.scale_for(event.width, event.height) else return
   y = last.wanted.y - (event.y - last.y) / scale
   radius = last.wanted.radius - (event.x - last.x) / scale * tightening_per_meter
   @drag = Drag {

@@ -14,13 +14,14 @@ pub type Scale = F64 where it > 0.0
 // `width` and `height` are in meters.
 pub data Camera { left: F64, top: F64, width: F64, height: F64, scale: Scale }
 
-pub fn scale_for(width: F64, height: F64) -> Scale {
-  min(width / least_width, height / (highest - lowest))
+// A canvas that has no room has no scale.
+pub fn scale_for(width: F64, height: F64) -> Scale? {
+  Scale.of(min(width / least_width, height / (highest - lowest)))
 }
 
 // A camera for a canvas of this many pixels, which has `x` at the share `across` of its width.
 pub fn Camera.new(width: F64, height: F64, x: F64, across: F64) -> Camera {
-  scale = scale_for(width, height)
+  scale = scale_for(width, height) else panic("only a canvas that has room is painted")
   spare_height = height / scale - (highest - lowest)
   Camera {
     left: x - across * width / scale,
@@ -45,3 +46,4 @@ pub fn Camera.repeats(self, spacing: F64) -> List<F64> {
 
 expect Camera(1220.0, 610.0, 10.0, 0.25).repeats(10.0) == [0.0, 10.0, 20.0, 30.0]
 expect Camera(300.0, 800.0, 10.0, 0.2).left == 7.0
+expect scale_for(568.0, 0.0) is none
