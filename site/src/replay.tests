@@ -63,3 +63,10 @@ test "the braid marks each gate at its time, and ends with the winner's strand o
   leader = tab.color_at(css(".braid"), size.width * 0.85, 9.0)
   expect (leader.r, leader.g, leader.b) == (255, 200, 87)
 }
+
+test "the replay can be seen on a small phone that's on its side" {
+  set_time_limit(3m)
+  tab = finish_race(["right", "down"])
+  tab.resize(568, 320)
+  expect tab.bounding_box(css(".tunnel")).height >= 90.0
+}
