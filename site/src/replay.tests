@@ -64,9 +64,21 @@ test "the braid marks each gate at its time, and ends with the winner's strand o
   expect (leader.r, leader.g, leader.b) == (255, 200, 87)
 }
 
-test "the replay can be seen on a small phone that's on its side" {
+fn is_in_window(tab: BrowserTab, target: Str) -> Bool {
+  (box, window) = (tab.bounding_box(target), tab.bounding_box(css("main")))
+  0.0 <= box.x <= window.width - box.width and 0.0 <= box.y <= window.height - box.height
+}
+
+test "in a window of any shape, the replay can be watched while its slider is in reach" {
   set_time_limit(3m)
-  tab = finish_race(["right", "down"])
-  tab.resize(568, 320)
-  expect tab.bounding_box(css(".tunnel")).height >= 90.0
+  tab = finish_race(["right"])
+  for width in [320, 390, 568, 640, 844, 1280] {
+    for height in [800, 568, 390, 320, 240] {
+      tab.resize(width, height)
+      tab.scroll_by(css(".deck"), 0.0, 1000.0)
+      expect tab.bounding_box(css(".tunnel")).height >= 90.0
+      expect is_in_window(tab, css(".tunnel")) and is_in_window(tab, "Replay position")
+      expect not tab.overflows_horizontally(css("main, .deck"))
+    }
+  }
 }
