@@ -1,4 +1,4 @@
-import test_tabs { BrowserTab, css, role, wait }
+import test_tabs { BoundingBox, BrowserTab, css, role, wait }
 import ./playing { finish_race }
 import ./rules/race { Race }
 import ./rules/steering { Steering }
@@ -79,6 +79,10 @@ test "in a window of any shape, the replay can be watched while its slider is in
       expect tab.bounding_box(css(".tunnel")).height >= 90.0
       expect is_in_window(tab, css(".tunnel")) and is_in_window(tab, "Replay position")
       expect not tab.overflows_horizontally(css("main, .deck"))
+
+      // The player's ring is three fifths of the way across, at any height.
+      lane = BoundingBox { x: 0.6 * F64(width) - 10.0, y: 0.0, width: 20.0, height: F64(height) }
+      expect not tab.bounding_box(css(".caption")).overlaps(lane)
     }
   }
 }
