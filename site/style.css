@@ -39,7 +39,7 @@ main {
 .stage {
   position: relative;
   flex: 1;
-  min-height: 0;
+  min-height: 6rem;
 }
 
 .tunnel {
@@ -62,8 +62,10 @@ main {
 
 dl.shortcuts { margin-top: 1rem }
 
+/* In a short window this scrolls, and the replay stays in view above it. */
 .deck {
   display: grid;
+  overflow-y: auto;
   grid-template-columns: minmax(0, 25rem) minmax(16rem, 1fr);
   gap: 0.8rem 1.5rem;
   padding: clamp(0.4rem, 2vh, 1rem) clamp(0.8rem, 2vw, 1.5rem);

@@ -27,6 +27,7 @@ p.cleared { color: var(--cleared) }
 p.missed { color: var(--missed) }
 .advice { color: #b5d2ff }
 .caption { inset: 0.25rem 0.5rem auto; font-size: clamp(0.85rem, 2.6vmin, 1.1rem); color: #ffe9b0 }
+.caption.corner { margin-left: 0 }
 
 .banner {
   inset: 14% 0 auto;

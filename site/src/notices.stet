@@ -23,7 +23,7 @@ pub view Notices() {
   live lesson = lesson_at(game.readings.distance.to_int_clamped())
 
   if game.phase == :replay {
-    <p class="caption">"Slow-motion replay"</p>
+    <p class="caption corner">"Slow-motion replay"</p>
   } else if game.race.ending is some(ending) {
     <p class="banner">{banner(ending.outcome)}</p>
   } else if game.countdown > 0 {
