@@ -5,6 +5,10 @@ with test_tabs
 
 fn choose(tab: BrowserTab, title: Str) { tab.click(css("[role=tab]", text: title)) }
 
+fn stars_shown(tab: BrowserTab) -> List<Int> {
+  List.filled_by(4, i => tab.count(css("[role=tab]:nth-of-type({i + 1}) .earned")))
+}
+
 test "the chosen tunnel is the one that's flown, and only the first has tips" {
   tab = open_game()
   expect tab.texts(css(".facts")) == ["200 m · 4 gates"] and tab.count(css(".earned")) == 0
@@ -29,6 +33,15 @@ test "records that can't be read don't stop the game" {
   tab.store(:local, "bests", `{"scores":{"primrose":{"stars":99}}}`)
   tab.reload()
   expect tab.texts(css(".facts")) == ["200 m · 4 gates"]
+}
+
+test "a run that's saved beside a record that can't be read leaves the good ones in place" {
+  set_time_limit(3m)
+  tab = start_race()
+  tab.store(:local, "bests", `{"scores":{"kilsby":{"stars":3,"ticks":2415},"severn":{"stars":4}}}`)
+  fly_to_replay(tab, ["right"])
+  tab.reload()
+  expect stars_shown(tab) == [2, 3, 0, 0]
 }
 
 // The pilot gets out with three stars some nine seconds after the page opens, and then starts over.
