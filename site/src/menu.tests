@@ -1,5 +1,7 @@
+import json
 import test_tabs { BrowserTab, becomes_true, css, role, wait }
 import ./playing { fly_to_replay, hold, open_game, start_race }
+import ./rules/score { Score }
 
 with test_tabs
 
@@ -33,6 +35,27 @@ test "records that can't be read don't stop the game" {
   tab.store(:local, "bests", `{"scores":{"primrose":{"stars":99}}}`)
   tab.reload()
   expect tab.texts(css(".facts")) == ["200 m · 4 gates"]
+}
+
+test "whichever records can't be read, and for whatever reason, the rest are shown" {
+  set_time_limit(3m)
+  tab = open_game()
+  earned = [("primrose", 1), ("kilsby", 3), ("severn", 2), ("woodhead", 3)]
+  for damage in [`{"stars":4,"ticks":9}`, `{"stars":2}`, `{"stars":2,"ticks":1.5}`, "null", "[]"] {
+    // Each bit says whether one tunnel's record is whole.
+    for bits in 0..16 {
+      var entries = List<Text>(), expected = List<Int>()
+      for i, (name, stars) in earned {
+        is_whole = (bits >> i) % 2 == 1
+        record: Text = if is_whole { json.encode(Score { stars, ticks: 2400 }) } else { damage }
+        entries.push("{json.quote(name)}:{record}")
+        expected.push(if is_whole { stars } else { 0 })
+      }
+
+      tab.store(:local, "bests", `{"scores":{` + entries.join(",") + `}}`)
+      expect stars_shown(tab) == expected
+    }
+  }
 }
 
 test "a run that's saved beside a record that can't be read leaves the good ones in place" {
