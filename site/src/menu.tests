@@ -65,6 +65,7 @@ test "a run that's saved beside a record that can't be read leaves the good ones
   fly_to_replay(tab, ["right"])
   tab.reload()
   expect stars_shown(tab) == [2, 3, 0, 0]
+  expect tab.stored(:local, "bests.replaced") is some(kept) and kept.contains(`{"stars":4}`)
 }
 
 // The pilot gets out with three stars some nine seconds after the page opens, and then starts over.

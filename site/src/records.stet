@@ -4,7 +4,7 @@ import ./rules/course { Course }
 import ./rules/race { Race }
 import ./rules/score { Bests, Score }
 
-live bests = storage.slot("bests", Bests {})
+live bests = storage.slot("bests", Bests {}, from_text: Bests.from_saved)
 
 pub fn best_in(course: Course) -> Score? { @bests.value.best_in(course) }
 

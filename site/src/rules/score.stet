@@ -55,7 +55,23 @@ pub fn Score.beats(self, best: Score?) -> Bool {
 
 // The best score in each tunnel, by the tunnel's name.
 pub data Bests { scores: Map<Text, Score> = Map() }
-pub Bests is Json
+pub Bests is Json { is_saved = true }
+
+data UnreadBests { scores: Map<Text, json.RawJson> = Map() }
+UnreadBests is Json
+
+pub fn Bests.from_saved(text: Str) -> Bests? {
+  if json.try_decode<Bests>(text) is some(whole) { return whole }
+
+  // Each score is read by itself, so that a damaged one doesn't take the others with it.
+  unread = try json.try_decode<UnreadBests>(text)
+  var bests = Bests {}
+  for name, entry in unread.scores {
+    if json.try_decode<Score>(entry.text()) is some(score) { bests.scores[name] = score }
+  }
+
+  bests
+}
 
 pub fn Bests.best_in(self, course: Course) -> Score? { @scores.get(course.name) }
 
