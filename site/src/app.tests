@@ -65,6 +65,15 @@ test "Escape pauses again after a pause that the button began" {
   expect tab.texts(css(".countdown")) == ["3"] and not tab.is_visible("Carry on")
 }
 
+test "a race stays paused while Escape is held down" {
+  tab = start_race()
+  tab.key_down("escape")
+  for _ in 0..3 {
+    tab.key_repeat("escape")
+    expect tab.is_visible("Carry on")
+  }
+}
+
 test "the menu and the race fit a small phone" {
   tab = open_game()
   tab.resize(320, 568)
