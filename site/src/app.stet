@@ -29,6 +29,13 @@ var listener = shortcuts.Listener()
 
 fn press_key(event: KeyEvent) {
   if game.phase == :racing { controls.press_key(event) }
+
+  // A key that's held acts once. The browser itself would close the pause on a repeat of Escape.
+  if event.repeat {
+    if event.key == "Escape" { event.prevent_default() }
+    return
+  }
+
   match @listener.press(event, @commands) else return {
     :pause => game.pause()
     :restart => game.start(game.course)

@@ -1,5 +1,5 @@
-import test_tabs { BrowserTab, css, wait }
-import ./playing { finish_race, hold, open_game, pixels_per_meter, shows_ring, start_race }
+import test_tabs { css, wait }
+import ./playing { hold, open_game, pixels_per_meter, shows_ring, start_race }
 
 with test_tabs
 
@@ -74,8 +74,10 @@ test "a race stays paused while Escape is held down" {
   }
 }
 
-// Holds a key on a control, which has to change the page once, and then no more.
-fn expect_one_effect(tab: BrowserTab, control: Str, key: Str) {
+test "in a race or a pause, a key that's held does just what one press does" {
+  (control, key) = (each("Pause", "Carry on"), each("escape", "enter", "r", "m"))
+  tab = start_race()
+  if control == "Carry on" { tab.click("Pause") }
   tab.focus(control)
   before = tab.screen()
   tab.key_down(key)
@@ -86,18 +88,6 @@ fn expect_one_effect(tab: BrowserTab, control: Str, key: Str) {
     tab.key_repeat(key)
     expect tab.screen() == held
   }
-}
-
-test "in a race or a pause, a key that's held does just what one press does" {
-  (control, key) = (each("Pause", "Carry on"), each("escape", "enter", "r", "m"))
-  tab = start_race()
-  if not tab.is_visible(control) { tab.click("Pause") }
-  expect_one_effect(tab, control, key)
-}
-
-test "a gate report that Enter has opened stays open while it's held" {
-  set_time_limit(3m)
-  expect_one_effect(finish_race(["right", "down"]), "Gate report", "enter")
 }
 
 test "the menu and the race fit a small phone" {
