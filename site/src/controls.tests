@@ -71,6 +71,15 @@ test "a key that's let go during a pause isn't still held afterward" {
   expect shows_ring(tab, 2.5, 4.5)
 }
 
+test "a key that's held through a pause still steers afterward" {
+  tab = start_race()
+  tab.key_down("up")
+  tab.press("escape")
+  tab.press("escape")
+  wait(500ms)
+  expect shows_ring(tab, 3.9, 5.9)
+}
+
 test "a key that was held when the tab was left isn't still held afterward" {
   tab = start_race()
   tab.key_down("up")
