@@ -1,5 +1,5 @@
 import test_tabs { becomes_true, css, wait }
-import ./playing { hold, pixels_per_meter, shows_ring, start_race }
+import ./playing { fly_to_replay, hold, pixels_per_meter, shows_ring, start_race }
 
 with test_tabs
 
@@ -78,6 +78,28 @@ test "a key that's held through a pause still steers afterward" {
   tab.press("escape")
   wait(500ms)
   expect shows_ring(tab, 3.9, 5.9)
+}
+
+// One key stays down throughout, one is let go on another screen, and one is pressed there.
+test "a race is steered by just the keys that are down, wherever they were pressed or let go" {
+  set_time_limit(3m)
+  (has_finished, way_there, way_back): (Bool, List<Text>, List<Text>) = each(
+    (false, ["Pause"], ["Start again"]),
+    (false, ["Pause", "Menu"], ["Fly"]),
+    (true, [], ["Fly again"]),
+    (true, ["Gate report"], ["Close", "Fly again"]),
+  )
+  tab = start_race()
+  for key in ["right", "down"] { tab.key_down(key) }
+  if has_finished { fly_to_replay(tab, []) }
+  for button in way_there { tab.click(button) }
+
+  tab.key_up("down")
+  tab.key_down("up")
+  for button in way_back { tab.click(button) }
+
+  wait(2500ms)
+  expect shows_ring(tab, 4.4, 5.4)
 }
 
 test "a key that was held when the tab was left isn't still held afterward" {
