@@ -28,7 +28,7 @@ live commands: List<Command<Action>> = match game.phase {
 var listener = shortcuts.Listener()
 
 fn press_key(event: KeyEvent) {
-  if game.phase == :racing { controls.press_key(event) }
+  if controls.press_key(event) and game.phase == :racing { event.prevent_default() }
 
   // A key that's held acts once. The browser itself would close the pause on a repeat of Escape.
   if event.repeat {

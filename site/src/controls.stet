@@ -36,10 +36,12 @@ pub fn steering_for(ring: Ring) -> Steering {
   Steering { widen: push(:left) - push(:right), climb: push(:up) - push(:down) }
 }
 
-pub fn press_key(event: KeyEvent) {
-  if direction_of(event.code) is none or event.ctrl or event.meta or event.alt { return }
-  event.prevent_default()
+// Returns whether it's a key that steers. Every screen calls this, since a key that's pressed there
+// may still be down when a race begins.
+pub fn press_key(event: KeyEvent) -> Bool {
+  if direction_of(event.code) is none or event.ctrl or event.meta or event.alt { return false }
   @held_keys.add(event.code)
+  true
 }
 
 pub fn release_key(event: KeyEvent) { @held_keys.swap_remove(event.code) }
@@ -68,7 +70,5 @@ pub fn end_drag(event: PointerEvent) {
   if @drag?.pointer == event.id { @drag = none }
 }
 
-pub fn let_go() {
-  @held_keys = Set<Text>()
-  @drag = none
-}
+pub fn forget_keys() { @held_keys = Set<Text>() }
+pub fn forget_drag() { @drag = none }

@@ -1,5 +1,5 @@
 import test_tabs { becomes_true, css, wait }
-import ./playing { fly_to_replay, hold, pixels_per_meter, shows_ring, start_race }
+import ./playing { finish_race, fly_to_replay, hold, pixels_per_meter, shows_ring, start_race }
 
 with test_tabs
 
@@ -125,4 +125,16 @@ test "a drag that's held through the replay in a short window doesn't break the 
   tab.press("r")
   wait(3s)
   expect tab.texts(css(".gauges dd")).last() is some("0.98 s" | "1.00 s")
+}
+
+test "outside a race, the arrows choose a tunnel and move the replay's slider" {
+  set_time_limit(3m)
+  tab = finish_race(["right", "down"])
+  tab.type("Replay position", "100")
+  tab.press_in("Replay position", "right")
+  expect tab.value("Replay position") == "101"
+
+  tab.click("Menu")
+  tab.press_in(css("[aria-selected=true]"), "right")
+  expect tab.texts(css(".facts")) == ["250 m · 6 gates"]
 }

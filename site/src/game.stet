@@ -50,9 +50,8 @@ pub fn start(course: Course) {
   speaker.play(:count)
 }
 
-// A key that's let go in a dialog or in another window is never reported, so this lets go of all.
 pub fn pause() {
-  controls.let_go()
+  controls.forget_drag()
   if @phase == :racing { @phase = :paused }
 }
 
@@ -60,9 +59,11 @@ pub fn resume() {
   if @phase == :paused { @phase = :racing }
 }
 
+// A key that's let go in another window is never reported.
 task pause_when_left {
   loop {
     await Window.wait_for(["blur", "visibilitychange"])
+    controls.forget_keys()
     pause()
   }
 }
