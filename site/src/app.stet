@@ -27,16 +27,23 @@ live commands: List<Command<Action>> = match game.phase {
 
 var listener = shortcuts.Listener()
 
+// A key that's held acts once.
+fn shortcut_for(
+  event: KeyEvent,
+  edit keys: shortcuts.Listener,
+  offered: [Command<Action>],
+) -> Action? {
+  if event.repeat { return none }
+  keys.press(event, offered)
+}
+
 fn press_key(event: KeyEvent) {
   if controls.press_key(event) and game.phase == :racing { event.prevent_default() }
 
-  // A key that's held acts once. The browser itself would close the pause on a repeat of Escape.
-  if event.repeat {
-    if event.key == "Escape" { event.prevent_default() }
-    return
-  }
+  // The browser itself would close the pause on a repeat of Escape.
+  if event.repeat and event.key == "Escape" { event.prevent_default() }
 
-  match @listener.press(event, @commands) else return {
+  match shortcut_for(event, edit @listener, @commands) else return {
     :pause => game.pause()
     :restart => game.start(game.course)
     :toggle_sound => speaker.toggle()

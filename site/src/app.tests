@@ -90,6 +90,20 @@ test "in a race or a pause, a key that's held does just what one press does" {
   }
 }
 
+// A test's tab has only a QWERTY keyboard, so these make their own events.
+fn shortcut_at(code: Str, letter: Str) -> Action? {
+  var keys = shortcuts.Listener()
+  shortcut_for(KeyEvent { code, key: letter }, edit keys, [
+    pause_command,
+    restart_command,
+    sound_command,
+  ])
+}
+
+test "on a Colemak keyboard, the key that dives doesn't start the race again" {
+  expect shortcut_at("KeyS", "r") is none
+}
+
 test "the menu and the race fit a small phone" {
   tab = open_game()
   tab.resize(320, 568)
