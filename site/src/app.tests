@@ -90,18 +90,23 @@ test "in a race or a pause, a key that's held does just what one press does" {
   }
 }
 
-// A test's tab has only a QWERTY keyboard, so these make their own events.
-fn shortcut_at(code: Str, letter: Str) -> Action? {
-  var keys = shortcuts.Listener()
-  shortcut_for(KeyEvent { code, key: letter }, edit keys, [
-    pause_command,
-    restart_command,
-    sound_command,
-  ])
-}
+// A test's tab has only QWERTY, so this makes its own events. On Colemak, KeyS types an r.
+test "on any keyboard, a key that steers is no shortcut, and any other goes by its letter" {
+  offered = [pause_command, restart_command, sound_command]
+  for place in "ABCDEFGHIJKLMNOPQRSTUVWXYZ".chars {
+    for letter in "abcdefghijklmnopqrstuvwxyz".chars {
+      expected: Action? = match (place, letter) {
+        ('W' | 'A' | 'S' | 'D', _) => none
+        (_, 'r') => :restart
+        (_, 'm') => :toggle_sound
+        else => none
+      }
 
-test "on a Colemak keyboard, the key that dives doesn't start the race again" {
-  expect shortcut_at("KeyS", "r") is none
+      var keys = shortcuts.Listener()
+      event = KeyEvent { code: "Key{place}", key: "{letter}" }
+      expect shortcut_for(event, edit keys, offered) == expected
+    }
+  }
 }
 
 test "the menu and the race fit a small phone" {
