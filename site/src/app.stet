@@ -27,18 +27,19 @@ live commands: List<Command<Action>> = match game.phase {
 
 var listener = shortcuts.Listener()
 
-// A key that's held acts once.
+// A key that's held acts once, and one that steers does nothing else, whatever letter it types.
 fn shortcut_for(
   event: KeyEvent,
   edit keys: shortcuts.Listener,
   offered: [Command<Action>],
 ) -> Action? {
-  if event.repeat { return none }
+  if event.repeat or controls.is_steering_key(event) { return none }
   keys.press(event, offered)
 }
 
 fn press_key(event: KeyEvent) {
-  if controls.press_key(event) and game.phase == :racing { event.prevent_default() }
+  controls.press_key(event)
+  if game.phase == :racing and controls.is_steering_key(event) { event.prevent_default() }
 
   // The browser itself would close the pause on a repeat of Escape.
   if event.repeat and event.key == "Escape" { event.prevent_default() }

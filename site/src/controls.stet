@@ -36,12 +36,13 @@ pub fn steering_for(ring: Ring) -> Steering {
   Steering { widen: push(:left) - push(:right), climb: push(:up) - push(:down) }
 }
 
-// Returns whether it's a key that steers. Every screen calls this, since a key that's pressed there
-// may still be down when a race begins.
-pub fn press_key(event: KeyEvent) -> Bool {
-  if direction_of(event.code) is none or event.ctrl or event.meta or event.alt { return false }
-  @held_keys.add(event.code)
-  true
+pub fn is_steering_key(event: KeyEvent) -> Bool {
+  direction_of(event.code) is not none and not (event.ctrl or event.meta or event.alt)
+}
+
+// Every screen calls this, since a key that's pressed there may still be down when a race begins.
+pub fn press_key(event: KeyEvent) {
+  if is_steering_key(event) { @held_keys.add(event.code) }
 }
 
 pub fn release_key(event: KeyEvent) { @held_keys.swap_remove(event.code) }

@@ -53,7 +53,12 @@ pub view Report(on.close) {
     on.close()
   }
 
-  <dialog.Dialog class="report" aria-label="Gate report" on.close={on.close()} on.keydown={_ = controls.press_key(event)}>
+  <dialog.Dialog
+    class="report"
+    aria-label="Gate report"
+    on.close={on.close()}
+    on.keydown={controls.press_key(event)}
+  >
     <h2>"Gate report"</h2>
     <data_table.Table table={@table} label="Gates" empty="Your ring faded before the first gate.">
       view cell(line, field) {
