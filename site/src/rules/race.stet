@@ -29,6 +29,10 @@ spec fn Arrival.is_shown_in(self, frames: [Procession]) -> Bool {
     and every earlier in 0..@tick { not @gate.is_reached_by(frames[earlier].player) }
 }
 
+spec fn are_cleared_from(arrivals: [Arrival], first: Int) -> Bool {
+  every i, arrival in arrivals { i < first or arrival.gate.judge(arrival.ring) == :cleared }
+}
+
 pub type Outcome = beat_engine | followed_engine | faded
 pub data Ending { tick: Int, outcome: Outcome }
 
@@ -111,7 +115,7 @@ pub fn Race.advance(edit self, steering: Steering) {
   claim identical(@film.frames, old @film.frames + [@now])
 
   // Once the player has steered, one air with every ring in it carries them all, and nothing else
-  // moves any. Only a threading or a gate does more to the player's steam.
+  // moves any. Only a threading or a missed gate does more to the player's steam.
   spec steered = if old @ending is none {
     steering.applied_to(old @now.player)
   } else {
@@ -124,7 +128,8 @@ pub fn Race.advance(edit self, steering: Steering) {
     @now.puff_rings(),
     unfaded((old @now).puff_rings().map(ring => ring.carried_by(air))) + @now.newborn(@course),
   )
-  claim if (@threadings.size, @arrivals.size) == old (@threadings.size, @arrivals.size) {
+  claim if @threadings.size == old @threadings.size
+      and are_cleared_from(@arrivals, old @arrivals.size) {
     identical(@now.player, steered.carried_by(air))
   }
 
@@ -188,8 +193,8 @@ fn judge_gates(course: Course, edit now: Procession, edit arrivals: List<Arrival
 
   claim if course.gates().get(arrivals.size) is some(next) { not next.is_reached_by(now.player) }
 
-  // A gate moves no ring, and can only spill the player's steam.
-  claim if arrivals.size == old arrivals.size { identical(now, old now) }
+  // A gate moves no ring, and changes the player's steam only if it's missed.
+  claim if are_cleared_from(arrivals, old arrivals.size) { identical(now, old now) }
   claim identical(now, Procession {
     ..old now,
     player: Ring { ..old now.player, steam: now.player.steam },

@@ -21,8 +21,9 @@ pub data Readings {
 pub fn Readings.of(race: Race, tick: Int) -> Readings {
   // Every threading so far is on the gauge, whichever ring went through the other.
   claim result.threadings == race.threadings.count(threading => threading.tick <= tick)
-  claim result.gates_cleared
-    == race.arrivals.count(arrival => arrival.tick <= tick and arrival.verdict() == :cleared)
+  claim result.gates_cleared == race.arrivals.count(
+    arrival => arrival.tick <= tick and arrival.gate.judge(arrival.ring) == :cleared
+  )
 
   // Whatever a verdict is, it's up for three seconds, unless a later one takes its place.
   claim result.latest_arrival

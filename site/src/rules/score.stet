@@ -96,6 +96,13 @@ pub fn Bests.enter(edit self, race: Race) -> Bool {
 
   claim if Score.of(race) is some(score) { not score.beats(@best_in(race.course)) }
 
+  // Whatever `beats` says, a run is never passed over for a worse record, or for none.
+  claim if Score.of(race) is some(score) {
+    @scores.get(race.course.name) is some(best)
+      and best.stars >= score.stars
+      and (best.ticks <= score.ticks or best.stars > score.stars)
+  }
+
   score = Score.of(race) else return false
   is_best = score.beats(@best_in(race.course))
   if is_best { @scores[race.course.name] = score }
