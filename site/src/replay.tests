@@ -1,5 +1,6 @@
 import test_tabs { BoundingBox, BrowserTab, css, role, wait }
-import ./playing { finish_race }
+import ./playing { finish_race, pixels_per_meter }
+import ./rules/braid { Braid, place_of }
 import ./rules/race { Race }
 import ./rules/steering { Steering }
 
@@ -85,4 +86,35 @@ test "in a window of any shape, the replay can be watched while its slider is in
       expect not tab.bounding_box(css(".caption")).overlaps(lane)
     }
   }
+}
+
+// Whether a spark shows on this tick, at this height and within 40 pixels of the player's ring.
+fn shows_spark(tab: BrowserTab, tick: Int, y: F64) -> Bool {
+  tab.type("Replay position", "{tick}")
+  wait(200ms)
+  row = (7.9 - y) * pixels_per_meter(tab)
+  colors = List.filled_by(40, i => tab.color_at(css(".tunnel"), 560.0 + 2.0 * F64(i), row))
+  colors.any(color => (color.r, color.g, color.b) == (0xff, 0xe9, 0xb0))
+}
+
+test "each threading has a bead on the braid, and sparks fly once it counts" {
+  set_time_limit(3m)
+  var race = Race(:primrose)
+  while not race.is_played_out() { race.advance(Steering { widen: -1.0 }) }
+
+  // The braid has a margin of 9 pixels above and below.
+  tab = finish_race(["right"])
+  wait(200ms)
+  size = tab.bounding_box(css(".braid"))
+  pixels_per_place = (size.height - 18.0) / Braid.of(race.film).last_place()
+  for threading in race.threadings {
+    frame = race.film.frames[threading.tick]
+    x = size.width * F64(threading.tick) / F64(race.now.tick)
+    color = tab.color_at(css(".braid"), x, 9.0 + place_of(frame.player, frame) * pixels_per_place)
+    expect (color.r, color.g, color.b) == (255, 255, 255)
+  }
+
+  tick = race.threadings[0].tick
+  y = race.film.frames[tick].player.y
+  expect [-1, 5, 45].map(later => shows_spark(tab, tick + later, y)) == [false, true, false]
 }
