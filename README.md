@@ -8,6 +8,16 @@ It's written in Stet, whose pages are experimental. It has been tried only in Ch
     stet test           # the page's tests need Chromium
     stet prove
 
+## Questions for the owner
+
+The spec leaves these open. Each says what the game does today.
+
+1. **Should a photo finish go to the ring?** The engine wins if both get out on the same tick, which is a sixtieth of a second. So a ring that was first by less than that loses its star. The finish could be judged between ticks.
+2. **Should a ring that brushes a puff's rim have threaded it?** It needs 24 cm between the two circles all the way through, for their steam. A gate allows nothing for steam, and goes by the circle alone. Both could use one rule.
+3. **Should a puff that has almost faded be worth less?** Threading it adds as much steam as a new one, even when it can barely be seen.
+4. **Should the player's ring leave the air when it fades, as a puff does?** It goes on pulling, unseen, for the last two seconds of the replay. That changes no result.
+5. **Should a drag forget where it had put the ring?** While the pointer stays down, the ring goes back there once the keys are let go, and after R too. The drag could carry on from wherever the ring is.
+
 ## How to play
 
 | Key | Drag | |
@@ -16,17 +26,17 @@ It's written in Stet, whose pages are experimental. It has been tried only in Ch
 | ← or A | left | Widen. A wide ring is slow, and lets puffs through. |
 | ↑ ↓ or W S | up, down | Climb and dive. |
 
-Escape pauses, R starts again, and M turns the sound on or off.
+Escape pauses, R starts again, and M turns the sound on or off. The steering keys go by their places on a QWERTY keyboard, and only steer. So on Colemak, where one of them types R, start again from the pause.
 
 A hoop throws one beam, and wants your whole ring inside it. A signal throws two, and wants your top in one and your bottom in the other. The beams turn green when you're lined up. A miss spills some of your steam.
 
-There are four tunnels. Getting out of one earns a star, with another if you cleared every gate, and another if you got out before the engine's chimney. The engine wins a dead heat. The browser keeps your best run in each, going by stars first and then by time.
+There are four tunnels. Getting out of one earns a star, with another if you cleared every gate, and another if you got out before the engine's chimney. The engine wins a dead heat. The browser keeps your best run in each, going by stars first and then by time. A saved run that can't be read is left out, and the others stand.
 
 ## The rules
 
 **The player's ring and the engine's rings push on each other by the same law.** Each ring is a pair of whirls, and is carried by the wind from all of them. The law is made for the game, and isn't exact physics. Only the player's ring is steered, gains steam from a threading or loses it at a gate.
 
-- Proved: on each tick, once the player has steered, every ring moves by the same function of the draft and of one pull from each ring in the tunnel. A pull depends only on the two rings' positions, sizes and steam, and not on whose they are or where they come in the list. Nothing else moves a ring, and steering changes only height and size. A puff leaves only when it has faded. The player's steam follows the same law, except on a tick with a threading or a gate.
+- Proved: on each tick, once the player has steered, every ring moves by the same function of the draft and of one pull from each ring in the tunnel. A pull depends only on the two rings' positions, sizes and steam, and not on whose they are or where they come in the list. Nothing else moves a ring, and steering changes only height and size. A puff leaves only when it has faded. The player's steam follows the same law, except on a tick with a threading or a missed gate.
 - Only tested: the formulas for a pull and a move, which the claims share with the code. That is, a tighter ring is faster, two rings leapfrog, a pull is in proportion to steam, what one ring gives another it loses, and every ring fades. It's also only tested that the order of adding up the pulls changes no more than the last digits, how fast a ring can be steered, and how much steam a threading adds or a miss spills.
 
 **A threading counts once, and only when one ring passes wholly through another.** It counts whether you go through a puff or it goes through you. Each whole passage of a leapfrog is a new threading. Those between two puffs aren't scored.
@@ -41,12 +51,12 @@ There are four tunnels. Getting out of one earns a star, with another if you cle
 
 **A star is given just when it's earned, and a best run is never lost to a worse one.**
 
-- Proved: a race ends on the first tick when the ring is out or has faded, and no threading or gate counts after that. It has a score just when the ring got out, with that tick as its time. The second star is given just when every gate was cleared, and the third just when the chimney was still inside. Entering a race keeps its score just when that's a new best for the tunnel where it was flown, and leaves the other tunnels alone. It never costs a star, and a best time gets slower only in return for more stars.
-- Only tested: where the chimney is on a tick, and that a faster time wins between equal stars. So is the page's part: that it enters the player's races and not the pilot's, saves the records, even from two tabs at once, and shows them.
+- Proved: a race ends on the first tick when the ring is out or has faded, and no threading or gate counts after that. It has a score just when the ring got out, with that tick as its time. The second star is given just when every gate was cleared, and the third just when the chimney was still inside. Entering a race keeps its score just when that's a new best for the tunnel where it was flown, and leaves the other tunnels alone. It never costs a star, and a best time gets slower only in return for more stars. Afterward, the tunnel has a record that's at least as good as that score.
+- Only tested: where the chimney is on a tick, and that a tie is no new best. So is the page's part: that it enters the player's races and not the pilot's, saves the records, even with two tabs racing, reads them back and shows them. The browser has no lock, so if two tabs save within a few milliseconds, one run may be lost.
 
 The claims about threadings and gates go by positions that are rounded to centimeters. Every claim is about calls that return, and none says that a race can't panic or must end.
 
-It's also proved that each tick is added to the replay's film, and that the figure for the Gates gauge counts those cleared so far. The other gauges, the advice, the controls and the replay are only tested. So is the fact that three stars can be won in every tunnel. Tests sample the drawings of the rings, the beams and the braid, but nothing checks a threading's sparks or its bead on the braid. They check which sounds a race calls for, but not that those are played or how they sound.
+It's also proved that each tick is added to the replay's film, and that the figure for the Gates gauge counts those cleared so far. The other gauges, the advice, the controls and the replay are only tested. So is the fact that three stars can be won in every tunnel. Tests sample the drawings of the rings, the beams, the sparks, and the braid with its beads. They check which sounds a race calls for, but not that those are played or how they sound.
 
 ## The code
 
