@@ -1,4 +1,4 @@
-import test_tabs { becomes_true, css, wait }
+import test_tabs { BrowserTab, becomes_true, css, wait }
 import ./playing { finish_race, fly_to_replay, hold, pixels_per_meter, shows_ring, start_race }
 
 with test_tabs
@@ -137,4 +137,79 @@ test "outside a race, the arrows choose a tunnel and move the replay's slider" {
   tab.click("Menu")
   tab.press_in(css("[aria-selected=true]"), "right")
   expect tab.texts(css(".facts")) == ["250 m · 6 gates"]
+}
+
+// A pointer's place in the window, since the canvas itself moves from one screen to the next.
+data Hand { tab: BrowserTab, x: F64, y: F64 }
+
+// Presses the pointer on the picture, and keeps it down.
+fn grab(tab: BrowserTab) -> Hand {
+  hand = Hand { tab, x: 700.0, y: 300.0 }
+  tab.point_at(css("main"), hand.x, hand.y)
+  tab.pointer_down()
+  hand
+}
+
+// Both of these are in meters.
+fn Hand.drag(edit self, right: F64 = 0.0, up: F64 = 0.0) {
+  meter = pixels_per_meter(@tab)
+  @x += right * meter
+  @y -= up * meter
+  @tab.point_at(css("main"), @x, @y)
+}
+
+test "a drag that's held through R carries on from the new ring" {
+  tab = start_race()
+  var hand = grab(tab)
+  hand.drag(up: 2.0)
+  wait(1s)
+  expect shows_ring(tab, 4.5, 6.5)
+  tab.press("r")
+  wait(3s)
+  expect shows_ring(tab, 2.5, 4.5)
+  hand.drag(up: -1.0)
+  wait(500ms)
+  expect shows_ring(tab, 1.5, 3.5)
+}
+
+test "a drag's moves during the countdown count, and those before it don't" {
+  tab = start_race()
+  var hand = grab(tab)
+  hand.drag(up: 2.0)
+  tab.press("r")
+  wait(1s)
+  hand.drag(up: 1.0)
+  wait(2s)
+  expect shows_ring(tab, 3.5, 5.5)
+}
+
+test "a still drag leaves the ring at the height where a key left it" {
+  tab = start_race()
+  _ = grab(tab)
+  hold(tab, "up", 500ms)
+  wait(700ms)
+  expect shows_ring(tab, 3.9, 5.9)
+}
+
+test "a drag carries on from the size that a key left the ring with" {
+  tab = start_race()
+  var hand = grab(tab)
+  hold(tab, "right", 500ms)
+  wait(500ms)
+  expect shows_ring(tab, 3.0, 4.0)
+  hand.drag(right: -2.0)
+  wait(600ms)
+  expect shows_ring(tab, 2.1, 4.9)
+}
+
+test "a drag's moves while a key is down aren't saved up" {
+  tab = start_race()
+  var hand = grab(tab)
+  tab.key_down("up")
+  wait(200ms)
+  hand.drag(up: -2.0)
+  wait(300ms)
+  tab.key_up("up")
+  wait(700ms)
+  expect shows_ring(tab, 3.9, 5.9)
 }
