@@ -1,5 +1,8 @@
 import test_tabs { BrowserTab, becomes_true, css, wait }
-import ./playing { finish_race, fly_to_replay, hold, pixels_per_meter, shows_ring, start_race }
+import ./playing {
+  finish_race, fly_to_replay, hold, open_game, pixels_per_meter, shows_ring, start_race,
+}
+import ./rules/ring { tick_seconds }
 
 with test_tabs
 
@@ -212,4 +215,126 @@ test "a drag's moves while a key is down aren't saved up" {
   tab.key_up("up")
   wait(700ms)
   expect shows_ring(tab, 3.9, 5.9)
+}
+
+test "wherever a drag began, it moves a new ring only as far as the pointer goes after the start" {
+  set_time_limit(3m)
+  (screen, start_key) = each(("menu", "enter"), ("race", "r"), ("replay", "r"))
+  tab = match screen {
+    "menu" => open_game()
+    "race" => start_race()
+    else => finish_race(["right"])
+  }
+
+  wait(200ms)
+  var hand = grab(tab)
+  hand.drag(right: -1.0, up: 1.0)
+  if screen == "menu" { tab.focus("Fly") }
+  tab.key_down(start_key)
+  hand.drag(up: -1.0)
+  tab.key_up(start_key)
+  wait(3s)
+  expect shows_ring(tab, 1.5, 3.5)
+}
+
+// Six and a half seconds in, the first puff has squeezed a ring that nobody holds.
+test "a still drag holds the ring against a puff's pull, unless a pause has ended it" {
+  (escapes, bottom, top) = each((0, 2.5, 4.5), (2, 2.9, 4.35))
+  tab = start_race()
+  _ = grab(tab)
+  for _ in 0..escapes { tab.press("escape") }
+  wait(6500ms)
+  expect shows_ring(tab, bottom, top)
+}
+
+type Arrow = up | down | left | right
+type Nudge = Int where -1 <= it <= 1
+type Step = toggle(Arrow) | drag(right: Nudge, up: Nudge) | grab_again | restart | pause | mute
+type Steps = List<Step> where it.size <= 8
+
+const new_ring = Ring { x: 0.0, y: 3.5, radius: 1.0, steam: 1.0 }
+
+// What the controls should do, in still air. `goal` is where a drag is taking the ring.
+data Model {
+  ring: Ring = new_ring,
+  goal: Ring? = new_ring,
+  keys: Set<Arrow> = Set(),
+  countdown_ticks: Int = 0,
+}
+
+fn Model.push(self, more: Arrow, less: Arrow) -> F64 {
+  (if @keys.has(more) { 1.0 } else { 0.0 }) - (if @keys.has(less) { 1.0 } else { 0.0 })
+}
+
+// Lets time pass, both here and on the page.
+fn Model.wait_for(edit self, time: Duration) {
+  wait(time)
+  (climb, widening) = (2.8 * tick_seconds, 1.9 * tick_seconds)
+  for _ in 0..time.ms() * 60 / 1000 {
+    if @countdown_ticks > 0 {
+      @countdown_ticks -= 1
+    } else if not @keys.is_empty() {
+      @ring.y += climb * @push(:up, :down)
+      @ring.radius += widening * @push(:left, :right)
+    } else if @goal is some(goal) {
+      @ring.y += (goal.y - @ring.y).clamp(-climb, climb)
+      @ring.radius += (goal.radius - @ring.radius).clamp(-widening, widening)
+    }
+
+    @ring = @ring.confined()
+    if not @keys.is_empty() and @goal is not none { @goal = @ring }
+  }
+}
+
+// The steps are over before the ring is near enough to a puff to be pulled far.
+test "a drag moves the ring as far as the pointer, from where the start or the keys left it" (
+  steps: Steps,
+) {
+  set_time_limit(3m)
+  tab = start_race()
+  var hand = grab(tab), model = Model {}
+  for step in steps {
+    match step {
+      :toggle(arrow) => if model.keys.has(arrow) {
+        tab.key_up(arrow.name)
+        model.keys.swap_remove(arrow)
+      } else {
+        tab.key_down(arrow.name)
+        model.keys.add(arrow)
+      }
+      :drag(right, up) => {
+        hand.drag(right: F64(right), up: F64(up))
+        if model.keys.is_empty() and model.goal is some(goal) {
+          radius = goal.radius - 0.45 * F64(right)
+          model.goal = Ring { ..goal, y: goal.y + F64(up), radius }.confined()
+        }
+      }
+      :grab_again => {
+        tab.pointer_up()
+        hand = grab(tab)
+        model.goal = model.ring
+      }
+      :restart => {
+        tab.press("r")
+        goal = model.goal.map(_ => new_ring)
+        model = Model { goal, keys: model.keys, countdown_ticks: 120 }
+
+        // This leaves time for one more step in the countdown.
+        model.wait_for(1600ms)
+      }
+      :pause => {
+        for _ in 0..2 { tab.press("escape") }
+        model.goal = none
+      }
+      :mute => tab.press("m")
+    }
+
+    model.wait_for(200ms)
+    expect shows_ring(tab, model.ring.bottom(), model.ring.top())
+  }
+
+  for arrow in model.keys { tab.key_up(arrow.name) }
+  model.keys = Set()
+  model.wait_for(600ms)
+  expect shows_ring(tab, model.ring.bottom(), model.ring.top())
 }
