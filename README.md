@@ -16,7 +16,6 @@ The spec leaves these open. Each says what the game does today.
 2. **Should a ring that brushes a puff's rim have threaded it?** It needs 24 cm between the two circles all the way through, for their steam. A gate allows nothing for steam, and goes by the circle alone. Both could use one rule.
 3. **Should a puff that has almost faded be worth less?** Threading it adds as much steam as a new one, even when it can barely be seen.
 4. **Should the player's ring leave the air when it fades, as a puff does?** It goes on pulling, unseen, for the last two seconds of the replay. That changes no result.
-5. **Should a drag forget where it had put the ring?** While the pointer stays down, the ring goes back there once the keys are let go, and after R too. The drag could carry on from wherever the ring is.
 
 ## How to play
 
@@ -48,6 +47,10 @@ There are four tunnels. Getting out of one earns a star, with another if you cle
 
 - Proved: a gate is cleared exactly when the ring fits it. Size is blamed exactly when no height would have done. Position is blamed exactly when another height would have done, or when no size would have. The verdict's words name just the causes that were blamed. Every gate that the ring reaches before the race ends is judged once, in order, as the ring was on its first tick there. So a ring that reaches daylight has had a verdict at every gate. The verdict that's picked for the notice is the latest of the last three seconds, whatever it says.
 - Only tested: that the notice, the gate report and the route show each gate's own verdict, the words for which way the ring was wrong, and that the beams are drawn where the gate wants the ring.
+
+**A drag moves the ring only as far as the pointer moves, from wherever the start or the keys last left it.** A drag that's held when a race starts carries on from the new ring, and its moves during the countdown count. While a steering key is down, the keys alone steer, and the pointer's moves aren't saved up. When the last one is let go, even during the countdown, the drag carries on from the height and size that the ring has then. A still drag holds the ring against the puffs' pull, and a pause ends a drag.
+
+- Only tested: all of this, by examples and by random mixes of keys, drags, restarts and pauses.
 
 **A star is given just when it's earned, and a best run is never lost to a worse one.**
 

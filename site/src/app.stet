@@ -52,7 +52,11 @@ fn press_key(event: KeyEvent) {
 }
 
 view Page() {
-  <main class="dark" on.keydown={press_key(event)} on.keyup={controls.release_key(event)}>
+  <main
+    class="dark"
+    on.keydown={press_key(event)}
+    on.keyup={controls.release_key(event, game.race.now.player)}
+  >
     if game.phase != :menu { <TopBar/> }
     <div class="stage">
       <Stage/>

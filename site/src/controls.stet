@@ -7,7 +7,7 @@ import ./rules/steering { Aim, Steering }
 const tightening_per_meter = 0.45
 
 // `wanted` is where the drag has put the ring so far. The real one follows as fast as keys would
-// move it.
+// move it. `x` and `y` are in the window, since the canvas moves when a race starts from the menu.
 data Drag { pointer: Int, x: F64, y: F64, wanted: Ring }
 
 // These are physical keys, so one is still let go if Shift has been pressed meanwhile.
@@ -45,11 +45,20 @@ pub fn press_key(event: KeyEvent) {
   if is_steering_key(event) { @held_keys.add(event.code) }
 }
 
-pub fn release_key(event: KeyEvent) { @held_keys.swap_remove(event.code) }
+pub fn release_key(event: KeyEvent, ring: Ring) {
+  if not @held_keys.has(event.code) { return }
+  @held_keys.swap_remove(event.code)
+  if @held_keys.is_empty() { carry_on_from(ring) }
+}
+
+// A drag that's held goes on from this ring, and whatever the pointer has done so far is dropped.
+pub fn carry_on_from(ring: Ring) {
+  if edit @drag is some(drag) { drag.wanted = ring }
+}
 
 pub fn start_drag(event: PointerEvent, ring: Ring) {
   if event.button != 0 or @drag is not none { return }
-  @drag = Drag { pointer: event.id, x: event.x, y: event.y, wanted: ring }
+  @drag = Drag { pointer: event.id, x: event.client_x, y: event.client_y, wanted: ring }
 }
 
 pub fn move_drag(event: PointerEvent) {
@@ -57,12 +66,12 @@ pub fn move_drag(event: PointerEvent) {
   if last.pointer != event.id { return }
 
   scale = camera.scale_for(event.width, event.height) else return
-  y = last.wanted.y - (event.y - last.y) / scale
-  radius = last.wanted.radius - (event.x - last.x) / scale * tightening_per_meter
+  y = last.wanted.y - (event.client_y - last.y) / scale
+  radius = last.wanted.radius - (event.client_x - last.x) / scale * tightening_per_meter
   @drag = Drag {
     ..last,
-    x: event.x,
-    y: event.y,
+    x: event.client_x,
+    y: event.client_y,
     wanted: Ring { ..last.wanted, y, radius }.confined(),
   }
 }

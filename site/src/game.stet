@@ -46,6 +46,7 @@ pub fn start(course: Course) {
   @phase = :racing
   @race = Race(course)
   @moment = F64(-3 * ticks_per_count)
+  controls.carry_on_from(@race.now.player)
   speaker.wake()
   speaker.play(:count)
 }
