@@ -159,3 +159,33 @@ test "the engine wins a dead heat, and daylight counts even on the last of the s
   now = Procession { tick, player: Ring { x, y: 3.5, radius: 1.0, steam }, puffs: [] }
   expect ending_at(:primrose, now)?.outcome == outcome
 }
+
+fn played_out(course: Course, steer: fn(Race) -> Steering) -> Race {
+  var race = Race(course)
+  while not race.is_played_out() { race.advance(steer(race)) }
+  race
+}
+
+test "a ring that fades inside a puff doesn't tow it" {
+  race = played_out(:woodhead, _ => Steering { climb: 1.0 })
+  expect race.ending == Ending { tick: 906, outcome: :faded }
+  expect race.film.frames[906].player.x.is_near(73.33, 0.005)
+  expect race.threadings.is_empty() and race.gates_cleared() == 0
+
+  puff = race.now.puff_born(-1170) else panic("that puff outlasts the film")
+  expect race.now.tick == 1036
+  expect puff.x.is_near(79.61, 0.005) and puff.radius.is_near(2.31, 0.005)
+}
+
+test "a ring that fades in the open after the finish pulls on no puff either" {
+  race = played_out(:severn, so_far => {
+    if so_far.now.tick < 2310 { pilot.steer(so_far) } else { Steering { widen: -1.0 } }
+  })
+
+  before = race.film.frames.first_where(frame => frame.player.has_faded()) else panic("it fades")
+  expect race.ending?.outcome == :beat_engine and before.tick > (race.ending?.tick else 0)
+
+  puffs = before.puffs.map(puff => puff.ring)
+  after = race.film.frames[before.tick + 1].puffs.map(puff => puff.ring)
+  expect after == puffs.map(ring => ring.carried_by(puffs))
+}
