@@ -1,7 +1,7 @@
 // The player's ring and the engine's, as they are on one tick.
 import ./course { Course, is_puff_due }
 import ./outline { Outline, rounded }
-import ./ring { Ring, roof, ticks_per_second }
+import ./ring { Ring, roof, ticks_per_second, unfaded }
 import ./threading { Passage, Place, Role }
 
 // One of the engine's rings. No two are born on the same tick, so that's how each is known.
@@ -61,8 +61,6 @@ pub fn Procession.drift(edit self) {
   @player = @player.carried_by(air)
   @puffs = @puffs.map(puff => Puff { ..puff, ring: puff.ring.carried_by(air) })
 }
-
-pub spec fn unfaded(rings: [Ring]) -> [Ring] { rings.filter(ring => not ring.has_faded()) }
 
 // The ring that the engine blows on this tick, if there is one.
 pub spec fn Procession.newborn(self, course: Course) -> [Ring] {

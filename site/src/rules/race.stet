@@ -3,8 +3,8 @@ import ./course { Course, gates_are_inside }
 import ./film { Film }
 import ./gate { Gate, Verdict }
 import ./outline { Outline, rounded }
-import ./procession { Procession, Threading, unfaded }
-import ./ring { Ring }
+import ./procession { Procession, Threading }
+import ./ring { Ring, unfaded }
 import ./steering { Steering }
 import ./tally { is_tally_of, is_up_to_date, tally_goes_on }
 
@@ -131,6 +131,15 @@ pub fn Race.advance(edit self, steering: Steering) {
   claim if @threadings.size == old @threadings.size
       and are_cleared_from(@arrivals, old @arrivals.size) {
     identical(@now.player, steered.carried_by(air))
+  }
+
+  // Once the player's ring has faded, the puffs move just as they would if it weren't there.
+  spec puffs = (old @now).puff_rings()
+  claim if (old @now).player.has_faded() {
+    identical(
+      @now.puff_rings(),
+      unfaded(puffs.map(ring => ring.carried_by(puffs))) + @now.newborn(@course),
+    )
   }
 
   // The rings drift on after the end, but nothing more counts.

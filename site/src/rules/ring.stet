@@ -41,6 +41,8 @@ pub fn Ring.top(self) -> F64 { @y + @radius }
 pub fn Ring.bottom(self) -> F64 { @y - @radius }
 pub fn Ring.has_faded(self) -> Bool { @steam < faintest_steam }
 
+pub spec fn unfaded(rings: [Ring]) -> [Ring] { rings.filter(ring => not ring.has_faded()) }
+
 // The wind at an offset from a whirl that turns counterclockwise.
 fn whirl(dx: F64, dy: F64) -> Wind {
   squared = dx * dx + dy * dy
@@ -73,7 +75,8 @@ spec fn total_motion(air: [Ring], target: Ring) -> Motion {
 
 // This ring one tick later. `air` is every ring in the tunnel, including this one.
 pub fn Ring.carried_by(self, air: [Ring]) -> Ring {
-  claim identical(result, @moved_by(total_motion(air, self)))
+  // Every ring that's still there pulls, and one that has faded doesn't, even on itself.
+  claim identical(result, @moved_by(total_motion(unfaded(air), self)))
 
   var motion = Motion { x: draft }
   for i, source in air {
