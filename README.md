@@ -15,7 +15,6 @@ The spec leaves these open. Each says what the game does today.
 1. **Should a photo finish go to the ring?** The engine wins if both get out on the same tick, which is a sixtieth of a second. So a ring that was first by less than that loses its star. The finish could be judged between ticks.
 2. **Should a ring that brushes a puff's rim have threaded it?** It needs 24 cm between the two circles all the way through, for their steam. A gate allows nothing for steam, and goes by the circle alone. Both could use one rule.
 3. **Should a puff that has almost faded be worth less?** Threading it adds as much steam as a new one, even when it can barely be seen.
-4. **Should the player's ring leave the air when it fades, as a puff does?** It goes on pulling, unseen, for the last two seconds of the replay. That changes no result.
 
 ## How to play
 
@@ -33,10 +32,10 @@ There are four tunnels. Getting out of one earns a star, with another if you cle
 
 ## The rules
 
-**The player's ring and the engine's rings push on each other by the same law.** Each ring is a pair of whirls, and is carried by the wind from all of them. The law is made for the game, and isn't exact physics. Only the player's ring is steered, gains steam from a threading or loses it at a gate.
+**The player's ring and the engine's rings push on each other by the same law.** Each ring is a pair of whirls, and is carried by the wind from all of them. The law is made for the game, and isn't exact physics. Only the player's ring is steered, gains steam from a threading or loses it at a gate. A faded ring of either kind pushes on nothing, from the next tick on. The player's still drifts with the air, unseen, and the picture follows it to the end of the run-out.
 
-- Proved: on each tick, once the player has steered, every ring moves by the same function of the draft and of one pull from each ring in the tunnel. A pull depends only on the two rings' positions, sizes and steam, and not on whose they are or where they come in the list. Nothing else moves a ring, and steering changes only height and size. A puff leaves only when it has faded. The player's steam follows the same law, except on a tick with a threading or a missed gate.
-- Only tested: the formulas for a pull and a move, which the claims share with the code. That is, a tighter ring is faster, two rings leapfrog, a pull is in proportion to steam, what one ring gives another it loses, and every ring fades. It's also only tested that the order of adding up the pulls changes no more than the last digits, how fast a ring can be steered, and how much steam a threading adds or a miss spills.
+- Proved: on each tick, once the player has steered, every ring moves by the same function of the draft and of one pull from each ring that hasn't faded. So once the player's ring has faded, before the finish or after it, the puffs move just as they would without it. A pull depends only on the two rings' positions, sizes and steam, and not on whose they are or where they come in the list. Nothing else moves a ring, and steering changes only height and size. A puff leaves only when it has faded. The player's steam follows the same law, except on a tick with a threading or a missed gate.
+- Only tested: the formulas for a pull and a move, which the claims share with the code. That is, a tighter ring is faster, two rings leapfrog, a pull is in proportion to steam, what one ring gives another it loses, and every ring fades. It's also only tested how little steam counts as faded, that a faded ring drifts on smoothly, that the order of adding up the pulls changes no more than the last digits, how fast a ring can be steered, and how much steam a threading adds or a miss spills.
 
 **A threading counts once, and only when one ring passes wholly through another.** It counts whether you go through a puff or it goes through you. Each whole passage of a leapfrog is a new threading. Those between two puffs aren't scored.
 

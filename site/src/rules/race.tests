@@ -189,3 +189,30 @@ test "a ring that fades in the open after the finish pulls on no puff either" {
   after = race.film.frames[before.tick + 1].puffs.map(puff => puff.ring)
   expect after == puffs.map(ring => ring.carried_by(puffs))
 }
+
+// The camera follows the player's ring, which covers 5 cm a tick on the draft alone.
+test "a faded ring drifts on smoothly to the end of the run-out" {
+  steering = Steering { widen: each(0.0, 1.0), climb: each(-1.0, 0.0, 1.0) }
+  race = played_out(each(Course.all), _ => steering)
+  end = race.ending else panic("a race that's played out has ended")
+  expect end.outcome == :faded
+
+  xs = race.film.frames.map(frame => frame.player.x)
+  for tick in end.tick + 1..xs.size {
+    (step, last_step) = (xs[tick] - xs[tick - 1], xs[tick - 1] - xs[tick - 2])
+    expect step > 0.0 and step.is_near(last_step, 0.015)
+  }
+}
+
+// A change to any of these would make the players' saved times unfair.
+test "a race that's flown by held keys comes out as it always has" {
+  (course, steering, tick, outcome, threadings, cleared) = each(
+    (Course.primrose, Steering { widen: -1.0 }, 1781, Outcome.beat_engine, 16, 1),
+    (Course.kilsby, Steering { widen: -1.0, climb: 1.0 }, 970, Outcome.faded, 0, 0),
+    (Course.severn, Steering {}, 1845, Outcome.faded, 3, 0),
+    (Course.woodhead, Steering { widen: 1.0, climb: -1.0 }, 2408, Outcome.faded, 0, 0),
+  )
+  race = flown(course, _ => steering)
+  expect race.ending == Ending { tick, outcome }
+  expect (race.threadings.size, race.gates_cleared()) == (threadings, cleared)
+}

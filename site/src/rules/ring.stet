@@ -80,9 +80,9 @@ pub fn Ring.carried_by(self, air: [Ring]) -> Ring {
 
   var motion = Motion { x: draft }
   for i, source in air {
-    invariant identical(motion, total_motion(air[..i], self))
+    invariant identical(motion, total_motion(unfaded(air[..i]), self))
 
-    motion += pull(source, self)
+    if not source.has_faded() { motion += pull(source, self) }
   }
 
   @moved_by(motion)
