@@ -56,9 +56,14 @@ There are four tunnels. Getting out of one earns a star, with another if you cle
 - Proved: a race ends on the first tick when the ring is out or has faded, and no threading or gate counts after that. It has a score just when the ring got out, with that tick as its time. The second star is given just when every gate was cleared, and the third just when the chimney was still inside. Entering a race keeps its score just when that's a new best for the tunnel where it was flown, and leaves the other tunnels alone. It never costs a star, and a best time gets slower only in return for more stars. Afterward, the tunnel has a record that's at least as good as that score.
 - Only tested: where the chimney is on a tick, and that a tie is no new best. So is the page's part: that it enters the player's races and not the pilot's, saves the records, even with two tabs racing, reads them back and shows them. The browser has no lock, so if two tabs save within a few milliseconds, one run may be lost.
 
+**A race sounds each event as it happens, and a muted game starts no sound.**
+
+- Checked by the compiler: sounds are sent to the speaker from just one function.
+- Only tested: that this function heeds the mute, and which sounds are sent on which tick. Those tests listen in the speaker's place. Nothing checks what the browser then plays, or how it sounds.
+
 The claims about threadings and gates go by positions that are rounded to centimeters. Every claim is about calls that return, and none says that a race can't panic or must end.
 
-It's also proved that each tick is added to the replay's film, and that the figure for the Gates gauge counts those cleared so far. The other gauges, the advice, the controls and the replay are only tested. So is the fact that three stars can be won in every tunnel. Tests sample the drawings of the rings, the beams, the sparks, and the braid with its beads. They check which sounds a race calls for, but not that those are played or how they sound.
+It's also proved that each tick is added to the replay's film, and that the figure for the Gates gauge counts those cleared so far. The other gauges, the advice, the controls and the replay are only tested. So is the fact that three stars can be won in every tunnel. Tests sample the drawings of the rings, the beams, the sparks, and the braid with its beads.
 
 ## The code
 

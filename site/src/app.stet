@@ -10,8 +10,13 @@ import ./menu { ControlsGuide, Menu }
 import ./notices { Notices }
 import ./replay { ReplayControls }
 import ./results { Results }
-import ./speaker
+import ./speaker { Sound, WebAudio }
 import ./stage { Stage }
+
+with Sound = WebAudio {}
+
+// No sound is started without the check for mute.
+claim never uses Sound.start except [speaker.play]
 
 type Action = pause | restart | toggle_sound
 

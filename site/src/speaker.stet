@@ -32,7 +32,22 @@ pub fn wake() {
 }
 
 pub fn play(cue: Cue) {
-  if @is_on and @speaker is some(speaker) { speaker.sound(cue) }
+  if @is_on and @speaker is not none { Sound.start(cue) }
+}
+
+// Every sound starts here, so a test can listen in the browser's place.
+pub port Sound {
+  start(cue: Cue)
+}
+
+pub data WebAudio {}
+
+pub WebAudio is Sound {
+  fn start(self, cue: Cue) { woken().sound(cue) }
+}
+
+fn woken() -> Speaker {
+  @speaker else panic("only a speaker that has been woken is played")
 }
 
 fn Speaker.sound(self, cue: Cue) {
