@@ -8,14 +8,6 @@ It's written in Stet, whose pages are experimental. It has been tried only in Ch
     stet test           # the page's tests need Chromium
     stet prove
 
-## Questions for the owner
-
-The spec leaves these open. Each says what the game does today.
-
-1. **Should a photo finish go to the ring?** The engine wins if both get out on the same tick, which is a sixtieth of a second. So a ring that was first by less than that loses its star. The finish could be judged between ticks.
-2. **Should a ring that brushes a puff's rim have threaded it?** It needs 24 cm between the two circles all the way through, for their steam. A gate allows nothing for steam, and goes by the circle alone. Both could use one rule.
-3. **Should a puff that has almost faded be worth less?** Threading it adds as much steam as a new one, even when it can barely be seen.
-
 ## How to play
 
 | Key | Drag | |
@@ -28,7 +20,7 @@ Escape pauses, R starts again, and M turns the sound on or off. The steering key
 
 A hoop throws one beam, and wants your whole ring inside it. A signal throws two, and wants your top in one and your bottom in the other. The beams turn green when you're lined up. A miss spills some of your steam.
 
-There are four tunnels. Getting out of one earns a star, with another if you cleared every gate, and another if you got out before the engine's chimney. The engine wins a dead heat. The browser keeps your best run in each, going by stars first and then by time. A saved run that can't be read is left out, and the others stand.
+There are four tunnels. Getting out of one earns a star, with another if you cleared every gate, and another if you got out before the engine's chimney. The browser keeps your best run in each, going by stars first and then by time. A saved run that can't be read is left out, and the others stand.
 
 ## The rules
 
@@ -37,12 +29,12 @@ There are four tunnels. Getting out of one earns a star, with another if you cle
 - Proved: on each tick, once the player has steered, every ring moves by the same function of the draft and of one pull from each ring that hasn't faded. So once the player's ring has faded, before the finish or after it, the puffs move just as they would without it. A pull depends only on the two rings' positions, sizes and steam, and not on whose they are or where they come in the list. Nothing else moves a ring, and steering changes only height and size. A puff leaves only when it has faded. The player's steam follows the same law, except on a tick with a threading or a missed gate.
 - Only tested: the formulas for a pull and a move, which the claims share with the code. That is, a tighter ring is faster, two rings leapfrog, a pull is in proportion to steam, what one ring gives another it loses, and every ring fades. It's also only tested how little steam counts as faded, that a faded ring drifts on smoothly, that the order of adding up the pulls changes no more than the last digits, how fast a ring can be steered, and how much steam a threading adds or a miss spills.
 
-**A threading counts once, and only when one ring passes wholly through another.** It counts whether you go through a puff or it goes through you. Each whole passage of a leapfrog is a new threading. Those between two puffs aren't scored.
+**A threading counts once, and only when one ring passes wholly through another.** It counts whether you go through a puff or it goes through you. Each whole passage of a leapfrog is a new threading. Those between two puffs aren't scored. A threading needs 24 cm between the two circles all the way through, for their steam. Every threading adds the same steam, however faint the puff, though a ring holds no more than it started with.
 
 - Proved: however a race is steered, its threadings are exactly the whole passages that its film shows up to the finish. Each is listed once, with its tick, its puff, and which ring went through which. A whole passage is one in which a ring comes clear of the other, having entered from the far side and been inside its hole on every tick between, of which there's at least one. It can't count again until they have nested again. The figure for the gauge counts all of them so far.
 - Only tested: that no ring is so fast as to jump through another between two ticks, which wouldn't count, and that the gauge and the result show the count.
 
-**A failed gate always says whether size or position caused the miss.**
+**A failed gate always says whether size or position caused the miss.** A gate goes by the ring's circle alone, and allows nothing for its steam.
 
 - Proved: a gate is cleared exactly when the ring fits it. Size is blamed exactly when no height would have done. Position is blamed exactly when another height would have done, or when no size would have. The verdict's words name just the causes that were blamed. Every gate that the ring reaches before the race ends is judged once, in order, as the ring was on its first tick there. So a ring that reaches daylight has had a verdict at every gate. The verdict that's picked for the notice is the latest of the last three seconds, whatever it says.
 - Only tested: that the notice, the gate report and the route show each gate's own verdict, the words for which way the ring was wrong, and that the beams are drawn where the gate wants the ring.
@@ -51,7 +43,7 @@ There are four tunnels. Getting out of one earns a star, with another if you cle
 
 - Only tested: all of this, by examples and by random mixes of keys, drags, restarts and pauses.
 
-**A star is given just when it's earned, and a best run is never lost to a worse one.**
+**A star is given just when it's earned, and a best run is never lost to a worse one.** A finish on the same tick as the chimney is a dead heat, which the engine wins. A tick is a sixtieth of a second.
 
 - Proved: a race ends on the first tick when the ring is out or has faded, and no threading or gate counts after that. It has a score just when the ring got out, with that tick as its time. The second star is given just when every gate was cleared, and the third just when the chimney was still inside. Entering a race keeps its score just when that's a new best for the tunnel where it was flown, and leaves the other tunnels alone. It never costs a star, and a best time gets slower only in return for more stars. Afterward, the tunnel has a record that's at least as good as that score.
 - Only tested: where the chimney is on a tick, and that a tie is no new best. So is the page's part: that it enters the player's races and not the pilot's, saves the records, even with two tabs racing, reads them back and shows them. The browser has no lock, so if two tabs save within a few milliseconds, one run may be lost.
