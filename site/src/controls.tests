@@ -252,6 +252,9 @@ type Nudge = Int where -1 <= it <= 1
 type Step = toggle(Arrow) | drag(right: Nudge, up: Nudge) | grab_again | restart | pause | mute
 type Steps = List<Step> where it.size <= 8
 
+// Eight of these stay inside the window, which a test's pointer can't leave.
+const nudge_meters = 0.75
+
 const new_ring = Ring { x: 0.0, y: 3.5, radius: 1.0, steam: 1.0 }
 
 // What the controls should do, in still air. `goal` is where a drag is taking the ring.
@@ -303,10 +306,11 @@ test "a drag moves the ring as far as the pointer, from where the start or the k
         model.keys.add(arrow)
       }
       :drag(right, up) => {
-        hand.drag(right: F64(right), up: F64(up))
+        (dx, dy) = (nudge_meters * F64(right), nudge_meters * F64(up))
+        hand.drag(right: dx, up: dy)
         if model.keys.is_empty() and model.goal is some(goal) {
-          radius = goal.radius - 0.45 * F64(right)
-          model.goal = Ring { ..goal, y: goal.y + F64(up), radius }.confined()
+          radius = goal.radius - 0.45 * dx
+          model.goal = Ring { ..goal, y: goal.y + dy, radius }.confined()
         }
       }
       :grab_again => {
