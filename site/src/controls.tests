@@ -1,6 +1,6 @@
 import test_tabs { BrowserTab, becomes_true, css, wait }
 import ./playing {
-  finish_race, fly_to_replay, hold, open_game, pixels_per_meter, shows_ring, start_race,
+  finish_race, fly_to_replay, hold, open_game, pixels_per_meter, shows_rims, shows_ring, start_race,
 }
 import ./rules/ring { tick_seconds }
 
@@ -289,6 +289,16 @@ fn Model.wait_for(edit self, time: Duration) {
   }
 }
 
+// The lanterns hang at 5.3 m, and one that's seen through the ring's hole is as gold as the ring.
+fn Model.is_shown_in(self, tab: BrowserTab) -> Bool {
+  (bottom, top) = (@ring.bottom(), @ring.top())
+  if @ring.y.is_near(5.3, 0.5) {
+    shows_rims(tab, bottom, top)
+  } else {
+    shows_ring(tab, bottom, top)
+  }
+}
+
 // The steps are over before the ring is near enough to a puff to be pulled far.
 test "a drag moves the ring as far as the pointer, from where the start or the keys left it" (
   steps: Steps,
@@ -334,11 +344,11 @@ test "a drag moves the ring as far as the pointer, from where the start or the k
     }
 
     model.wait_for(200ms)
-    expect shows_ring(tab, model.ring.bottom(), model.ring.top())
+    expect model.is_shown_in(tab)
   }
 
   for arrow in model.keys { tab.key_up(arrow.name) }
   model.keys = Set()
   model.wait_for(600ms)
-  expect shows_ring(tab, model.ring.bottom(), model.ring.top())
+  expect model.is_shown_in(tab)
 }

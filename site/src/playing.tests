@@ -44,7 +44,11 @@ pub fn pixels_per_meter(tab: BrowserTab) -> F64 { tab.bounding_box(css(".tunnel"
 
 // Whether the player's gold ring is drawn with its bottom and top at these heights, in meters.
 pub fn shows_ring(tab: BrowserTab, bottom: F64, top: F64) -> Bool {
-  is_gold(tab, bottom) and is_gold(tab, top) and not is_gold(tab, (bottom + top) / 2.0)
+  shows_rims(tab, bottom, top) and not is_gold(tab, (bottom + top) / 2.0)
+}
+
+pub fn shows_rims(tab: BrowserTab, bottom: F64, top: F64) -> Bool {
+  is_gold(tab, bottom) and is_gold(tab, top)
 }
 
 fn is_gold(tab: BrowserTab, y: F64) -> Bool {
