@@ -22,6 +22,8 @@ A hoop throws one beam, and wants your whole ring inside it. A signal throws two
 
 There are four tunnels. Getting out of one earns a star, with another if you cleared every gate, and another if you got out before the engine's chimney. The browser keeps your best run in each, going by stars first and then by time. A saved run that can't be read is left out, and the others stand.
 
+Each tunnel has two events, the race and a trial, and the menu opens on Race. A trial is won by leapfrogging: go through a puff, widen to let it through you, tighten to go through it again, and so on. Each swap is a leap, and only leaps bring steam and points. The engine doesn't matter, and the third star is for 50 points. Starting again, going on to the next tunnel and going back to the menu all keep the event.
+
 ## The rules
 
 **The player's ring and the engine's rings push on each other by the same law.** Each ring is a pair of whirls, and is carried by the wind from all of them. The law is made for the game, and isn't exact physics. Only the player's ring is steered, gains steam from a threading or loses it at a gate. A faded ring of either kind pushes on nothing, from the next tick on. The player's still drifts with the air, unseen, and the picture follows it to the end of the run-out.
@@ -29,10 +31,14 @@ There are four tunnels. Getting out of one earns a star, with another if you cle
 - Proved: on each tick, once the player has steered, every ring moves by the same function of the draft and of one pull from each ring that hasn't faded. So once the player's ring has faded, before the finish or after it, the puffs move just as they would without it. A pull depends only on the two rings' positions, sizes and steam, and not on whose they are or where they come in the list. Nothing else moves a ring, and steering changes only height and size. A puff leaves only when it has faded. The player's steam follows the same law, except on a tick with a threading or a missed gate.
 - Only tested: the formulas for a pull and a move, which the claims share with the code. That is, a tighter ring is faster, two rings leapfrog, a pull is in proportion to steam, what one ring gives another it loses, and every ring fades. It's also only tested how little steam counts as faded, that a faded ring drifts on smoothly, that the order of adding up the pulls changes no more than the last digits, how fast a ring can be steered, and how much steam a threading adds or a miss spills.
 
-**A threading counts once, and only when one ring passes wholly through another.** It counts whether you go through a puff or it goes through you. Each whole passage of a leapfrog is a new threading. Those between two puffs aren't scored. A threading needs 24 cm between the two circles all the way through, for their steam. Every threading adds the same steam, however faint the puff, though a ring holds no more than it started with.
+**A threading counts once, and only when one ring passes wholly through another.** It counts whether you go through a puff or it goes through you. Each whole passage of a leapfrog is a new threading. Those between two puffs aren't scored. A threading needs 24 cm between the two circles all the way through, for their steam. In a race, every threading adds the same steam, however faint the puff, though a ring holds no more than it started with.
 
 - Proved: however a race is steered, its threadings are exactly the whole passages that its film shows up to the finish. Each is listed once, with its tick, its puff, and which ring went through which. A whole passage is one in which a ring comes clear of the other, having entered from the far side and been inside its hole on every tick between, of which there's at least one. It can't count again until they have nested again. The figure for the gauge counts all of them so far.
 - Only tested: that no ring is so fast as to jump through another between two ticks, which wouldn't count, and that the gauge and the result show the count.
+
+**Points come only from leaps, and each leap scores once, by its place in its chain.** A trial has the race's puffs, gates, steering, law and threadings. A threading is a leap when your last one with that same puff had the other ring inside, so the first with a puff never is. A leap adds the steam that a threading adds in a race, and a trial's other threadings add none. Leaps in a row with one puff make a chain, whose leaps score 1, 2, 3, 4 and 5 points, and then 5 each. A threading that's no leap ends that puff's chain. A missed gate ends every chain, but forgets no turns, so the next swap is a leap that scores 1. On one tick, leaps are scored before a miss. Points are never taken away, and nothing scores after the end.
+
+**A trial shows whose turn it is.** The puff that you last threaded is marked while it's within 6 m of you along the tunnel, and a hint then says to widen or to tighten. Neither hides a gate's verdict or advice. Each leap shows its points by your ring, and has its own sound and its own bead on the braid. No words in a trial praise beating the engine, or promise steam for a plain threading.
 
 **A failed gate always says whether size or position caused the miss.** A gate goes by the ring's circle alone, and allows nothing for its steam.
 
@@ -47,6 +53,8 @@ There are four tunnels. Getting out of one earns a star, with another if you cle
 
 - Proved: a race ends on the first tick when the ring is out or has faded, and no threading or gate counts after that. It has a score just when the ring got out, with that tick as its time. The second star is given just when every gate was cleared, and the third just when the chimney was still inside. Entering a race keeps its score just when that's a new best for the tunnel where it was flown, and leaves the other tunnels alone. It never costs a star, and a best time gets slower only in return for more stars. Afterward, the tunnel has a record that's at least as good as that score.
 - Only tested: where the chimney is on a tick, and that a tie is no new best. So is the page's part: that it enters the player's races and not the pilot's, saves the records, even with two tabs racing, reads them back and shows them. The browser has no lock, so if two tabs save within a few milliseconds, one run may be lost.
+
+**A trial and a race never touch each other's records.** A trial earns a star for daylight, another for clearing every gate, and another for 50 points or more. A ring that fades earns nothing. The browser keeps each tunnel's best trial, by stars, then points, then the shorter time, and a full tie is no new best. Saves from before trials keep all their runs, and a damaged entry of either kind loses only itself.
 
 **A race sounds each event as it happens, and a muted game starts no sound.**
 
