@@ -1,14 +1,16 @@
-// One run through a tunnel, a tick at a time.
+// One run through a tunnel, in either event, a tick at a time.
 import ./course { Course, gates_are_inside }
+import ./event { Event }
 import ./film { Film }
 import ./gate { Gate, Verdict }
+import ./leap { Leap, is_leap, leaps_among }
 import ./outline { Outline, rounded }
 import ./procession { Procession, Threading }
 import ./ring { Ring, unfaded }
 import ./steering { Steering }
 import ./tally { is_tally_of, is_up_to_date, tally_goes_on }
 
-// The steam that the player's ring scoops up in a threading.
+// The steam that the player's ring scoops up in a race's threading, or in a trial's leap.
 const threading_steam = 0.15
 
 // The share of its steam that a ring keeps when it misses a gate.
@@ -38,6 +40,7 @@ pub data Ending { tick: Int, outcome: Outcome }
 
 pub type Race {
   pub readonly course: Course,
+  pub readonly event: Event,
   pub readonly now: Procession,
   pub readonly film: Film,
   pub readonly ending: Ending? = none,
@@ -88,12 +91,12 @@ pub spec fn Race.is_chimney_inside(self, tick: Int) -> Bool {
 
 pub spec fn Race.last_raced_tick(self) -> Int { @ending?.tick else @now.tick }
 
-pub fn Race.new(course: Course) -> Race {
+pub fn Race.new(course: Course, event: Event = :race) -> Race {
   var now = Procession.at_start(course)
   spec unfollowed = now
   threadings = now.follow_passages()
   proof tally_goes_on([], [], unfollowed, unfollowed, now, threadings)
-  Race { course, now, film: Film(now), threadings }
+  Race { course, event, now, film: Film(now), threadings }
 }
 
 // Whether the race has ended, and the rings have had time to sail out into the open.
@@ -109,6 +112,17 @@ pub fn Race.arrivals_by(self, tick: Int) -> List<Arrival> {
 
 pub fn Race.gates_cleared(self) -> Size {
   @arrivals.count(arrival => arrival.verdict() == :cleared)
+}
+
+// Only a trial has leaps.
+pub fn Race.leaps(self) -> List<Leap> {
+  if @event == :race { return [] }
+  missed = @arrivals.filter(arrival => arrival.verdict() != :cleared)
+  leaps_among(@threadings, missed.map(arrival => arrival.tick))
+}
+
+pub fn Race.leaps_by(self, tick: Int) -> List<Leap> {
+  @leaps().filter(leap => leap.threading.tick <= tick)
 }
 
 pub fn Race.advance(edit self, steering: Steering) {
@@ -154,7 +168,7 @@ pub fn Race.advance(edit self, steering: Steering) {
   if is_racing {
     spec moved = @now
     prove moved.carries_on_from(old @now)
-    found = thread_puffs(edit @now)
+    found = thread_puffs(@event, @threadings, edit @now)
     judge_gates(@course, edit @now, edit @arrivals)
     @ending = ending_at(@course, @now)
     proof gates_are_inside(@course, @now.player)
@@ -178,10 +192,11 @@ fn ending_at(course: Course, now: Procession) -> Ending? {
 }
 
 // Returns the threadings that this tick completes, and gives the player's ring their steam.
-fn thread_puffs(edit now: Procession) -> List<Threading> {
+fn thread_puffs(event: Event, earlier: [Threading], edit now: Procession) -> List<Threading> {
   threadings = now.follow_passages()
-  if not threadings.is_empty() {
-    now.player.steam = min(now.player.steam + threading_steam * F64(threadings.size), 1.0)
+  scoops = threadings.count(threading => event == :race or is_leap(threading, earlier))
+  if scoops > 0 {
+    now.player.steam = min(now.player.steam + threading_steam * F64(scoops), 1.0)
   }
 
   threadings

@@ -1,3 +1,5 @@
+import ./flying { seesaw, trial }
+import ./leap { longest_chain, points_of }
 import ./pilot
 import ./ring { Ring }
 import ./threading { Role }
@@ -215,4 +217,78 @@ test "a race that's flown by held keys comes out as it always has" {
   race = flown(course, _ => steering)
   expect race.ending == Ending { tick, outcome }
   expect (race.threadings.size, race.gates_cleared()) == (threadings, cleared)
+}
+
+test "a ring that only tightens makes no leap in a trial, and fades" {
+  race = trial(:primrose, _ => Steering { widen: -1.0 })
+  expect race.threadings.map(threading => threading.tick) == [184, 527, 538, 553]
+  expect race.leaps().is_empty()
+  expect race.ending == Ending { tick: 1096, outcome: :faded }
+  expect race.film.frames[1096].player.x.is_near(95.03, 0.005)
+}
+
+test "a ring that seesaws in Primrose Hill's trial makes one chain of six leaps" {
+  race = trial(:primrose, seesaw)
+  expect race.threadings[0].tick == 184
+  expect race.leaps().map(leap => (leap.threading.tick, leap.place))
+    == [(234, 1), (292, 2), (350, 3), (410, 4), (472, 5), (533, 6)]
+  expect race.ending == Ending { tick: 2952, outcome: :faded }
+}
+
+test "a ring that seesaws gets out of Severn's trial, though every gate ends its chains" {
+  race = trial(:severn, seesaw)
+  leaps = race.leaps()
+  expect (race.arrivals[0].tick, race.gates_cleared()) == (469, 0)
+  expect (leaps[5].threading.tick, leaps[5].threading.puff, leaps[5].points())
+    == (473, leaps[4].threading.puff, 1)
+  expect race.ending == Ending { tick: 3880, outcome: :followed_engine }
+  expect (race.threadings.size, leaps.size, longest_chain(leaps), points_of(leaps))
+    == (61, 53, 8, 147)
+}
+
+test "a race has no leaps, though the rings swap roles" {
+  race = flown(:primrose, seesaw)
+  expect race.threadings[..2].map(threading => threading.role) == [:inner, :outer]
+  expect race.leaps().is_empty()
+}
+
+// Random steering seldom leaps, so a tenth of a second of it comes between spells of seesawing.
+test "a trial's steam and points go as they would for someone who kept count tick by tick" (
+  course: Course,
+  pushes: List<(Push, Push)>,
+) {
+  var race = Race(course, event: :trial)
+  var last_roles = Map<Int, Role>(), chains = Map<Int, Int>(), points = 0
+  while race.ending is none {
+    steering = if race.now.tick % 30 < 6 { pushed(race, pushes) } else { seesaw(race) }
+    steered = steering.applied_to(race.now.player)
+    var steam = steered.carried_by([steered] + race.now.puffs.map(puff => puff.ring)).steam
+    (threaded, reached) = (race.threadings.size, race.arrivals.size)
+    race.advance(steering)
+
+    for threading in race.threadings[threaded..] {
+      if last_roles.get(threading.puff) is some(last) and last != threading.role {
+        chain = (chains.get(threading.puff) else 0) + 1
+        chains[threading.puff] = chain
+        points += min(chain, 5)
+        steam = min(steam + 0.15, 1.0)
+      } else {
+        chains[threading.puff] = 0
+      }
+
+      last_roles[threading.puff] = threading.role
+    }
+
+    if race.arrivals.get(reached) is some(arrival) and arrival.verdict() != :cleared {
+      chains = Map()
+      steam *= 0.75
+    }
+
+    expect race.now.player.steam.is_near(steam, 1e-12)
+    if race.threadings.size > threaded { expect points_of(race.leaps()) == points }
+  }
+
+  expect race.threadings == looked_back(race.film.frames)
+  while not race.is_played_out() { race.advance(seesaw(race)) }
+  expect points_of(race.leaps()) == points
 }

@@ -1,4 +1,5 @@
 // The figures and the notices for one tick of a race, whether it's being flown or replayed.
+import ./leap { points_of }
 import ./outline { Outline, meters }
 import ./race { Arrival, Race }
 import ./ring { faintest_steam, tick_seconds, ticks_per_second }
@@ -13,6 +14,7 @@ pub data Readings {
   steam_percent: Int,
   kilometers_per_hour: Int,
   threadings: Size,
+  points: Int,
   gates_cleared: Size,
   advice: Text?,
   latest_arrival: Arrival?,
@@ -39,6 +41,7 @@ pub fn Readings.of(race: Race, tick: Int) -> Readings {
     steam_percent: (steam * 100.0).ceil().to_int_clamped(0, 100),
     kilometers_per_hour: (step / tick_seconds * 3.6).round().to_int_clamped(),
     threadings: race.threadings.count(threading => threading.tick <= tick),
+    points: points_of(race.leaps_by(tick)),
     gates_cleared: arrivals.count(arrival => arrival.verdict() == :cleared),
     advice: advice(race, tick),
     latest_arrival: arrivals.last_where(arrival => tick < arrival.tick + verdict_ticks),

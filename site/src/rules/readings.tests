@@ -1,3 +1,4 @@
+import ./flying { seesaw, trial }
 import ./steering { Steering }
 
 fn flown_to(distance: F64, steering: Steering) -> Race {
@@ -34,6 +35,26 @@ test "a verdict shows from the tick of its gate, for three seconds" {
   tick = race.arrivals[0].tick
   expect Readings.of(race, tick + each(0, 179)).latest_arrival == race.arrivals[0]
   expect Readings.of(race, tick + each(-1, 180)).latest_arrival is none
+}
+
+test "in a trial, the steam goes up at a leap, and not at a plain threading" {
+  race = trial(:primrose, seesaw)
+  expect [183, 184, 233, 234].map(tick => Readings.of(race, tick).steam_percent) == [70, 70, 67, 85]
+}
+
+test "the points read as they stood on each tick" {
+  primrose = trial(:primrose, seesaw)
+  expect [233, 234, 292, 350, 410, 472, 533].map(tick => Readings.of(primrose, tick).points)
+    == [0, 1, 3, 6, 10, 15, 20]
+
+  severn = trial(:severn, seesaw)
+  expect [413, 472, 473, 661, 875, 3880].map(tick => Readings.of(severn, tick).points)
+    == [15, 15, 16, 25, 36, 147]
+}
+
+test "a leap doesn't take a verdict down" {
+  race = trial(:severn, seesaw)
+  expect Readings.of(race, each(469, 473, 648)).latest_arrival == race.arrivals[0]
 }
 
 expect time_of(1755) == "29.25 s"

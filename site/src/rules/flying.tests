@@ -1,0 +1,16 @@
+// Helpers that fly a trial.
+import ./course { Course }
+import ./race { Race }
+import ./steering { Steering }
+
+// Widens while the latest threading was through a puff, and otherwise tightens.
+pub fn seesaw(race: Race) -> Steering {
+  Steering { widen: if race.threadings.last()?.role == :inner { 1.0 } else { -1.0 } }
+}
+
+// Flies on until the rings have run out.
+pub fn trial(course: Course, steer: fn(Race) -> Steering) -> Race {
+  var race = Race(course, event: :trial)
+  while not race.is_played_out() { race.advance(steer(race)) }
+  race
+}
