@@ -5,7 +5,7 @@ import ./game
 import ./records
 import ./rules/course { Course }
 import ./rules/readings { time_of }
-import ./rules/score { Goal }
+import ./rules/score { goals_of }
 
 table blurb(course: Course) -> Str {
   :primrose => "Roomy gates, and tips as you go."
@@ -55,7 +55,7 @@ view Tunnels() {
 
 view Stars(count: Int) {
   <span class="stars" role="img" aria-label={count.with_noun("star", "stars")}>
-    for star in 0..Goal.all.size {
+    for star in 0..goals_of(game.race.event).size {
       <span class="star" class.earned={star < count}><Icon name={icons.star}/></span>
     }
   </span>

@@ -5,7 +5,7 @@ import ./report { Report }
 import ./rules/course { Course }
 import ./rules/race { Ending }
 import ./rules/readings { time_of }
-import ./rules/score { Goal }
+import ./rules/score { goals_of }
 
 fn headline(ending: Ending) -> Text {
   shortfall = game.course.length - game.race.film.frames[ending.tick].player.x
@@ -46,7 +46,7 @@ pub view Results(ending: Ending) {
 
 view Goals() {
   <ul class="goals">
-    for goal in Goal.all {
+    for goal in goals_of(game.race.event) {
       is_met = goal.is_met_by(game.race)
       <li class.met={is_met}>
         <span

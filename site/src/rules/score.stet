@@ -1,12 +1,22 @@
-// The stars that a race earns, and which of two races was the better.
+// The stars that a run earns, and which of two races was the better.
 import json { Json }
 import ./course { Course }
-import ./race { Race }
+import ./event { Event }
+import ./leap { points_of }
+import ./race { Outcome, Race }
+
+const points_for_star = 50
 
 pub table Goal | label: Str {
   escape       | "Reach daylight"
   clear_gates  | "Clear every gate"
   beat_engine  | "Beat the engine"
+  score_points | "Score {points_for_star} points"
+}
+
+pub table goals_of(event: Event) -> [Goal; 3] {
+  :race  => [:escape, :clear_gates, :beat_engine]
+  :trial => [:escape, :clear_gates, :score_points]
 }
 
 // A ring that fades in the tunnel earns nothing.
@@ -19,32 +29,47 @@ pub fn Goal.is_met_by(self, race: Race) -> Bool {
         race.arrivals.get(i) is some(arrival) and gate.judge(arrival.ring) == :cleared
       }
       :beat_engine => race.is_chimney_inside(race.last_raced_tick())
+      :score_points => points_of(race.leaps()) >= 50
     })
 
   outcome = race.ending?.outcome else return false
-  if outcome == :faded { return false }
+  is_clean = race.gates_cleared() == race.course.gates().size
+  @is_met_at(Finish { outcome, is_clean, points: points_of(race.leaps()) })
+}
+
+// A run is clean if it cleared every gate.
+data Finish { outcome: Outcome, is_clean: Bool, points: Int }
+
+fn Goal.is_met_at(self, finish: Finish) -> Bool {
+  if finish.outcome == :faded { return false }
 
   match self {
     :escape => true
-    :clear_gates => race.gates_cleared() == race.course.gates().size
-    :beat_engine => outcome == :beat_engine
+    :clear_gates => finish.is_clean
+    :beat_engine => finish.outcome == :beat_engine
+    :score_points => finish.points >= points_for_star
   }
 }
 
 pub type Stars = Int where 1 <= it <= 3
 
+pub fn stars_of(race: Race) -> Stars? {
+  Stars.of(goals_of(race.event).count(goal => goal.is_met_by(race)))
+}
+
 pub data Score { stars: Stars, ticks: Int }
 pub Score is Json
 
 pub fn Score.of(race: Race) -> Score? {
-  claim (result is not none) == race.is_ring_out(race.last_raced_tick())
+  claim (result is not none) == (race.event == :race and race.is_ring_out(race.last_raced_tick()))
   claim if result is some(score) {
-    score.stars == Goal.all.count(goal => goal.is_met_by(race))
+    score.stars
+        == [Goal.escape, Goal.clear_gates, Goal.beat_engine].count(goal => goal.is_met_by(race))
       and score.ticks == race.last_raced_tick()
   }
 
-  stars = try Stars.of(Goal.all.count(goal => goal.is_met_by(race)))
-  Score { stars, ticks: try race.ending?.tick }
+  if race.event != :race { return none }
+  Score { stars: try stars_of(race), ticks: try race.ending?.tick }
 }
 
 // Stars come before time, so that skipping the gates can't set a record.
@@ -62,15 +87,18 @@ UnreadBests is Json
 
 pub fn Bests.from_saved(text: Str) -> Bests? {
   if json.try_decode<Bests>(text) is some(whole) { return whole }
+  Bests { scores: try readable_scores<Score>(text) }
+}
 
-  // Each score is read by itself, so that a damaged one doesn't take the others with it.
+// Each score is read by itself, so that a damaged one doesn't take the others with it.
+pub fn readable_scores<S: Json + Owned>(text: Str) -> Map<Text, S>? {
   unread = try json.try_decode<UnreadBests>(text)
-  var bests = Bests {}
+  var scores = Map<Text, S>()
   for name, entry in unread.scores {
-    if json.try_decode<Score>(entry.text()) is some(score) { bests.scores[name] = score }
+    if json.try_decode<S>(entry.text()) is some(score) { scores[name] = score }
   }
 
-  bests
+  scores
 }
 
 pub fn Bests.best_in(self, course: Course) -> Score? { @scores.get(course.name) }
@@ -78,6 +106,9 @@ pub fn Bests.best_in(self, course: Course) -> Score? { @scores.get(course.name) 
 // Keeps a race's score if it's a new best, and returns whether it is.
 pub fn Bests.enter(edit self, race: Race) -> Bool {
   claim result == (Score.of(race) is some(score) and score.beats(old @best_in(race.course)))
+
+  // A trial never touches a race's record.
+  claim if race.event == :trial { not result and identical(self, old self) }
 
   // A run counts in the tunnel where it was flown, and in no other.
   claim every course: Course {

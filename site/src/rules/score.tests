@@ -1,3 +1,4 @@
+import ./flying { seesaw, trial }
 import ./pilot
 import ./steering { Steering }
 
@@ -57,4 +58,24 @@ test "a run is saved under its own tunnel's name" {
   expect not bests.enter(race)
   expect bests.scores.size == 1
     and bests.scores.get(name) == Score { stars: 3, ticks: race.now.tick }
+}
+
+test "a trial's third star is for 50 points, and the engine doesn't matter" {
+  (outcome, is_clean, points, stars) = each(
+    (Outcome.beat_engine, true, 49, 2),
+    (Outcome.followed_engine, true, 50, 3),
+    (Outcome.followed_engine, false, 50, 2),
+    (Outcome.beat_engine, false, 0, 1),
+    (Outcome.faded, true, 200, 0),
+  )
+  finish = Finish { outcome, is_clean, points }
+  expect goals_of(:trial).count(goal => goal.is_met_at(finish)) == stars
+}
+
+test "a trial that earns stars sets no record for the race" {
+  race = trial(:severn, seesaw)
+  var bests = Bests {}
+  expect stars_of(race) == 2
+  expect not bests.enter(race)
+  expect bests == Bests {}
 }

@@ -1,0 +1,85 @@
+// Which of two trials was the better. Their records are kept apart from the races'.
+import json { Json }
+import ./course { Course }
+import ./leap { points_of }
+import ./race { Race }
+import ./score { Goal, Stars, readable_scores, stars_of }
+
+pub data TrialScore { stars: Stars, points: Int, ticks: Int }
+pub TrialScore is Json
+
+pub fn TrialScore.of(race: Race) -> TrialScore? {
+  claim (result is not none) == (race.event == :trial and race.is_ring_out(race.last_raced_tick()))
+  claim if result is some(score) {
+    score.stars
+        == [Goal.escape, Goal.clear_gates, Goal.score_points].count(goal => goal.is_met_by(race))
+      and score.points == points_of(race.leaps())
+      and score.ticks == race.last_raced_tick()
+  }
+
+  if race.event != :trial { return none }
+  TrialScore {
+    stars: try stars_of(race),
+    points: points_of(race.leaps()),
+    ticks: try race.ending?.tick,
+  }
+}
+
+pub fn TrialScore.beats(self, best: TrialScore?) -> Bool {
+  claim result == not (best is some(other) and other.is_as_good_as(self))
+
+  other = best else return true
+  if @stars != other.stars { return @stars > other.stars }
+  if @points != other.points { return @points > other.points }
+  @ticks < other.ticks
+}
+
+// Points are only given up for a star, and time for a star or a point.
+spec fn TrialScore.is_as_good_as(self, other: TrialScore) -> Bool {
+  @stars >= other.stars
+    and (@points >= other.points or @stars > other.stars)
+    and (@ticks <= other.ticks or @stars > other.stars or @points > other.points)
+}
+
+// The best trial in each tunnel, by the tunnel's name.
+pub data TrialBests { scores: Map<Text, TrialScore> = Map() }
+pub TrialBests is Json { is_saved = true }
+
+pub fn TrialBests.from_saved(text: Str) -> TrialBests? {
+  if json.try_decode<TrialBests>(text) is some(whole) { return whole }
+  TrialBests { scores: try readable_scores<TrialScore>(text) }
+}
+
+pub fn TrialBests.best_in(self, course: Course) -> TrialScore? { @scores.get(course.name) }
+
+// Keeps a trial's score if it's a new best, and returns whether it is.
+pub fn TrialBests.enter(edit self, race: Race) -> Bool {
+  claim result == (TrialScore.of(race) is some(score) and score.beats(old @best_in(race.course)))
+
+  // A race never touches a trial's record.
+  claim if race.event == :race { not result and identical(self, old self) }
+
+  // A run counts in the tunnel where it was flown, and in no other.
+  claim every course: Course {
+    @best_in(course)
+      == if result and course == race.course {
+        TrialScore.of(race)
+      } else {
+        (old self).best_in(course)
+      }
+  }
+
+  // No record is lost to a worse run, and no run is passed over for a worse record, or for none.
+  claim every name, before in old @scores {
+    @scores.get(name) is some(after) and after.is_as_good_as(before)
+  }
+
+  claim if TrialScore.of(race) is some(score) {
+    @scores.get(race.course.name) is some(best) and best.is_as_good_as(score)
+  }
+
+  score = TrialScore.of(race) else return false
+  is_best = score.beats(@best_in(race.course))
+  if is_best { @scores[race.course.name] = score }
+  is_best
+}
