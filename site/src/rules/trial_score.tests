@@ -47,3 +47,7 @@ test "a damaged trial loses only itself" {
   expect Course.all.map(course => bests.best_in(course))
     == [some(severn_seesaw), none, some(severn_seesaw), none]
 }
+
+test "the pilot can win three stars in each tunnel's trial" {
+  expect TrialScore.of(trial(each(Course.all), pilot.steer))?.stars == 3
+}
