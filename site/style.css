@@ -6,6 +6,7 @@
   --font-heading: "Iowan Old Style", "Palatino Linotype", Georgia, serif;
   --soot: #0d0b0e;
   --gold: #ffc857;
+  --leap: #ff8fe0;
   --cleared: #5ceb96;
   --missed: #ff7a70;
 }

@@ -29,7 +29,8 @@ dd {
 
 progress { width: clamp(2rem, 8vw, 7rem) }
 .low { --primary: var(--missed); color: var(--missed) }
-.tally { width: fit-content; color: var(--gold); animation: land 0.3s ease-out }
+.tally, .points { width: fit-content; color: var(--gold); animation: land 0.3s ease-out }
+.points { color: var(--leap) }
 
 .route {
   position: relative;
@@ -57,4 +58,9 @@ progress { width: clamp(2rem, 8vw, 7rem) }
   .gauges > div, .gauges > .steam { flex: auto }
   dt { font-size: 0.6rem; letter-spacing: 0 }
   progress { width: 1.2rem }
+}
+
+/* An upright phone has no room for a trial's five gauges in one row. */
+@media (width < 30rem) {
+  .gauges.trial { display: grid; grid-template-columns: repeat(3, 1fr); row-gap: 0.1rem }
 }

@@ -7,7 +7,7 @@ import ./rules/readings { time_of }
 const low_steam_percent = 20
 
 pub view Gauges() {
-  <dl class="gauges">
+  <dl class="gauges" class.trial={game.event == :trial}>
     <div class="steam" class.low={game.readings.steam_percent <= low_steam_percent}>
       <dt>"Steam"</dt>
       <dd>
@@ -24,7 +24,13 @@ pub view Gauges() {
       <dt>"Gates"</dt>
       <dd>"{game.readings.gates_cleared} of {game.course.gates().size}"</dd>
     </div>
-    <div class="wide-only"><dt>"Engine"</dt><dd>{game.readings.engine_gap()}</dd></div>
+    match game.event {
+      :race => <div class="wide-only"><dt>"Engine"</dt><dd>{game.readings.engine_gap()}</dd></div>
+      :trial => <div>
+        <dt>"Points"</dt>
+        <dd class="points" key={game.readings.points}>"{game.readings.points}"</dd>
+      </div>
+    }
     <div><dt>"Time"</dt><dd>{time_of(game.tick)}</dd></div>
   </dl>
 }

@@ -83,3 +83,13 @@ test "the route marks each gate at its distance" {
 
   expect distances == [50.0, 95.0, 135.0, 175.0]
 }
+
+test "in a trial, the Points gauge takes the Engine's place, even on an upright phone" {
+  tab = open_game()
+  tab.click("Trial")
+  tab.click("Fly")
+  expect tab.texts(css(".gauges dt")) == ["Steam", "Speed", "Threadings", "Gates", "Points", "Time"]
+  expect tab.texts(css(".gauges dd")) == ["100%", "0 km/h", "0", "0 of 4", "0", "0.00 s"]
+  tab.resize(320, 568)
+  expect tab.is_visible("Points") and not tab.overflows_horizontally(css("main, .gauges"))
+}

@@ -3,6 +3,7 @@ import ./controls
 import ./records
 import ./rules/course { Course }
 import ./rules/cues { cues_on }
+import ./rules/event { Event }
 import ./rules/film { Pace }
 import ./rules/pilot
 import ./rules/race { Race }
@@ -10,7 +11,7 @@ import ./rules/readings { Readings }
 import ./rules/ring { ticks_per_second }
 import ./speaker
 
-// Behind the menu, the pilot flies the chosen tunnel.
+// Behind the menu, the pilot flies the chosen tunnel and event.
 pub type Phase = menu | racing | paused | replay
 
 const ticks_per_count = 40
@@ -29,6 +30,7 @@ pub var pace = Pace.half
 pub var moment = demo_start
 
 pub live course = @race.course
+pub live event = @race.event
 
 // The gauges stop where the race ended.
 pub live tick = @moment.to_int_clamped(0, max(@race.ending?.tick else @race.now.tick, 0))
@@ -36,15 +38,18 @@ pub live readings = Readings.of(@race, @tick)
 
 pub live countdown = (-@moment / F64(ticks_per_count)).ceil().to_int_clamped(0, 3)
 
-pub fn show_menu(course: Course) {
+pub fn show_menu(course: Course) { choose(course, @event) }
+
+// This is the only way to change the event.
+pub fn choose(course: Course, event: Event) {
   @phase = :menu
-  @race = Race(course)
+  @race = Race(course, event: event)
   @moment = demo_start
 }
 
 pub fn start(course: Course) {
   @phase = :racing
-  @race = Race(course)
+  @race = Race(course, event: @event)
   @moment = F64(-3 * ticks_per_count)
   controls.carry_on_from(@race.now.player)
   speaker.wake()

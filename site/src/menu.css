@@ -33,6 +33,9 @@ p { margin: 0 }
 .fly { height: 3rem; font-size: 1.15rem; font-weight: 700 }
 .stars { display: flex; font-size: 0.75rem }
 
+.events { display: flex; align-items: center; gap: 0.8rem }
+.events .segmented { flex: none }
+
 .tunnels :global([role=tablist]) { display: flex; width: 100%; height: auto; gap: 0 }
 .tunnels :global([role=tab]) { flex: 1 0 auto; flex-direction: column; gap: 0.2rem; height: auto; padding: 0.5rem }
 .tunnels :global([role=tabpanel]) { margin: 0; padding: 0.7rem 0 0 }

@@ -1,9 +1,10 @@
-// The first screen, where a tunnel is chosen.
+// The first screen, where a tunnel and an event are chosen.
 import icons { Icon }
 import widgets/tabs
 import ./game
 import ./records
 import ./rules/course { Course }
+import ./rules/event { Event }
 import ./rules/readings { time_of }
 import ./rules/score { goals_of }
 
@@ -14,19 +15,57 @@ table blurb(course: Course) -> Str {
   :woodhead => "Thin beams, tiny hoops and no rest."
 }
 
+fn stars_won(course: Course) -> Int {
+  match game.event {
+    :race => records.best_in(course)?.stars else 0
+    :trial => records.best_trial_in(course)?.stars else 0
+  }
+}
+
+fn best_run(course: Course) -> Text? {
+  match game.event {
+    :race => records.best_in(course).map(best => time_of(best.ticks))
+    :trial => records.best_trial_in(course).map(best => {
+      "{best.points.with_noun("point", "points")} in {time_of(best.ticks)}"
+    })
+  }
+}
+
 pub view Menu() {
   <section class="title-card">
     <h1>"Leapfrogging " <span>"Steam Rings"</span></h1>
     <p class="pitch">
-      "You're a ring of steam. Thread the engine's puffs to slingshot ahead, fit every gate, and "
-      "beat the train to daylight before you fade."
+      match game.event {
+        :race => {
+          "You're a ring of steam. Thread the engine's puffs to slingshot ahead, fit every gate, and "
+          "beat the train to daylight before you fade."
+        }
+        :trial => {
+          "Go through a puff, then widen to let it through you, and keep taking turns. Each swap is "
+          "a leap, and only leaps bring steam and points."
+        }
+      }
     </p>
+    <Events/>
     <Tunnels/>
     <button class="primary fly" autofocus on.click={game.start(game.course)}>
       <Icon name={icons.wind}/>"Fly"
     </button>
     <ControlsGuide/>
   </section>
+}
+
+view Events() {
+  <div class="events">
+    <div class="segmented" role="group" aria-label="Event">
+      for choice in Event.all {
+        <button aria-pressed={choice == game.event} on.click={game.choose(game.course, choice)}>
+          {choice.label}
+        </button>
+      }
+    </div>
+    <p class="muted">"A trial is won by leapfrogging."</p>
+  </div>
 }
 
 view Tunnels() {
@@ -40,14 +79,14 @@ view Tunnels() {
     >
       view label(course) {
         {course.title}
-        <Stars count={records.best_in(course)?.stars else 0}/>
+        <Stars count={stars_won(course)}/>
       }
     </tabs.Tabs>
     <tabs.Panel id="tunnels">
       <p>{blurb(game.course)}</p>
       <p class="muted facts">
         "{game.course.length} m · {game.course.gates().size} gates"
-        if records.best_in(game.course) is some(best) { " · best run {time_of(best.ticks)}" }
+        if best_run(game.course) is some(best) { " · best run {best}" }
       </p>
     </tabs.Panel>
   </div>
@@ -55,7 +94,7 @@ view Tunnels() {
 
 view Stars(count: Int) {
   <span class="stars" role="img" aria-label={count.with_noun("star", "stars")}>
-    for star in 0..goals_of(game.race.event).size {
+    for star in 0..goals_of(game.event).size {
       <span class="star" class.earned={star < count}><Icon name={icons.star}/></span>
     }
   </span>

@@ -1,6 +1,7 @@
 import json
 import test_tabs { BrowserTab, becomes_true, css, role, wait }
-import ./playing { fly_to_replay, hold, open_game, start_race }
+import ./playing { Trial, fly_to_replay, hold, open_game, start_race }
+import ./rules/flying { follow_hint }
 import ./rules/score { Score }
 
 with test_tabs
@@ -113,4 +114,88 @@ test "runs in two tabs at once are each saved for their own tunnel" {
     expect second.count(css("[aria-selected=true] .earned")) == stars
     expect second.count(css(".earned")) == 3
   }
+}
+
+fn chosen_event(tab: BrowserTab) -> List<Text> { tab.texts(css(".events [aria-pressed=true]")) }
+
+test "the menu opens on Race, and explains the trial without a word of beating the train" {
+  tab = open_game()
+  expect chosen_event(tab) == ["Race"] and tab.has_text(css(".pitch"), "beat the train")
+  choose(tab, "Severn")
+  tab.click("Trial")
+  expect chosen_event(tab) == ["Trial"] and tab.texts(css(".facts")) == ["290 m · 8 gates"]
+  expect tab.has_text(css(".pitch"), "only leaps bring steam and points")
+  expect not tab.has_text(css(".title-card"), "beat the train")
+  tab.reload()
+  expect chosen_event(tab) == ["Race"]
+}
+
+test "R, Start again and the pause's Menu keep the event" {
+  event = each(Event.all)
+  tab = open_game()
+  tab.click(event.label)
+  tab.click("Fly")
+  tab.press("r")
+  expect tab.is_visible("Points") == (event == :trial)
+  tab.click("Pause")
+  tab.click("Start again")
+  expect tab.is_visible("Points") == (event == :trial)
+  tab.click("Pause")
+  tab.click("Menu")
+  expect chosen_event(tab) == [event.label]
+}
+
+test "each event shows its own records, and a damaged one of either kind loses only itself" {
+  tab = open_game()
+  tab.store(:local, "bests", `{"scores":{"primrose":{"stars":1,"ticks":2415},"kilsby":null}}`)
+  tab.store(
+    :local,
+    "trials",
+    `{"scores":{"primrose":{"stars":2},"kilsby":{"stars":3,"points":50,"ticks":4200}}}`,
+  )
+  choose(tab, "Kilsby")
+  expect stars_shown(tab) == [1, 0, 0, 0] and tab.texts(css(".facts")) == ["250 m · 6 gates"]
+  tab.click("Trial")
+  expect stars_shown(tab) == [0, 3, 0, 0]
+  expect tab.texts(css(".facts")) == ["250 m · 6 gates · best run 50 points in 70.00 s"]
+}
+
+test "a trial is saved beside a race from before there were trials" {
+  set_time_limit(5m)
+  old_save = `{"scores":{"primrose":{"stars":2,"ticks":1781}}}`
+  tab = open_game()
+  tab.store(:local, "bests", old_save)
+  tab.reload()
+  expect stars_shown(tab) == [2, 0, 0, 0]
+  tab.click("Trial")
+  expect stars_shown(tab) == [0, 0, 0, 0]
+
+  var trial = Trial(tab, :primrose)
+  trial.fly_to(tab, 2494, follow_hint)
+  fly_to_replay(tab, [])
+  tab.click("Next tunnel")
+  expect tab.texts(role(:heading)) == ["Kilsby"] and tab.is_visible("Points")
+
+  tab.reload()
+  expect stars_shown(tab) == [2, 0, 0, 0] and tab.stored(:local, "bests") == old_save
+  expect tab.texts(css(".facts")) == ["200 m · 4 gates · best run 29.68 s"]
+  tab.click("Trial")
+  expect stars_shown(tab) == [2, 0, 0, 0]
+  expect tab.texts(css(".facts")) == ["200 m · 4 gates · best run 143 points in 41.58 s"]
+}
+
+test "a trial and a race in the same tunnel, in two tabs at once, are both saved" {
+  set_time_limit(5m)
+  racer = open_game()
+  racer.click("Fly")
+  racer.resize(320, 240)
+  racer.key_down("right")
+
+  leaper = open_game()
+  var trial = Trial(leaper, :primrose)
+  trial.fly_to(leaper, 2494, follow_hint)
+  wait(200ms)
+  expect racer.stored(:local, "bests") == `{"scores":{"primrose":{"stars":2,"ticks":1781}}}`
+  expect racer.stored(:local, "trials")
+    == `{"scores":{"primrose":{"stars":2,"points":143,"ticks":2495}}}`
 }

@@ -1,31 +1,36 @@
 // The words that are laid over the tunnel.
 import ./game
+import ./rules/event { Event }
 import ./rules/race { Arrival, Outcome }
 
 // What the first tunnel teaches, by how many meters have been flown.
-table lesson_at(distance: Int) -> Str? {
-  0..=27   => "You're the gold ring. Tighten it with → or by dragging right, and fly through the puffs."
-  28..=49  => "Keep your whole ring inside a hoop's beam. Use ↑ ↓ or drag."
-  50..=69  => "Each threading slings you on, and tops up your steam."
-  70..=94  => "A signal wants your top in one beam and your bottom in the other. Widen with ← or drag left."
-  95..=119 => "Caught in a leapfrog? Keep tightening to break free."
-  else     => none
+table lesson_at(event: Event, distance: Int) -> Str? {
+  :race  | 0..=27   => "You're the gold ring. Tighten it with → or by dragging right, and fly through the puffs."
+  :trial | 0..=17   => "You're the gold ring. Tighten it with → or by dragging right, and fly through a puff."
+  :trial | 18..=37  => "Widen with ← to let the marked puff through, then go through it again. Each swap is a leap."
+  _      | 28..=49  => "Keep your whole ring inside a hoop's beam. Use ↑ ↓ or drag."
+  :race  | 50..=69  => "Each threading slings you on, and tops up your steam."
+  :trial | 50..=69  => "Only leaps bring steam. In a row with one puff, they score 1, 2, 3, 4 and then 5 each."
+  _      | 70..=94  => "A signal wants your top in one beam and your bottom in the other. Widen with ← or drag left."
+  :race  | 95..=119 => "Caught in a leapfrog? Keep tightening to break free."
+  :trial | 95..=119 => "A missed gate ends every chain of leaps. Get out with 50 points for a star."
+  _      | _        => none
 }
 
-table banner(outcome: Outcome) -> Str {
-  :beat_engine     => "First out!"
-  :followed_engine => "Daylight!"
-  :faded           => "Out of steam"
+table banner(event: Event, outcome: Outcome) -> Str {
+  _     | :faded       => "Out of steam"
+  :race | :beat_engine => "First out!"
+  _     | _            => "Daylight!"
 }
 
 pub view Notices() {
   live is_steering = game.phase == :racing and game.race.ending is none
-  live lesson = lesson_at(game.readings.distance.to_int_clamped())
+  live lesson = lesson_at(game.event, game.readings.distance.to_int_clamped())
 
   if game.phase == :replay {
     <p class="caption corner">"Slow-motion replay"</p>
   } else if game.race.ending is some(ending) {
-    <p class="banner">{banner(ending.outcome)}</p>
+    <p class="banner">{banner(game.event, ending.outcome)}</p>
   } else if game.countdown > 0 {
     <p class="banner countdown" key={game.countdown}>"{game.countdown}"</p>
   }

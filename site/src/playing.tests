@@ -1,5 +1,8 @@
 // Helpers for the page's tests.
 import test_tabs { BrowserTab, becomes_true, css, open_tab, wait }
+import ./rules/course { Course }
+import ./rules/race { Race }
+import ./rules/steering { Steering }
 
 pub fn open_game() -> BrowserTab {
   tab = open_tab("/")
@@ -37,6 +40,57 @@ pub fn fly_to_replay(tab: BrowserTab, keys: [Str]) {
   expect becomes_true(1m, () => tab.count(css(".deck")) == 1)
   for key in keys { tab.key_up(key) }
   tab.resize(1000, 610)
+}
+
+// The tick that the Time gauge shows.
+pub fn shown_tick(tab: BrowserTab) -> Int {
+  seconds = tab.texts(css(".gauges dd")).last()?.strip_suffix(" s")?.to_float()
+    else panic("the last gauge shows the time")
+  (seconds * 60.0).round().to_int_clamped()
+}
+
+// Lets the page run until it's part of the way from this tick to the next, which it has then flown.
+fn run_to(tab: BrowserTab, tick: Int) {
+  if shown_tick(tab) >= tick { return }
+  expect becomes_true(2m, () => shown_tick(tab) >= tick - 12)
+
+  // Now two frames are shorter than a tick.
+  tab.set_frame_rate(125)
+  expect becomes_true(1s, () => shown_tick(tab) >= tick)
+  wait(8ms)
+  expect shown_tick(tab) == tick
+  tab.set_frame_rate(10)
+}
+
+// A trial on the page. Its twin is flown by the rules alone, to find the ticks for changing keys.
+pub type Trial { pub readonly twin: Race, key: Text = "right" }
+
+// Starts a trial from the menu, with → held. A small window makes it quicker.
+pub fn Trial.new(tab: BrowserTab, course: Course) -> Trial {
+  tab.click("Trial")
+  tab.click(css("[role=tab]", text: course.title))
+  tab.click("Fly")
+  tab.resize(320, 240)
+  tab.key_down("right")
+  Trial { twin: Race(course, event: :trial) }
+}
+
+// Holds ← or → as `steer` says, until the page shows this tick.
+pub fn Trial.fly_to(edit self, tab: BrowserTab, tick: Int, steer: fn(Race) -> Steering) {
+  while @twin.now.tick <= tick {
+    steering = steer(@twin)
+    key = if steering.widen > 0.0 { "left" } else { "right" }
+    if key != @key {
+      run_to(tab, @twin.now.tick - 1)
+      tab.key_up(@key)
+      tab.key_down(key)
+      @key = key
+    }
+
+    @twin.advance(steering)
+  }
+
+  run_to(tab, tick)
 }
 
 // The canvas covers 12.2 m from top to bottom.

@@ -3,6 +3,8 @@ import icons { Icon }
 import ./game
 import ./report { Report }
 import ./rules/course { Course }
+import ./rules/event { Event }
+import ./rules/leap { Leap, longest_chain, points_of }
 import ./rules/race { Ending }
 import ./rules/readings { time_of }
 import ./rules/score { goals_of }
@@ -10,10 +12,16 @@ import ./rules/score { goals_of }
 fn headline(ending: Ending) -> Text {
   shortfall = game.course.length - game.race.film.frames[ending.tick].player.x
   match ending.outcome {
+    :beat_engine | :followed_engine if game.event == :trial => "Out in {time_of(ending.tick)}"
     :beat_engine => "First out, in {time_of(ending.tick)}!"
     :followed_engine => "Out after the engine, in {time_of(ending.tick)}"
     :faded => "Faded {shortfall.ceil()} m from daylight"
   }
+}
+
+table steam_advice(event: Event) -> Str {
+  :race  => "Thread puffs to top up your steam."
+  :trial => "Only leaps bring steam."
 }
 
 pub view Results(ending: Ending) {
@@ -22,13 +30,14 @@ pub view Results(ending: Ending) {
 
   <section class="results" aria-label="Result">
     <h2>{headline(ending)}</h2>
+    if game.event == :trial { <Leaps leaps={game.race.leaps()}/> }
     <p class="totals">
       "{game.race.threadings.size.with_noun("threading", "threadings")} · "
       "{game.race.gates_cleared()} of {game.course.gates().size} gates"
       if game.is_new_best { <strong>" · new best"</strong> }
     </p>
     if ending.outcome == :faded {
-      <p class="muted">"Thread puffs to top up your steam. A missed gate spills it."</p>
+      <p class="muted">{steam_advice(game.event)} " A missed gate spills it."</p>
     } else {
       <Goals/>
     }
@@ -44,9 +53,16 @@ pub view Results(ending: Ending) {
   </section>
 }
 
+view Leaps(leaps: [Leap]) {
+  <p class="leaps">
+    <b>{points_of(leaps).with_noun("point", "points")}</b>
+    " · {leaps.size.with_noun("leap", "leaps")} · longest chain {longest_chain(leaps)}"
+  </p>
+}
+
 view Goals() {
   <ul class="goals">
-    for goal in goals_of(game.race.event) {
+    for goal in goals_of(game.event) {
       is_met = goal.is_met_by(game.race)
       <li class.met={is_met}>
         <span

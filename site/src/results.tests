@@ -1,5 +1,6 @@
 import test_tabs { css, role, wait }
-import ./playing { finish_race, fly_to_replay, hold, open_game, start_race }
+import ./playing { Trial, finish_race, fly_to_replay, hold, open_game, start_race }
+import ./rules/flying { seesaw }
 import ./rules/race { Race }
 import ./rules/steering { Steering }
 
@@ -71,4 +72,47 @@ test "a puff that goes through the player's ring counts on the gauge and in the 
   expect tab.texts(css(".tally")) == ["2"]
   fly_to_replay(tab, [])
   expect tab.texts(css(".totals")) == ["2 threadings · 0 of 4 gates"]
+}
+
+test "a trial that fades gives its figures, says what brings steam, and saves nothing" {
+  set_time_limit(5m)
+  tab = open_game()
+  var trial = Trial(tab, :primrose)
+  trial.fly_to(tab, 2951, seesaw)
+  fly_to_replay(tab, [])
+  expect tab.texts(css(".leaps")) == ["20 points · 6 leaps · longest chain 6"]
+  expect tab.texts(css(".results .muted")) == ["Only leaps bring steam. A missed gate spills it."]
+  expect tab.count(css(".earned")) == 0 and not tab.has_text(css(".results"), "new best")
+  expect tab.stored(:local, "trials") is none and tab.stored(:local, "bests") is none
+
+  tab.click("Menu")
+  expect tab.texts(css(".events [aria-pressed=true]")) == ["Trial"]
+}
+
+test "a trial that gets out gives its figures and its goals, and its replay has the points so far" {
+  set_time_limit(5m)
+  tab = open_game()
+  var trial = Trial(tab, :severn)
+  trial.fly_to(tab, 3879, seesaw)
+  wait(200ms)
+  expect tab.texts(css(".banner")) == ["Daylight!"]
+  fly_to_replay(tab, [])
+  expect tab.texts(css(".results h2")) == ["Out in 64.67 s"]
+  expect tab.texts(css(".leaps")) == ["147 points · 53 leaps · longest chain 8"]
+  expect tab.texts(css(".totals")) == ["61 threadings · 0 of 8 gates · new best"]
+  expect tab.texts(css(".goals li")) == ["Reach daylight", "Clear every gate", "Score 50 points"]
+  expect tab.texts(css(".goals .met")) == ["Reach daylight", "Score 50 points"]
+
+  for (tick, points) in [(3880, "147"), (661, "25"), (0, "0"), (3879, "147")] {
+    tab.type("Replay position", "{tick}")
+    expect tab.texts(css(".points")) == [points]
+  }
+
+  for width in [320, 360, 390, 430, 480, 568, 640, 700, 768, 844] {
+    tab.resize(width, 700)
+    expect tab.is_visible("Points") and not tab.overflows_horizontally(css("main, .gauges"))
+  }
+
+  tab.click("Fly again")
+  expect tab.texts(css(".points")) == ["0"] and tab.count(css(".deck")) == 0
 }

@@ -1,5 +1,5 @@
-import test_tabs { BrowserTab, becomes_true, css, wait }
-import ./playing { fly_to_replay, open_game, start_race }
+import test_tabs { becomes_true, wait }
+import ./playing { fly_to_replay, open_game, shown_tick, start_race }
 import ./rules/cues { cues_on }
 import ./rules/race { Race }
 import ./rules/steering { Steering }
@@ -11,13 +11,6 @@ Ear is Sound {
 }
 
 with test_tabs, Sound = Ear {}
-
-// The tick that the Time gauge shows.
-fn shown_tick(tab: BrowserTab) -> Int {
-  seconds = tab.texts(css(".gauges dd")).last()?.strip_suffix(" s")?.to_float()
-    else panic("the last gauge shows the time")
-  (seconds * 60.0).round().to_int_clamped()
-}
 
 test "a race sounds each event as it happens" {
   set_time_limit(3m)

@@ -1,11 +1,17 @@
 // Helpers that fly a trial.
 import ./course { Course }
+import ./partner { Partner }
 import ./race { Race }
 import ./steering { Steering }
 
 // Widens while the latest threading was through a puff, and otherwise tightens.
 pub fn seesaw(race: Race) -> Steering {
   Steering { widen: if race.threadings.last()?.role == :inner { 1.0 } else { -1.0 } }
+}
+
+// Widens while the hint says to, and otherwise tightens.
+pub fn follow_hint(race: Race) -> Steering {
+  Steering { widen: if Partner.of(race, race.now.tick)?.turn == :puff { 1.0 } else { -1.0 } }
 }
 
 // Flies on until the rings have run out.
