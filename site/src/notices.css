@@ -5,9 +5,12 @@
   pointer-events: none;
 }
 
+/* These start below the rings, and move up if there's no room for them all. */
 .notices {
-  inset: 69% 0.5rem auto;
+  inset: auto 0.5rem 0;
+  min-height: 31%;
   display: grid;
+  align-content: start;
   justify-items: center;
   gap: 0.4rem;
 }
@@ -26,6 +29,7 @@
 p.cleared { color: var(--cleared) }
 p.missed { color: var(--missed) }
 .advice { color: #b5d2ff }
+.hint { color: var(--leap) }
 .caption { inset: 0.25rem 0.5rem auto; font-size: clamp(0.85rem, 2.6vmin, 1.1rem); color: #ffe9b0 }
 .caption.corner { margin-left: 0 }
 

@@ -44,6 +44,7 @@ pub view Notices() {
       }
     </div>
     if @is_steering and game.readings.advice is some(advice) { <p class="advice">{advice}</p> }
+    if @is_steering and game.readings.turn is some(turn) { <p class="hint">{turn.hint}</p> }
   </div>
 }
 

@@ -1,3 +1,7 @@
+import test_tabs { css, role, wait }
+import ./playing { Trial, open_game, start_race }
+import ./rules/flying { seesaw }
+
 test "a trial's banner never praises beating the engine" {
   expect Outcome.all.map(outcome => banner(:trial, outcome))
     == ["Daylight!", "Daylight!", "Out of steam"]
@@ -7,4 +11,42 @@ test "each of a trial's tips that speaks of steam says that only leaps bring it"
   tips = List.filled_by(200, distance => lesson_at(:trial, distance) else "")
   expect tips.any(tip => tip.contains("steam"))
   expect tips.all(tip => not tip.contains("steam") or tip.contains("Only leaps bring steam"))
+}
+
+test "the first tunnel teaches the trial, and the hint says whose turn it is" with test_tabs {
+  set_time_limit(3m)
+  tab = open_game()
+  var trial = Trial(tab, :primrose)
+  trial.fly_to(tab, 183, seesaw)
+  expect tab.count(css(".hint")) == 0 and tab.is_visible("70%")
+  trial.fly_to(tab, 184, seesaw)
+  expect tab.texts(css(".hint")) == ["Its turn: widen to let it through"] and tab.is_visible("70%")
+  expect tab.has_text(css(".lesson"), "Each swap is a leap.")
+  trial.fly_to(tab, 233, seesaw)
+  expect tab.texts(css(".points")) == ["0"] and tab.is_visible("67%")
+  trial.fly_to(tab, 234, seesaw)
+  expect tab.texts(css(".points")) == ["1"] and tab.is_visible("85%")
+  expect tab.texts(css(".hint")) == ["Your turn: tighten to go through it"]
+}
+
+test "a race gives no hint after a threading" with test_tabs {
+  tab = start_race()
+  tab.key_down("right")
+  wait(3200ms)
+  expect tab.texts(css(".tally")) == ["1"] and tab.count(css(".hint")) == 0
+}
+
+test "in a window of any shape, the hint hides neither a verdict nor advice" with test_tabs {
+  set_time_limit(3m)
+  tab = open_game()
+  var trial = Trial(tab, :severn)
+  trial.fly_to(tab, 648, seesaw)
+  expect tab.texts(role(:status)) == ["Signal missed on size: too tight"]
+  for (width, height) in [(320, 240), (320, 568), (568, 320), (844, 390), (1280, 800)] {
+    tab.resize(width, height)
+    stage = tab.bounding_box(css(".stage"))
+    [verdict, advice, hint] = tab.bounding_boxes(css(".notices p")) else panic("all three show")
+    expect not hint.overlaps(verdict) and not hint.overlaps(advice)
+    expect verdict.y >= stage.y and hint.y + hint.height <= F64(height) + 0.5
+  }
 }

@@ -1,5 +1,6 @@
 import test_tabs { BrowserTab, css, wait }
-import ./playing { open_game, pixels_per_meter, start_race }
+import ./playing { Trial, open_game, pixels_per_meter, start_race }
+import ./rules/flying { seesaw }
 import ./rules/procession { Procession }
 
 with test_tabs
@@ -40,4 +41,36 @@ test "a puff is drawn where it is, and as large as it is" {
   })
 
   expect is_steam == [false, true, false, true, false]
+}
+
+// Whether the color of leaps is drawn this many meters ahead of the player's ring, at this height.
+fn is_pink(tab: BrowserTab, ahead: F64, y: F64) -> Bool {
+  meter = pixels_per_meter(tab)
+  color = tab.color_at(css(".tunnel"), 300.0 + ahead * meter, (7.9 - y) * meter)
+  (color.r, color.g, color.b) == (255, 143, 224)
+}
+
+test "a trial marks the puff that was threaded, and shows a leap's points by the ring" {
+  set_time_limit(3m)
+  tab = open_game()
+  var trial = Trial(tab, :primrose)
+  trial.fly_to(tab, 170, seesaw)
+  tab.resize(1000, 610)
+  for (tick, is_marked, shows_points) in [
+    (183, false, false),
+    (184, true, false),
+    (233, true, false),
+    (234, true, true),
+    (290, true, false),
+  ] {
+    trial.fly_to(tab, tick, seesaw)
+    frame = trial.twin.film.frames[tick]
+    (player, puff) = (frame.player, frame.puffs[0].ring)
+    for y in [puff.top() + 0.55, puff.bottom() - 0.55] {
+      expect is_pink(tab, puff.x - player.x, y) == is_marked
+    }
+
+    behind = List.filled_by(40, i => -1.0 - 0.06 * F64(i))
+    expect behind.any(ahead => is_pink(tab, ahead, player.y)) == shows_points
+  }
 }

@@ -4,6 +4,7 @@ import math { pi }
 import ../rules/course { Course, is_puff_due }
 import ../rules/gate { Gate }
 import ../rules/outline { Outline, meters }
+import ../rules/partner { Partner }
 import ../rules/procession { Procession }
 import ../rules/race { Race }
 import ../rules/ring { Ring, tick_seconds }
@@ -12,6 +13,7 @@ import ./camera { Camera }
 import ./daylight
 import ./engine { chimney_top }
 import ./gates { Aspect }
+import ./leaps
 import ./rings { Half, Cloud, player_color, puff_color }
 import ./trails
 import ./train
@@ -58,6 +60,11 @@ pub fn paint(canvas: HTMLCanvasElement, stamps: Stamps, race: Race, moment: F64,
   paint_rings(pen, camera, stamps, frame, moment)
   for (gate, aspect) in in_view { gates.paint_front(pen, gate, aspect) }
   for threading in race.threadings { trails.paint_sparks(pen, race.film, moment, threading) }
+  if Partner.of(race, frame.tick) is some(partner) and frame.puff_born(partner.born) is some(puff) {
+    leaps.paint_mark(pen, puff)
+  }
+
+  leaps.paint_points(pen, frame.player, moment, race.leaps())
 }
 
 fn gates_in_view(camera: Camera, race: Race, frame: Procession) -> List<(Gate, Aspect)> {

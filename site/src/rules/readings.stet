@@ -1,6 +1,7 @@
 // The figures and the notices for one tick of a race, whether it's being flown or replayed.
 import ./leap { points_of }
 import ./outline { Outline, meters }
+import ./partner { Partner, Turn }
 import ./race { Arrival, Race }
 import ./ring { faintest_steam, tick_seconds, ticks_per_second }
 
@@ -17,6 +18,7 @@ pub data Readings {
   points: Int,
   gates_cleared: Size,
   advice: Text?,
+  turn: Turn?,
   latest_arrival: Arrival?,
 }
 
@@ -44,6 +46,7 @@ pub fn Readings.of(race: Race, tick: Int) -> Readings {
     points: points_of(race.leaps_by(tick)),
     gates_cleared: arrivals.count(arrival => arrival.verdict() == :cleared),
     advice: advice(race, tick),
+    turn: Partner.of(race, tick)?.turn,
     latest_arrival: arrivals.last_where(arrival => tick < arrival.tick + verdict_ticks),
   }
 }
