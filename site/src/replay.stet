@@ -31,6 +31,7 @@ pub view ReplayControls() {
       </div>
       <p class="muted">
         "Each strand is a ring, with the leader on top. Beads are your threadings."
+        if game.event == :trial { " Pink diamonds are leaps." }
       </p>
     </div>
     <div class="timeline">

@@ -1,6 +1,7 @@
 import test_tabs { BoundingBox, BrowserTab, css, role, wait }
-import ./playing { finish_race, pixels_per_meter }
+import ./playing { Trial, finish_race, fly_to_replay, open_game, pixels_per_meter }
 import ./rules/braid { Braid, place_of }
+import ./rules/flying { seesaw, trial }
 import ./rules/race { Race }
 import ./rules/steering { Steering }
 
@@ -72,7 +73,10 @@ fn is_in_window(tab: BrowserTab, target: Str) -> Bool {
 
 test "in a window of any shape, the replay can be watched while its slider is in reach" {
   set_time_limit(3m)
-  tab = finish_race(["right"])
+  tab = open_game()
+  tab.click(each("Race", "Trial"))
+  tab.click("Fly")
+  fly_to_replay(tab, ["right"])
   for width in [320, 390, 568, 640, 844, 1280] {
     for height in [800, 568, 390, 320, 240] {
       tab.resize(width, height)
@@ -117,4 +121,25 @@ test "each threading has a bead on the braid, and sparks fly once it counts" {
   tick = race.threadings[0].tick
   y = race.film.frames[tick].player.y
   expect [-1, 5, 45].map(later => shows_spark(tab, tick + later, y)) == [false, true, false]
+}
+
+test "on a trial's braid, a leap is pink and a plain threading is white" {
+  set_time_limit(5m)
+  race = trial(:primrose, seesaw)
+  tab = open_game()
+  var flown = Trial(tab, :primrose)
+  flown.fly_to(tab, 2951, seesaw)
+  fly_to_replay(tab, [])
+  wait(200ms)
+
+  size = tab.bounding_box(css(".braid"))
+  pixels_per_place = (size.height - 18.0) / Braid.of(race.film).last_place()
+  colors = [184, 234, 292, 350, 410, 472, 533].map(tick => {
+    frame = race.film.frames[tick]
+    x = size.width * F64(tick) / F64(race.now.tick)
+    color = tab.color_at(css(".braid"), x, 9.0 + place_of(frame.player, frame) * pixels_per_place)
+    (color.r, color.g, color.b)
+  })
+
+  expect colors == [(255, 255, 255)] + List.filled(6, (255, 143, 224))
 }

@@ -59,6 +59,10 @@ fn Speaker.sound(self, cue: Cue) {
       @tone(chimes[min(run, chimes.size - 1)], 0.9, 0.14)
       @hiss(2200.0, 0.5, 0.1)
     }
+    :leap(points) => {
+      // Two notes swoop up an octave, from higher the more it scores.
+      for pitch in [chimes[points] / 2.0, chimes[points]] { @tone(pitch, 0.4, 0.13, bend: 2.0) }
+    }
     :cleared => for pitch in [1046.5, 1568.0] { @tone(pitch, 1.3, 0.08) }
     :missed => for pitch in [146.8, 155.6] { @tone(pitch, 0.6, 0.2, bend: 0.7) }
     :whistle => {

@@ -1,6 +1,7 @@
 import test_tabs { becomes_true, wait }
-import ./playing { fly_to_replay, open_game, shown_tick, start_race }
+import ./playing { Trial, fly_to_replay, open_game, shown_tick, start_race }
 import ./rules/cues { cues_on }
+import ./rules/flying { seesaw }
 import ./rules/race { Race }
 import ./rules/steering { Steering }
 
@@ -68,4 +69,14 @@ test "M silences a race at once, and then brings back the next event and none th
   tab.press("m")
   expect becomes_true(1m, () => shown_tick(tab) >= 220)
   expect Sound.heard == [:chuff]
+}
+
+test "a trial sounds a leap on its tick" {
+  set_time_limit(3m)
+  tab = open_game()
+  var trial = Trial(tab, :primrose)
+  trial.fly_to(tab, 233, seesaw)
+  Sound.heard = []
+  trial.fly_to(tab, 234, seesaw)
+  expect Sound.heard == [:leap(1)]
 }

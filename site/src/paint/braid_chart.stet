@@ -4,6 +4,7 @@ import ../rules/braid { Braid, Strand }
 import ../rules/race { Race }
 import ./brush { Pen, disc, line }
 import ./gates { Aspect }
+import ./leaps { leap_color }
 import ./rings { player_color }
 import ./trails { strand_color }
 
@@ -15,6 +16,11 @@ data Axes { pixels_per_tick: F64, pixels_per_place: F64 }
 
 fn Axes.point(self, tick: Int, place: F64) -> (F64, F64) {
   (F64(tick) * @pixels_per_tick, margin + place * @pixels_per_place)
+}
+
+fn Axes.point_on_player(self, race: Race, tick: Int) -> (F64, F64) {
+  frame = race.film.frames[tick]
+  @point(tick, braid.place_of(frame.player, frame))
 }
 
 pub fn paint(canvas: HTMLCanvasElement, race: Race) {
@@ -38,12 +44,24 @@ pub fn paint(canvas: HTMLCanvasElement, race: Race) {
   }
 
   paint_strand(pen, axes, strands.player, thickness + 1.5, player_color.css())
+  leaps = race.leaps()
+  for leap in leaps {
+    (x, y) = axes.point_on_player(race, leap.threading.tick)
+    paint_diamond(pen, x, y, thickness + 5.0, background)
+    paint_diamond(pen, x, y, thickness + 3.5, leap_color.css())
+  }
+
+  // The other threadings' beads are smaller, so they go on top.
   for threading in race.threadings {
-    frame = race.film.frames[threading.tick]
-    (x, y) = axes.point(threading.tick, braid.place_of(frame.player, frame))
+    if leaps.any(leap => leap.threading == threading) { continue }
+    (x, y) = axes.point_on_player(race, threading.tick)
     disc(pen, x, y, thickness + 2.5, background)
     disc(pen, x, y, thickness + 1.2, "#fff")
   }
+}
+
+fn paint_diamond(pen: Pen, x: F64, y: F64, reach: F64, color: Str) {
+  brush.polygon(pen, [(x - reach, y), (x, y - reach), (x + reach, y), (x, y + reach)], color)
 }
 
 // A dark edge makes each strand seem to pass over those that were painted before it.

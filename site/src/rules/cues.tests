@@ -1,3 +1,4 @@
+import ./flying { seesaw, trial }
 import ./steering { Steering }
 
 test "each threading and each gate is heard once, between two whistles" {
@@ -19,4 +20,17 @@ test "a puff that comes back through chimes a note higher, and a ring that fades
   heard = race.film.frames.flat_map(frame => cues_on(race, frame.tick))
   expect heard.filter(cue => cue is :whistle | :threading(_) | :sigh)
     == [:whistle, :threading(0), :threading(1), :sigh]
+}
+
+test "in a trial, each leap has its own sound, and only a plain threading chimes" {
+  race = trial(:primrose, seesaw)
+  heard = race.film.frames[..600].flat_map(frame => cues_on(race, frame.tick))
+  expect heard.filter(cue => cue is :threading(_) | :leap(_))
+    == [:threading(0), :leap(1), :leap(2), :leap(3), :leap(4), :leap(5), :leap(5)]
+}
+
+test "every leap is heard once when several puffs have chains going" {
+  race = trial(:severn, seesaw)
+  heard = race.film.frames.flat_map(frame => cues_on(race, frame.tick))
+  expect (heard.count(cue => cue is :leap(_)), heard.count(cue => cue is :threading(_))) == (53, 8)
 }
