@@ -3,7 +3,7 @@ import ./course { Course, gates_are_inside }
 import ./event { Event }
 import ./film { Film }
 import ./gate { Gate, Verdict }
-import ./leap { Leap, is_leap, leaps_among }
+import ./leap { Leap, chained, goes_on_from, is_leap, leaps_among, leaps_stand, listed }
 import ./outline { Outline, rounded }
 import ./procession { Procession, Threading }
 import ./ring { Ring, unfaded }
@@ -33,6 +33,12 @@ spec fn Arrival.is_shown_in(self, frames: [Procession]) -> Bool {
 
 spec fn are_cleared_from(arrivals: [Arrival], first: Int) -> Bool {
   every i, arrival in arrivals { i < first or arrival.gate.judge(arrival.ring) == :cleared }
+}
+
+spec fn missed_ticks(arrivals: [Arrival]) -> [Int] {
+  arrivals
+    .filter(arrival => arrival.gate.judge(arrival.ring) != :cleared)
+    .map(arrival => arrival.tick)
 }
 
 pub type Outcome = beat_engine | followed_engine | faded
@@ -67,6 +73,8 @@ pub type Race {
   }
   // The threadings are just the whole passages that the film shows up to the end, once each.
   claim is_tally_of(@threadings, @film.frames[..@last_raced_tick() + 1])
+  claim @threadings.is_sorted_by(one => one.tick)
+    and every one in @threadings { one.tick <= @now.tick }
   claim if @ending is none {
     @now.tells_puffs_apart() and is_up_to_date(@now, @film.frames)
   }
@@ -90,6 +98,10 @@ pub spec fn Race.is_chimney_inside(self, tick: Int) -> Bool {
 }
 
 pub spec fn Race.last_raced_tick(self) -> Int { @ending?.tick else @now.tick }
+
+spec fn Race.chains(self) -> [(Threading, Int)] {
+  chained(@threadings, missed_ticks(@arrivals), @threadings.size)
+}
 
 pub fn Race.new(course: Course, event: Event = :race) -> Race {
   var now = Procession.at_start(course)
@@ -116,6 +128,8 @@ pub fn Race.gates_cleared(self) -> Size {
 
 // Only a trial has leaps.
 pub fn Race.leaps(self) -> List<Leap> {
+  claim if @event == :trial { listed(result) == @chains() } else { result.is_empty() }
+
   if @event == :race { return [] }
   missed = @arrivals.filter(arrival => arrival.verdict() != :cleared)
   leaps_among(@threadings, missed.map(arrival => arrival.tick))
@@ -147,6 +161,16 @@ pub fn Race.advance(edit self, steering: Steering) {
     identical(@now.player, steered.carried_by(air))
   }
 
+  // In a trial, a threading that's no leap brings no steam.
+  claim if @event == :trial
+      and are_cleared_from(@arrivals, old @arrivals.size)
+      and every one in @threadings[old @threadings.size..] { not is_leap(one, old @threadings) } {
+    identical(@now.player, steered.carried_by(air))
+  }
+
+  // No leap is taken away, or scored again at another place in its chain.
+  claim @event == old @event and goes_on_from(@chains(), old @chains())
+
   // Once the player's ring has faded, the puffs move just as they would if it weren't there.
   spec puffs = (old @now).puff_rings()
   claim if (old @now).player.has_faded() {
@@ -174,6 +198,13 @@ pub fn Race.advance(edit self, steering: Steering) {
     proof gates_are_inside(@course, @now.player)
     proof tally_goes_on(@film.frames, @threadings, old @now, moved, @now, found)
     @threadings.append(found)
+    proof leaps_stand(
+      old @threadings,
+      missed_ticks(old @arrivals),
+      @threadings,
+      missed_ticks(@arrivals),
+      @threadings.size,
+    )
   }
 
   @film.add(@now)

@@ -25,6 +25,7 @@ pub data Readings {
 pub fn Readings.of(race: Race, tick: Int) -> Readings {
   // Every threading so far is on the gauge, whichever ring went through the other.
   claim result.threadings == race.threadings.count(threading => threading.tick <= tick)
+  claim result.points == points_of(race.leaps().filter(leap => leap.threading.tick <= tick))
   claim result.gates_cleared == race.arrivals.count(
     arrival => arrival.tick <= tick and arrival.gate.judge(arrival.ring) == :cleared
   )
