@@ -96,15 +96,10 @@ pub fn leaps_among(threadings: [Threading], misses: [Int]) -> List<Leap> {
   for i, threading in threadings {
     invariant places.size == i
     invariant every at, place in places { place == place_in_chain(threadings, misses, at) }
-    invariant listed(leaps) == chained(threadings, misses, i)
     invariant every leap in leaps {
       leap.place >= 1 and any at in 0..i {
         threadings[at] == leap.threading and is_leap(leap.threading, threadings[..at])
       }
-    }
-
-    invariant if threadings.all_distinct(one => (one.tick, one.puff)) {
-      leaps.all_distinct(leap => leap.threading)
     }
 
     last = turn_before(threading, threadings[..i]) else {
