@@ -38,7 +38,13 @@ Each tunnel has two events, the race and a trial, and the menu opens on Race. A 
 
 **Points come only from leaps, and each leap scores once, by its place in its chain.** A trial has the race's puffs, gates, steering, law and threadings. A threading is a leap when your last one with that same puff had the other ring inside, so the first with a puff never is. A leap adds the steam that a threading adds in a race, and a trial's other threadings add none. Leaps in a row with one puff make a chain, whose leaps score 1, 2, 3, 4 and 5 points, and then 5 each. A threading that's no leap ends that puff's chain. A missed gate ends every chain, but forgets no turns, so the next swap is a leap that scores 1. On one tick, leaps are scored before a miss. Points are never taken away, and nothing scores after the end.
 
-**A trial shows whose turn it is.** The puff that you last threaded is marked while it's within 6 m of you along the tunnel, and a hint then says to widen or to tighten. Neither hides a gate's verdict or advice. Each leap shows its points by your ring, and has its own sound and its own bead on the braid. No words in a trial praise beating the engine, or promise steam for a plain threading.
+- Proved: however a trial is steered, its leaps are just those of its threadings that swap roles with the same puff's last one. Each is listed once, at the place in its chain that these rules give, and scores that many points, up to five. No later tick takes a leap away or changes its place, and none is added after the end. A race has no leaps. The figure for the Points gauge adds up the leaps so far, in the replay too, and the longest chain is the highest place that a leap reached. On a tick with no leap and no missed gate, the player's steam follows the law alone.
+- Only tested: that a leap adds steam, and how much, and that the gauge and the result show the figures.
+
+**A trial shows whose turn it is.** The puff that you last threaded is marked while it's within 6 m of you along the tunnel, and a hint then says to widen or to tighten. Neither hides a gate's verdict or advice. Each leap shows its points by your ring, and has its own sound and its own bead on the braid. No words in a trial praise beating the engine, or promise steam for a plain threading. The mark goes when the puff fades or the trial ends. The replay shows the mark and the points, but the hint, like a gate's advice, shows only while you're steering. If two puffs are threaded on one tick, the younger is marked. A leap's sound takes the place of a threading's chime.
+
+- Proved: a puff is picked for the mark just when it's the last that was threaded in a trial that's still on, and is still there and within 6 m. It's the puff's turn just when you went through it.
+- Only tested: the drawings, the words and where they go, and which sound is sent.
 
 **A failed gate always says whether size or position caused the miss.** A gate goes by the ring's circle alone, and allows nothing for its steam.
 
@@ -56,6 +62,9 @@ Each tunnel has two events, the race and a trial, and the menu opens on Race. A 
 
 **A trial and a race never touch each other's records.** A trial earns a star for daylight, another for clearing every gate, and another for 50 points or more. A ring that fades earns nothing. The browser keeps each tunnel's best trial, by stars, then points, then the shorter time, and a full tie is no new best. Saves from before trials keep all their runs, and a damaged entry of either kind loses only itself.
 
+- Proved: a trial has a score just when the ring got out, with its leaps' points, its time, and a star for each of those goals that it met. Entering it keeps that score just when it's a new best for its tunnel, which a full tie isn't, and leaves the other tunnels alone. A record never loses a star, loses points only for a star, and gets slower only for a star or a point. Afterward, the tunnel has a record that's at least as good as that score. Entering a trial among the races' records changes nothing, and nor does the reverse.
+- Only tested: that the page saves the two kinds under their own keys, reads them back past any damage, and shows the chosen event's.
+
 **A race sounds each event as it happens, and a muted game starts no sound.**
 
 - Checked by the compiler: sounds are sent to the speaker from just one function.
@@ -63,14 +72,15 @@ Each tunnel has two events, the race and a trial, and the menu opens on Race. A 
 
 The claims about threadings and gates go by positions that are rounded to centimeters. Every claim is about calls that return, and none says that a race can't panic or must end.
 
-It's also proved that each tick is added to the replay's film, and that the figure for the Gates gauge counts those cleared so far. The other gauges, the advice, the controls and the replay are only tested. So is the fact that three stars can be won in every tunnel. Tests sample the drawings of the rings, the beams, the sparks, and the braid with its beads.
+It's also proved that each tick is added to the replay's film, and that the figure for the Gates gauge counts those cleared so far. The other gauges, the advice, the controls and the replay are only tested. So is the fact that three stars can be won in every tunnel, in both events. Tests sample the drawings of the rings, the beams, the sparks, a trial's mark and points, and the braid with its beads.
 
 ## The code
 
-site/src/rules has the rules, with no vars or views. site/src/paint draws on the canvases. The rest of site/src is the page's state and its views, starting from app.stet and game.stet.
+site/src/rules has the rules, with no vars or views. site/src/paint draws on the canvases. The rest of site/src is the page's state and its views, starting from app.stet and game.stet. A `Race` is one run in either event, and rules/leap.stet works a trial's leaps out from its threadings and missed gates.
 
 The page uses Stet's look, icons, tabs, dialog, shortcuts, tooltips and data table. It leaves these out:
 
 - Toasts, for a gate's verdict. A toast runs on the real clock, and a verdict has to follow the race's clock through a pause or a replay.
+- Tabs, for Race or Trial. That choice changes the whole menu and has no panel of its own, so it uses the look's segmented buttons.
 - Shortcuts, for steering, which needs keys that are held.
 - Tooltips, on the two buttons that show during a race. An open tooltip takes the Escape that should pause.

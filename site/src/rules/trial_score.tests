@@ -1,5 +1,6 @@
 import ./flying { seesaw, trial }
 import ./pilot
+import ./steering { Steering }
 
 const severn_seesaw = TrialScore { stars: 2, points: 147, ticks: 3880 }
 
@@ -29,6 +30,7 @@ test "neither a trial that fades nor a race sets a record for the trial" {
   while race.ending is none { race.advance(pilot.steer(race)) }
 
   expect not bests.enter(race)
+  expect not bests.enter(trial(:primrose, _ => Steering { widen: -1.0 }))
   expect not bests.enter(trial(:primrose, seesaw))
   expect bests == TrialBests {}
 }
