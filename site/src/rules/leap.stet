@@ -12,7 +12,11 @@ pub fn Leap.points(self) -> Size {
   min(@place, most_points)
 }
 
-pub fn points_of(leaps: [Leap]) -> Int { leaps.sum(leap => Int(leap.points())) }
+pub fn points_of(leaps: [Leap]) -> Int {
+  claim result == leaps.sum(leap => Int(min(leap.place, 5)))
+
+  leaps.sum(leap => Int(leap.points()))
+}
 
 pub fn longest_chain(leaps: [Leap]) -> Size {
   claim every leap in leaps { leap.place <= result }

@@ -60,6 +60,7 @@ pub fn stars_of(race: Race) -> Stars? {
 pub data Score { stars: Stars, ticks: Int }
 pub Score is Json
 
+// Only a race has one of these. A trial has a TrialScore.
 pub fn Score.of(race: Race) -> Score? {
   claim (result is not none) == (race.event == :race and race.is_ring_out(race.last_raced_tick()))
   claim if result is some(score) {
