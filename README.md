@@ -16,7 +16,7 @@ It's written in Stet, whose pages are experimental. It has been tried only in Ch
 | ← or A | left | Widen. A wide ring is slow, and lets puffs through. |
 | ↑ ↓ or W S | up, down | Climb and dive. |
 
-Escape pauses, R starts again, and M turns the sound on or off. The steering keys go by their places on a QWERTY keyboard, and only steer. So on Colemak, where one of them types R, start again from the pause.
+Escape pauses, R starts again, and M turns the sound on or off. In a trial, Space or the Spare puff button calls your one spare puff. The steering keys go by their places on a QWERTY keyboard, and only steer. So on Colemak, where one of them types R, start again from the pause.
 
 A hoop throws one beam, and wants your whole ring inside it. A signal throws two, and wants your top in one and your bottom in the other. The beams turn green when you're lined up. A miss spills some of your steam.
 
@@ -45,6 +45,10 @@ Each tunnel has two events, the race and a trial, and the menu opens on Race. A 
 
 - Proved: a puff is picked for the mark just when it's the last that was threaded in a trial that's still on, and is still there and within 6 m. It's the puff's turn just when you went through it.
 - Only tested: the drawings, the words and where they go, and which sound is sent.
+
+**No figure by your ring covers another.** Leaps that come less than a third of a second after a figure's first one are added to it as they come, so it shows their sum. Behind the menu, the figures are ahead of the ring, where the menu doesn't shade them.
+
+**A trial has at most one spare puff, and only if you called it.** It appears on the tick after the call, once the rings have moved, 3 m ahead of your ring and at its height, shifted just enough to fit between the floor and the roof. It has the size, steam and sound of a new puff from the engine, and from then on it's a puff like any other. If the engine puffs on the same tick, they're two puffs, and the spare is the younger. Calling costs nothing, and every new start brings a fresh one. A call in the countdown, a pause or the run-out does nothing and doesn't use it up, and the button is disabled whenever a call would do nothing. A call that's made just before a pause is answered on the first tick after it. From a trial's countdown to the end of its run-out, Space presses no button, but in the pause it works the buttons as usual. A race has no spare puff, and the pilot never calls one. A race, or a trial with no call, comes out as it did before there were spare puffs.
 
 **A failed gate always says whether size or position caused the miss.** A gate goes by the ring's circle alone, and allows nothing for its steam.
 
