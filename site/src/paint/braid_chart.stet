@@ -39,8 +39,8 @@ pub fn paint(canvas: HTMLCanvasElement, race: Race) {
   }
 
   thickness = (axes.pixels_per_place * 0.3).clamp(1.0, 2.5)
-  for born, strand in strands.puffs {
-    paint_strand(pen, axes, strand, thickness, strand_color(born).css(0.8))
+  for id, strand in strands.puffs {
+    paint_strand(pen, axes, strand, thickness, strand_color(id.born).css(0.8))
   }
 
   paint_strand(pen, axes, strands.player, thickness + 1.5, player_color.css())

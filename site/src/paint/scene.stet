@@ -60,7 +60,7 @@ pub fn paint(canvas: HTMLCanvasElement, stamps: Stamps, race: Race, moment: F64,
   paint_rings(pen, camera, stamps, frame, moment)
   for (gate, aspect) in in_view { gates.paint_front(pen, gate, aspect) }
   for threading in race.threadings { trails.paint_sparks(pen, race.film, moment, threading) }
-  if Partner.of(race, frame.tick) is some(partner) and frame.puff_born(partner.born) is some(puff) {
+  if Partner.of(race, frame.tick) is some(partner) and frame.ring_of(partner.id) is some(puff) {
     leaps.paint_mark(pen, puff)
   }
 
@@ -110,7 +110,7 @@ data Wreath { ring: Ring, cloud: Cloud, age: F64 }
 fn paint_rings(pen: Pen, camera: Camera, stamps: Stamps, frame: Procession, moment: F64) {
   player = frame.player
   var wreaths = frame.puffs.map(puff => {
-    Wreath { ring: puff.ring, cloud: stamps.puff, age: (moment - F64(puff.born)) * tick_seconds }
+    Wreath { ring: puff.ring, cloud: stamps.puff, age: (moment - F64(puff.id.born)) * tick_seconds }
   })
 
   wreaths.push(Wreath { ring: player, cloud: stamps.player, age: moment * tick_seconds })

@@ -15,8 +15,8 @@ const spark_ticks = 45.0
 pub fn paint_strands(pen: Pen, film: Film, moment: F64, length: Int) {
   frame = film.at(moment)
   for puff in frame.puffs {
-    path = wake(film, moment, length, past => past.puff_born(puff.born))
-    paint_strand(pen, path, strand_color(puff.born), 0.06)
+    path = wake(film, moment, length, past => past.ring_of(puff.id))
+    paint_strand(pen, path, strand_color(puff.id.born), 0.06)
   }
 
   paint_strand(pen, wake(film, moment, length, past => past.player), player_color, 0.09)

@@ -1,7 +1,7 @@
 // A whole race as a braid. Each ring is a strand, whose height is its place in the procession, so
 // two strands cross wherever one ring overtakes another.
 import ./film { Film }
-import ./procession { Procession }
+import ./procession { Procession, PuffId }
 import ./ring { Ring, faintest_steam }
 
 const ticks_per_point = 4
@@ -13,16 +13,15 @@ const arrival_ticks = 45.0
 // A strand's points are a tick and a place.
 pub type Strand = List<(Int, F64)>
 
-// Each puff's strand is found by the tick on which it was born.
-pub data Braid { player: Strand, puffs: Map<Int, Strand> }
+pub data Braid { player: Strand, puffs: Map<PuffId, Strand> }
 
 pub fn Braid.of(film: Film) -> Braid {
-  var player = List<(Int, F64)>(), puffs = Map<Int, Strand>()
+  var player = List<(Int, F64)>(), puffs = Map<PuffId, Strand>()
   for frame in film.frames {
     if frame.tick % ticks_per_point != 0 { continue }
     player.push((frame.tick, place_of(frame.player, frame)))
     for puff in frame.puffs {
-      puffs.get_or_insert(puff.born, []).push((frame.tick, place_of(puff.ring, frame)))
+      puffs.get_or_insert(puff.id, []).push((frame.tick, place_of(puff.ring, frame)))
     }
   }
 
@@ -43,7 +42,7 @@ pub fn Braid.last_place(self) -> F64 {
 pub fn place_of(ring: Ring, frame: Procession) -> F64 {
   var place = share_ahead(frame.player, ring)
   for puff in frame.puffs {
-    arrived = eased(F64(frame.tick - puff.born) / arrival_ticks)
+    arrived = eased(F64(frame.tick - puff.id.born) / arrival_ticks)
     remaining = eased((puff.ring.steam - faintest_steam) / 0.005)
     place += share_ahead(puff.ring, ring) * arrived * remaining
   }

@@ -5,8 +5,8 @@ fn ring_at(x: F64, radius: F64) -> Ring { Ring { x, y: 3.0, radius, steam: 0.5 }
 // Two old puffs stand at 10 m and 20 m.
 fn frame(tick: Int, player_x: F64) -> Procession {
   puffs = [
-    Puff { born: -200, ring: ring_at(10.0, 1.5) },
-    Puff { born: -100, ring: ring_at(20.0, 1.5) },
+    Puff { id: PuffId { born: -200 }, ring: ring_at(10.0, 1.5) },
+    Puff { id: PuffId { born: -100 }, ring: ring_at(20.0, 1.5) },
   ]
   Procession { tick, player: ring_at(player_x, 0.5), puffs }
 }

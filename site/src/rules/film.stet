@@ -18,7 +18,7 @@ pub fn Film.at(self, moment: F64) -> Procession {
   after = @frames.get(tick + 1) else return before
   share = max(moment - F64(tick), 0.0)
   puffs = before.puffs.map(puff => {
-    Puff { ..puff, ring: blend(puff.ring, after.puff_born(puff.born) else puff.ring, share) }
+    Puff { ..puff, ring: blend(puff.ring, after.ring_of(puff.id) else puff.ring, share) }
   })
 
   Procession { tick, player: blend(before.player, after.player, share), puffs }

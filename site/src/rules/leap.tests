@@ -1,10 +1,11 @@
+import ./procession { PuffId }
 import ./threading { Role }
 
-const a = -70
-const b = 330
+const a = PuffId { born: -70 }
+const b = PuffId { born: 330 }
 
 // These come ten ticks apart, from tick 10.
-fn in_turn(turns: [(Int, Role)]) -> List<Threading> {
+fn in_turn(turns: [(PuffId, Role)]) -> List<Threading> {
   List.filled_by(turns.size, i => Threading {
     tick: 10 * (i + 1),
     puff: turns[i].0,
@@ -64,7 +65,7 @@ test "leaps score as they would for someone who kept count tick by tick" (ticks:
   for tick, happening in ticks {
     for puff, played in [happening.roles.0, happening.roles.1, happening.roles.2] {
       role = played else continue
-      threadings.push(Threading { tick, puff, role })
+      threadings.push(Threading { tick, puff: PuffId { born: puff }, role })
       has_swapped = last_roles.get(puff) is some(last) and last != role
       chain = if has_swapped { (chains.get(puff) else 0) + 1 } else { 0 }
       expected.push([0, 1, 2, 3, 4].get(chain) else 5)

@@ -1,4 +1,5 @@
 // The puff that the player is leapfrogging with in a trial, and whose turn it is to go through.
+import ./procession { PuffId }
 import ./race { Race }
 import ./ring { Ring }
 
@@ -10,7 +11,7 @@ pub table Turn | hint: Str {
   player       | "Your turn: tighten to go through it"
 }
 
-pub data Partner { born: Int, ring: Ring, turn: Turn }
+pub data Partner { id: PuffId, ring: Ring, turn: Turn }
 
 // The puff that was last threaded, while it's within reach and the trial is still on.
 pub fn Partner.of(race: Race, tick: Int) -> Partner? {
@@ -19,10 +20,10 @@ pub fn Partner.of(race: Race, tick: Int) -> Partner? {
     none => result is none
     some(last) => (result is not none)
         == (is_on
-          and race.film.frames[tick].puff_born(last.puff) is some(ring)
+          and race.film.frames[tick].ring_of(last.puff) is some(ring)
           and not (ring.x - race.film.frames[tick].player.x).abs() > 6.0)
       and if result is some(partner) {
-        partner.born == last.puff and (partner.turn == :puff) == (last.role == :inner)
+        partner.id == last.puff and (partner.turn == :puff) == (last.role == :inner)
       }
   }
 
@@ -30,7 +31,7 @@ pub fn Partner.of(race: Race, tick: Int) -> Partner? {
 
   last = try race.threadings.last_where(threading => threading.tick <= tick)
   frame = race.film.frames[tick]
-  ring = try frame.puff_born(last.puff)
+  ring = try frame.ring_of(last.puff)
   if (ring.x - frame.player.x).abs() > reach { return none }
-  Partner { born: last.puff, ring, turn: if last.role == :inner { :puff } else { :player } }
+  Partner { id: last.puff, ring, turn: if last.role == :inner { :puff } else { :player } }
 }

@@ -4,14 +4,16 @@ import ./outline { Outline, rounded }
 import ./ring { Ring, roof, ticks_per_second, unfaded }
 import ./threading { Passage, Place, Role }
 
-// One of the engine's rings. No two are born on the same tick, so that's how each is known.
-// `passage` is how far the player's ring has got with threading it.
-pub data Puff { born: Int, ring: Ring, passage: Passage = :spoiled }
+// A puff is known by the tick on which it was born, which only a spare puff can share with another.
+pub data PuffId { born: Int, is_spare: Bool = false }
+
+// `passage` is how far the player's ring has got with threading this puff.
+pub data Puff { id: PuffId, ring: Ring, passage: Passage = :spoiled }
 
 pub data Procession { tick: Int, player: Ring, puffs: List<Puff> }
 
-// `puff` is the tick on which that puff was born, and `role` is the player's.
-pub data Threading { tick: Int, puff: Int, role: Role }
+// `role` is the player's.
+pub data Threading { tick: Int, puff: PuffId, role: Role }
 
 // The engine has been puffing for this long when a race starts.
 const lead_in_ticks: Int = 21 * ticks_per_second
@@ -39,8 +41,8 @@ pub fn Procession.air(self) -> List<Ring> { [@player] + @puffs.map(puff => puff.
 
 pub spec fn Procession.puff_rings(self) -> [Ring] { @puffs.map(puff => puff.ring) }
 
-pub fn Procession.puff_born(self, born: Int) -> Ring? {
-  @puffs.first_where(puff => puff.born == born)?.ring
+pub fn Procession.ring_of(self, id: PuffId) -> Ring? {
+  @puffs.first_where(puff => puff.id == id)?.ring
 }
 
 // Moves every ring on by a tick.
@@ -53,7 +55,7 @@ pub fn Procession.drift(edit self) {
   // Each puff is still the one that it was.
   claim @tick == old @tick + 1 and @puffs.size == old @puffs.size
   claim every i, puff in @puffs {
-    (puff.born, puff.passage) == ((old @puffs)[i].born, (old @puffs)[i].passage)
+    (puff.id, puff.passage) == ((old @puffs)[i].id, (old @puffs)[i].passage)
   }
 
   air = @air()
@@ -79,13 +81,15 @@ proof fn unfaded_puffs(puffs: [Puff]) {
 // Drops the puffs that have faded, and adds the engine's next if it's due.
 pub fn Procession.renew_puffs(edit self, course: Course) {
   claim identical(@puff_rings(), unfaded(old @puff_rings()) + @newborn(course))
-  claim if old @tells_puffs_apart() and every puff in old @puffs { puff.born < @tick } {
+  claim if old @tells_puffs_apart() and every puff in old @puffs { puff.id.born < @tick } {
     @carries_on_from(old self)
   }
 
   proof unfaded_puffs(@puffs)
   @puffs.retain(puff => not puff.ring.has_faded())
-  if is_puff_due(@tick) { @puffs.push(Puff { born: @tick, ring: course.puff(@tick) }) }
+  if is_puff_due(@tick) {
+    @puffs.push(Puff { id: PuffId { born: @tick }, ring: course.puff(@tick) })
+  }
 }
 
 // Brings each puff's passage up to date, and returns the threadings that this completes.
@@ -109,7 +113,7 @@ fn Puff.place_of(self, player: Ring) -> Place {
 }
 
 fn Puff.threading_by(self, player: Ring, tick: Int) -> Threading? {
-  Threading { tick, puff: @born, role: try threading.completed(@passage, @place_of(player)) }
+  Threading { tick, puff: @id, role: try threading.completed(@passage, @place_of(player)) }
 }
 
 fn Puff.followed_by(self, player: Ring) -> Puff {
@@ -118,33 +122,32 @@ fn Puff.followed_by(self, player: Ring) -> Puff {
 
 // Whether no puff can be taken for another, or for one that's still to be born.
 pub spec fn Procession.tells_puffs_apart(self) -> Bool {
-  @puffs.all_distinct(puff => puff.born) and every puff in @puffs { puff.born <= @tick }
+  @puffs.all_distinct(puff => puff.id) and every puff in @puffs { puff.id.born <= @tick }
 }
 
 // Where the player's ring is beside a puff. One that's unborn or gone can't be gone into or out of.
-pub spec fn Procession.place_beside(self, born: Int) -> Place {
-  puff = @puffs.first_where(other => other.born == born) else return :abreast
+pub spec fn Procession.place_beside(self, id: PuffId) -> Place {
+  puff = @puffs.first_where(other => other.id == id) else return :abreast
   threading.place_of(rounded(@player), rounded(puff.ring))
 }
 
-pub spec fn Procession.passage_through(self, born: Int) -> Passage {
-  @puffs.first_where(puff => puff.born == born)?.passage else :spoiled
+pub spec fn Procession.passage_through(self, id: PuffId) -> Passage {
+  @puffs.first_where(puff => puff.id == id)?.passage else :spoiled
 }
 
 // Whether the puffs that are left have kept their passages, and a new one has taken over nobody's.
 pub spec fn Procession.carries_on_from(self, before: Procession) -> Bool {
-  @tells_puffs_apart()
-    and every puff in @puffs { puff.passage == before.passage_through(puff.born) }
+  @tells_puffs_apart() and every puff in @puffs { puff.passage == before.passage_through(puff.id) }
 }
 
 // Whether every passage has been taken on from `before` to where the rings are now, and `found` has
 // each one that this completes, once.
 pub spec fn Procession.has_followed(self, before: Procession, found: [Threading]) -> Bool {
   @tells_puffs_apart()
-    and @puffs.map(puff => puff.born) == before.puffs.map(puff => puff.born)
+    and @puffs.map(puff => puff.id) == before.puffs.map(puff => puff.id)
     and found.all_distinct(one => one.puff)
-    and every born: Int {
-      @passage_through(born) == threading.next(before.passage_through(born), @place_beside(born))
+    and every id: PuffId {
+      @passage_through(id) == threading.next(before.passage_through(id), @place_beside(id))
     }
     and every one: Threading {
       found.has(one)

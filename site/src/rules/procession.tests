@@ -3,8 +3,18 @@ import ./ring { Sample }
 test "the player's ring and a puff can change places without changing how they move" {
   small = Ring { x: 0.0, y: 3.2, radius: 0.8, steam: 1.0 }
   large = Ring { x: 2.0, y: 3.6, radius: 1.7, steam: 0.5 }
-  var one = Procession { tick: 0, player: small, puffs: [Puff { born: 0, ring: large }] }
-  var other = Procession { tick: 0, player: large, puffs: [Puff { born: 0, ring: small }] }
+  var one = Procession {
+    tick: 0,
+    player: small,
+    puffs: [Puff { id: PuffId { born: 0 }, ring: large }],
+  }
+
+  var other = Procession {
+    tick: 0,
+    player: large,
+    puffs: [Puff { id: PuffId { born: 0 }, ring: small }],
+  }
+
   for _ in 0..300 {
     one.drift()
     other.drift()
@@ -15,7 +25,7 @@ test "the player's ring and a puff can change places without changing how they m
 }
 
 fn drifted(rings: [Ring]) -> List<Ring> {
-  puffs = rings[1..].map(ring => Puff { born: 0, ring })
+  puffs = rings[1..].map(ring => Puff { id: PuffId { born: 0 }, ring })
   var procession = Procession { tick: 0, player: rings[0], puffs }
   procession.drift()
   procession.air()

@@ -1,6 +1,7 @@
 import ./flying { seesaw, trial }
 import ./leap { longest_chain, points_of }
 import ./pilot
+import ./procession { PuffId }
 import ./ring { Ring }
 import ./threading { Role }
 
@@ -50,10 +51,10 @@ fn pushed(race: Race, pushes: [(Push, Push)]) -> Steering {
 
 // Looks back through the frames, to see if the player has just come wholly through this puff, or
 // it through the player. If so, it returns the player's role.
-fn role_just_played(frames: [Procession], born: Int) -> Role? {
+fn role_just_played(frames: [Procession], id: PuffId) -> Role? {
   var exit_lead = 0, role: Role? = none
   for i, frame in reverse frames {
-    puff = try frame.puffs.first_where(other => other.born == born)
+    puff = try frame.puffs.first_where(other => other.id == id)
     (mine, its) = (Outline.of(frame.player), Outline.of(puff.ring))
     lead = mine.x - its.x
     if i == frames.size - 1 {
@@ -76,8 +77,8 @@ fn looked_back(frames: [Procession]) -> List<Threading> {
   var found = List<Threading>()
   for tick, frame in frames {
     for puff in frame.puffs {
-      role = role_just_played(frames[..tick + 1], puff.born) else continue
-      found.push(Threading { tick, puff: puff.born, role })
+      role = role_just_played(frames[..tick + 1], puff.id) else continue
+      found.push(Threading { tick, puff: puff.id, role })
     }
   }
 
@@ -97,7 +98,7 @@ test "a puff that comes back through the player's ring is a threading too, and a
   race =
     flown(:primrose, so_far => Steering { widen: if so_far.now.tick < 180 { -1.0 } else { 1.0 } })
   frames = race.film.frames
-  first = frames[0].puffs[0].born
+  first = frames[0].puffs[0].id
   expect race.threadings.map(found => (found.puff, found.role))
     == [(first, :inner), (first, :outer)]
   expect race.threadings == looked_back(frames)
@@ -115,7 +116,7 @@ test "in a race, an unsteered ring and every puff go just where the air carries 
     expect after.player == Ring { ..before.player.carried_by(air), steam: after.player.steam }
     for puff in before.puffs {
       carried = puff.ring.carried_by(air)
-      expect after.puff_born(puff.born) == if carried.has_faded() { none } else { some(carried) }
+      expect after.ring_of(puff.id) == if carried.has_faded() { none } else { some(carried) }
     }
   }
 }
@@ -174,7 +175,7 @@ test "a ring that fades inside a puff doesn't tow it" {
   expect race.film.frames[906].player.x.is_near(73.33, 0.005)
   expect race.threadings.is_empty() and race.gates_cleared() == 0
 
-  puff = race.now.puff_born(-1170) else panic("that puff outlasts the film")
+  puff = race.now.ring_of(PuffId { born: -1170 }) else panic("that puff outlasts the film")
   expect race.now.tick == 1036
   expect puff.x.is_near(79.61, 0.005) and puff.radius.is_near(2.31, 0.005)
 }
@@ -258,7 +259,7 @@ test "a trial's steam and points go as they would for someone who kept count tic
   pushes: List<(Push, Push)>,
 ) {
   var race = Race(course, event: :trial)
-  var last_roles = Map<Int, Role>(), chains = Map<Int, Int>(), points = 0
+  var last_roles = Map<PuffId, Role>(), chains = Map<PuffId, Int>(), points = 0
   while race.ending is none {
     steering = if race.now.tick % 30 < 6 { pushed(race, pushes) } else { seesaw(race) }
     steered = steering.applied_to(race.now.player)

@@ -1,12 +1,12 @@
 // What a race's list of threadings has to be, going only by where its film shows the rings. None of
 // this is built into the page.
-import ./procession { Procession, Threading }
+import ./procession { Procession, PuffId, Threading }
 import ./threading {
   Place, counts_only_whole_passages, is_whole_passage, passage_after, passage_ignores_what_follows,
 }
 
-spec fn places_beside(frames: [Procession], born: Int) -> [Place] {
-  frames.map(frame => frame.place_beside(born))
+spec fn places_beside(frames: [Procession], id: PuffId) -> [Place] {
+  frames.map(frame => frame.place_beside(id))
 }
 
 // Whether the frames show this puff and the player's ring pass wholly through one another, in these
@@ -28,8 +28,8 @@ pub spec fn is_tally_of(threadings: [Threading], frames: [Procession]) -> Bool {
 pub spec fn is_up_to_date(now: Procession, frames: [Procession]) -> Bool {
   opaque
 
-  every born: Int {
-    now.passage_through(born) == passage_after(places_beside(frames, born), frames.size)
+  every id: PuffId {
+    now.passage_through(id) == passage_after(places_beside(frames, id), frames.size)
   }
 }
 
@@ -51,15 +51,14 @@ pub proof fn tally_goes_on(
   claim is_up_to_date(now, frames + [now])
 
   // A puff that has just faded makes no difference, since it's no longer beside anything.
-  prove every born: Int {
-    moved.passage_through(born) == before.passage_through(born)
-      or now.place_beside(born) == :abreast
+  prove every id: PuffId {
+    moved.passage_through(id) == before.passage_through(id) or now.place_beside(id) == :abreast
   }
 
-  prove every born: Int {
-    now.passage_through(born) == passage_after(places_beside(frames + [now], born), frames.size + 1)
+  prove every id: PuffId {
+    now.passage_through(id) == passage_after(places_beside(frames + [now], id), frames.size + 1)
   } by {
-    passage_ignores_what_follows(places_beside(frames, born), now.place_beside(born), frames.size)
+    passage_ignores_what_follows(places_beside(frames, id), now.place_beside(id), frames.size)
   }
 
   prove every one: Threading {
