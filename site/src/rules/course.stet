@@ -104,5 +104,7 @@ pub fn puff_number(tick: Int) -> Int {
 pub fn Course.puff(self, tick: Int) -> Ring {
   // The height changes twice in a bar, so the two puffs of a pair are level.
   swing = (F64(tick.floor_div(bar_ticks / 2)) * 2.2).sin()
-  Ring { x: @chimney_x(F64(tick)), y: roof / 2.0 + @weave * swing, radius: 1.5, steam: 0.5 }
+  new_puff(@chimney_x(F64(tick)), roof / 2.0 + @weave * swing)
 }
+
+pub fn new_puff(x: F64, y: F64) -> Ring { Ring { x, y, radius: 1.5, steam: 0.5 } }

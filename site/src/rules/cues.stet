@@ -23,6 +23,7 @@ pub fn cues_on(race: Race, tick: Int) -> List<Cue> {
   if tick == 0 { cues.push(:whistle) }
   if tick % ticks_per_chuff == 0 { cues.push(:chuff) }
   if is_puff_due(tick) { cues.push(:puff) }
+  if race.spare_tick == tick { cues.push(:puff) }
 
   // A leap has its own sound, in place of a threading's.
   leaps = race.leaps().filter(leap => leap.threading.tick == tick)

@@ -1,4 +1,4 @@
-import ./flying { seesaw, trial }
+import ./flying { seesaw, tighten, trial }
 import ./steering { Steering }
 
 test "each threading and each gate is heard once, between two whistles" {
@@ -33,4 +33,15 @@ test "every leap is heard once when several puffs have chains going" {
   race = trial(:severn, seesaw)
   heard = race.film.frames.flat_map(frame => cues_on(race, frame.tick))
   expect (heard.count(cue => cue is :leap(_)), heard.count(cue => cue is :threading(_))) == (53, 8)
+}
+
+// The engine puffs on ticks 0 and 70.
+test "the spare puff sounds as the engine's do, even on the same tick as one" {
+  (call, expected) = each((30, [0, 30, 70]), (70, [0, 70, 70]))
+  race = trial(:primrose, tighten, calls: [call])
+  heard = race.film.frames[..300].flat_map(frame => {
+    cues_on(race, frame.tick).filter(cue => cue == :puff).map(_ => frame.tick)
+  })
+
+  expect heard == expected
 }

@@ -4,6 +4,8 @@ import ./partner { Partner }
 import ./race { Race }
 import ./steering { Steering }
 
+pub fn tighten(_: Race) -> Steering { Steering { widen: -1.0 } }
+
 // Widens while the latest threading was through a puff, and otherwise tightens.
 pub fn seesaw(race: Race) -> Steering {
   Steering { widen: if race.threadings.last()?.role == :inner { 1.0 } else { -1.0 } }
@@ -14,9 +16,13 @@ pub fn follow_hint(race: Race) -> Steering {
   Steering { widen: if Partner.of(race, race.now.tick)?.turn == :puff { 1.0 } else { -1.0 } }
 }
 
-// Flies on until the rings have run out.
-pub fn trial(course: Course, steer: fn(Race) -> Steering) -> Race {
+// Flies on until the rings have run out, and calls the spare puff just before each tick in `calls`.
+pub fn trial(course: Course, steer: fn(Race) -> Steering, calls: [Int] = []) -> Race {
   var race = Race(course, event: :trial)
-  while not race.is_played_out() { race.advance(steer(race)) }
+  while not race.is_played_out() {
+    if calls.has(race.now.tick + 1) { race.call_spare() }
+    race.advance(steer(race))
+  }
+
   race
 }

@@ -1,5 +1,5 @@
 // The player's ring and the engine's, as they are on one tick.
-import ./course { Course, is_puff_due }
+import ./course { Course, is_puff_due, new_puff }
 import ./outline { Outline, rounded }
 import ./ring { Ring, roof, ticks_per_second, unfaded }
 import ./threading { Passage, Place, Role }
@@ -17,6 +17,9 @@ pub data Threading { tick: Int, puff: PuffId, role: Role }
 
 // The engine has been puffing for this long when a race starts.
 const lead_in_ticks: Int = 21 * ticks_per_second
+
+// A spare puff appears this many meters ahead of the player's ring.
+const spare_lead = 3.0
 
 pub fn Procession.at_start(course: Course) -> Procession {
   claim result.tick == 0 and result.tells_puffs_apart()
@@ -90,6 +93,11 @@ pub fn Procession.renew_puffs(edit self, course: Course) {
   if is_puff_due(@tick) {
     @puffs.push(Puff { id: PuffId { born: @tick }, ring: course.puff(@tick) })
   }
+}
+
+pub fn Procession.add_spare(edit self) {
+  ring = new_puff(@player.x + spare_lead, @player.y).confined()
+  @puffs.push(Puff { id: PuffId { born: @tick, is_spare: true }, ring })
 }
 
 // Brings each puff's passage up to date, and returns the threadings that this completes.

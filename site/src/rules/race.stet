@@ -52,6 +52,8 @@ pub type Race {
   pub readonly ending: Ending? = none,
   pub readonly threadings: List<Threading> = [],
   pub readonly arrivals: List<Arrival> = [],
+  // Once the spare puff has been called, this is the tick on which it appears.
+  pub readonly spare_tick: Int? = none,
 }
   // The film has a frame for each tick, up to this one.
   claim @now.tick == @film.last_tick() and identical(@film.frames[@now.tick], @now)
@@ -139,6 +141,12 @@ pub fn Race.leaps_by(self, tick: Int) -> List<Leap> {
   @leaps().filter(leap => leap.threading.tick <= tick)
 }
 
+pub fn Race.has_spare(self) -> Bool { @event == :trial and @ending is none and @spare_tick is none }
+
+pub fn Race.call_spare(edit self) {
+  if @has_spare() { @spare_tick = @now.tick + 1 }
+}
+
 pub fn Race.advance(edit self, steering: Steering) {
   claim identical(@film.frames, old @film.frames + [@now])
 
@@ -189,6 +197,7 @@ pub fn Race.advance(edit self, steering: Steering) {
   if is_racing { @now.player = steering.applied_to(@now.player) }
   @now.drift()
   @now.renew_puffs(@course)
+  if @spare_tick == @now.tick { @now.add_spare() }
   if is_racing {
     spec moved = @now
     prove moved.carries_on_from(old @now)

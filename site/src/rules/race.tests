@@ -1,5 +1,6 @@
-import ./flying { seesaw, trial }
+import ./flying { seesaw, tighten, trial }
 import ./leap { longest_chain, points_of }
+import ./partner { Partner }
 import ./pilot
 import ./procession { PuffId }
 import ./ring { Ring }
@@ -257,10 +258,13 @@ test "a race has no leaps, though the rings swap roles" {
 test "a trial's steam and points go as they would for someone who kept count tick by tick" (
   course: Course,
   pushes: List<(Push, Push)>,
+  call: u8?,
 ) {
   var race = Race(course, event: :trial)
   var last_roles = Map<PuffId, Role>(), chains = Map<PuffId, Int>(), points = 0
   while race.ending is none {
+    // Every tenth tick takes in all those on which the engine puffs.
+    if call is some(tenths) and race.now.tick + 1 == 10 * Int(tenths) { race.call_spare() }
     steering = if race.now.tick % 30 < 6 { pushed(race, pushes) } else { seesaw(race) }
     steered = steering.applied_to(race.now.player)
     var steam = steered.carried_by([steered] + race.now.puffs.map(puff => puff.ring)).steam
@@ -292,4 +296,78 @@ test "a trial's steam and points go as they would for someone who kept count tic
   expect race.threadings == looked_back(race.film.frames)
   while not race.is_played_out() { race.advance(seesaw(race)) }
   expect points_of(race.leaps()) == points
+}
+
+fn spare(born: Int) -> PuffId { PuffId { born, is_spare: true } }
+
+test "the spare puff appears 3 m ahead, and going through it is no leap and adds no steam" {
+  race = trial(:primrose, tighten, calls: [30])
+  frames = race.film.frames
+  puff = frames[30].ring_of(spare(30)) else panic("it was called for this tick")
+  expect frames[30].player.x.round_to(2) == 3.22
+  expect (puff.x.round_to(2), puff.y.round_to(2), puff.radius, puff.steam) == (6.22, 3.5, 1.5, 0.5)
+  expect race.threadings[0] == Threading { tick: 70, puff: spare(30), role: :inner }
+  expect frames[70].player.steam < frames[69].player.steam
+  expect race.ending == Ending { tick: 1057, outcome: :faded }
+  expect race.threadings.size == 5 and race.leaps().is_empty()
+}
+
+test "a ring that seesaws with the spare puff gets out of Primrose Hill's trial" {
+  race = trial(:primrose, seesaw, calls: [10])
+  leaps = race.leaps()
+  expect race.threadings[0] == Threading { tick: 49, puff: spare(10), role: :inner }
+  expect Partner.of(race, 49)?.id == spare(10)
+  expect leaps[..6].map(leap => (leap.threading.tick, leap.threading.puff.is_spare))
+    == [(98, true), (146, true), (198, true), (250, true), (296, true), (300, false)]
+  expect [98, 146, 198, 250, 296, 300].map(tick => points_of(race.leaps_by(tick)))
+    == [1, 3, 6, 10, 15, 16]
+  expect race.ending == Ending { tick: 2787, outcome: :followed_engine }
+  expect (race.threadings.size, leaps.size, longest_chain(leaps), points_of(leaps))
+    == (80, 75, 30, 298)
+  expect race.gates_cleared() == 1
+  expect [9.0, 9.9, 10.0].map(moment => race.film.at(moment).ring_of(spare(10)) is not none)
+    == [false, false, true]
+}
+
+test "the spare puff is shifted just enough to fit under the roof, or over the floor" {
+  (climb, ring_y, puff_y) = each((1.0, 6.5, 5.5), (-1.0, 0.5, 1.5))
+  frame = trial(:primrose, _ => Steering { widen: -1.0, climb }, calls: [90]).film.frames[90]
+  puff = frame.ring_of(spare(90)) else panic("it was called for this tick")
+  expect (frame.player.y.round_to(2), puff.y, puff.x.round_to(2)) == (ring_y, puff_y, 13.03)
+}
+
+test "a second call does nothing, and nor does one in the run-out or in a race" {
+  expect trial(:primrose, tighten, calls: [30, 31, 600]).film.frames
+    == trial(:primrose, tighten, calls: [30]).film.frames
+
+  // This ring fades on tick 1096.
+  expect trial(:primrose, tighten, calls: [1097, 1150]).film.frames
+    == trial(:primrose, tighten).film.frames
+
+  var race = Race(:primrose)
+  while race.ending is none {
+    race.call_spare()
+    race.advance(tighten(race))
+  }
+
+  expect race.film.frames == flown(:primrose, tighten).film.frames
+}
+
+test "a spare puff that's born with one of the engine's is never taken for it" {
+  tick = each(70, 330, 500)
+  race = trial(:primrose, seesaw, calls: [tick])
+  frame = race.film.frames[tick]
+  expect frame.puffs[frame.puffs.size - 2..].map(puff => puff.id)
+    == [PuffId { born: tick }, spare(tick)]
+  expect frame.ring_of(PuffId { born: tick }) == Course.primrose.puff(tick)
+  expect frame.ring_of(spare(tick))?.x == frame.player.x + 3.0
+
+  // In slow motion, neither slides toward the other.
+  for i, puff in race.film.at(F64(tick) + 0.5).puffs {
+    expect puff.ring.x.is_near(frame.puffs[i].ring.x, 0.2)
+  }
+
+  end = race.ending?.tick else panic("a trial that has run out has ended")
+  expect race.threadings == looked_back(race.film.frames[..end + 1])
+  expect race.threadings.any(threading => threading.puff == spare(tick))
 }
