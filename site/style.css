@@ -36,6 +36,14 @@ main {
 }
 
 .bar-buttons { display: flex }
+.spare { white-space: nowrap; touch-action: none }
+.spare:enabled { border-color: var(--leap); color: var(--leap) }
+
+/* Where a trial's gauges take two rows, so do its buttons. */
+@media (width < 35rem) {
+  .bar-buttons:has(.spare) { display: grid; grid-template-columns: auto auto; justify-items: center }
+  .spare { grid-area: 2 / span 2; padding-inline: 0.6rem }
+}
 
 .stage {
   position: relative;

@@ -18,14 +18,16 @@ with Sound = WebAudio {}
 // No sound is started without the check for mute.
 claim never uses Sound.start except [speaker.play]
 
-type Action = pause | restart | toggle_sound
+type Action = pause | restart | toggle_sound | call_spare
 
 const pause_command = Command { id: Action.pause, label: "Pause", keys: "escape" }
 const restart_command = Command { id: Action.restart, label: "Start again", keys: "r" }
 const sound_command = Command { id: Action.toggle_sound, label: "Sound on or off", keys: "m" }
+const spare_command = Command { id: Action.call_spare, label: "Spare puff", keys: "space" }
 
 live commands: List<Command<Action>> = match game.phase {
   :menu => []
+  :racing if game.event == :trial => [pause_command, restart_command, sound_command, spare_command]
   :racing => [pause_command, restart_command, sound_command]
   :paused | :replay => [restart_command, sound_command]
 }
@@ -42,8 +44,16 @@ fn shortcut_for(
   keys.press(event, offered)
 }
 
+// In a trial, Space presses no button. Nor does it by being held until the result takes the focus.
+fn keep_space_from_buttons(event: KeyEvent) {
+  if event.key == " " and game.event == :trial and (game.phase == :racing or event.repeat) {
+    event.prevent_default()
+  }
+}
+
 fn press_key(event: KeyEvent) {
   controls.press_key(event)
+  keep_space_from_buttons(event)
   if game.phase == :racing and controls.is_steering_key(event) { event.prevent_default() }
 
   // The browser itself would close the pause on a repeat of Escape.
@@ -53,15 +63,18 @@ fn press_key(event: KeyEvent) {
     :pause => game.pause()
     :restart => game.start(game.course)
     :toggle_sound => speaker.toggle()
+    :call_spare => game.call_spare()
   }
 }
 
+// Some browsers press a button when Space is let go, whatever was done as it went down.
+fn release_key(event: KeyEvent) {
+  controls.release_key(event, game.race.now.player)
+  keep_space_from_buttons(event)
+}
+
 view Page() {
-  <main
-    class="dark"
-    on.keydown={press_key(event)}
-    on.keyup={controls.release_key(event, game.race.now.player)}
-  >
+  <main class="dark" on.keydown={press_key(event)} on.keyup={release_key(event)}>
     if game.phase != :menu { <TopBar/> }
     <div class="stage">
       <Stage/>
@@ -92,6 +105,7 @@ view TopBar() {
 // These have no tooltips, since one that's open would take the Escape that should pause the race.
 view Buttons() {
   <div class="bar-buttons">
+    if game.event == :trial { <SpareButton/> }
     <button
       class="ghost icon"
       aria-label={if speaker.is_on { "Mute" } else { "Unmute" }}
@@ -108,6 +122,19 @@ view Buttons() {
       <Icon name={icons.pause}/>
     </button>
   </div>
+}
+
+// A finger makes no click while another is steering, so this heeds the press itself too.
+view SpareButton() {
+  <button
+    class="spare"
+    aria-keyshortcuts="Space"
+    disabled={not game.can_call_spare}
+    on.pointerdown={if event.button == 0 { game.call_spare() }}
+    on.click={game.call_spare()}
+  >
+    "Spare puff"
+  </button>
 }
 
 view PauseDialog() {

@@ -60,7 +60,7 @@ progress { width: clamp(2rem, 8vw, 7rem) }
   progress { width: 1.2rem }
 }
 
-/* An upright phone has no room for a trial's five gauges in one row. */
-@media (width < 30rem) {
+/* An upright phone has no room for a trial's five gauges and three buttons in one row. */
+@media (width < 35rem) {
   .gauges.trial { display: grid; grid-template-columns: repeat(3, 1fr); row-gap: 0.1rem }
 }

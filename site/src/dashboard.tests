@@ -1,5 +1,6 @@
-import test_tabs { becomes_true, css, role, wait }
-import ./playing { hold, open_game, start_race }
+import test_tabs { becomes_true, css, open_blank_tab, role, wait }
+import ./playing { Trial, hold, open_game, start_race }
+import ./rules/flying { seesaw }
 
 with test_tabs
 
@@ -92,4 +93,26 @@ test "in a trial, the Points gauge takes the Engine's place, even on an upright 
   expect tab.texts(css(".gauges dd")) == ["100%", "0 km/h", "0", "0 of 4", "0", "0.00 s"]
   tab.resize(320, 568)
   expect tab.is_visible("Points") and not tab.overflows_horizontally(css("main, .gauges"))
+}
+
+// By tick 1500, most of the gauges are as wide as they get.
+test "at any width, a trial's gauges and buttons are all in view, and none hides another" {
+  set_time_limit(5m)
+  tab = open_blank_tab()
+  if each(false, true) { tab.add_touch_screen() }
+  tab.visit("/")
+  tab.set_frame_rate(10)
+  var trial = Trial(tab, :primrose)
+  trial.call_for(tab, 10, seesaw)
+  trial.fly_to(tab, 1500, seesaw)
+  for width in [320, 360, 390, 430, 480, 520, 559, 560, 640, 667, 700, 720, 768, 844, 1024] {
+    tab.resize(width, 800)
+    expect not tab.overflows_horizontally(css("main, .gauges, .gauges > div"))
+    boxes = tab.bounding_boxes(css(".gauges > div, .bar-buttons button"))
+    expect boxes.size >= 8
+    for i, box in boxes {
+      expect 0.0 <= box.x and box.x + box.width <= F64(width)
+      expect not boxes[..i].any(other => other.overlaps(box))
+    }
+  }
 }

@@ -37,6 +37,7 @@ pub live tick = @moment.to_int_clamped(0, max(@race.ending?.tick else @race.now.
 pub live readings = Readings.of(@race, @tick)
 
 pub live countdown = (-@moment / F64(ticks_per_count)).ceil().to_int_clamped(0, 3)
+pub live can_call_spare = @phase == :racing and @countdown == 0 and @race.has_spare()
 
 pub fn show_menu(course: Course) { choose(course, @event) }
 
@@ -54,6 +55,10 @@ pub fn start(course: Course) {
   controls.carry_on_from(@race.now.player)
   speaker.wake()
   speaker.play(:count)
+}
+
+pub fn call_spare() {
+  if @can_call_spare { @race.call_spare() }
 }
 
 pub fn pause() {

@@ -110,5 +110,9 @@ pub view ControlsGuide() {
     <dd><b>"Climb and dive"</b></dd>
     <dt><Icon name={icons.pointer}/></dt>
     <dd>"Or drag in those directions, or use WASD"</dd>
+    if game.event == :trial {
+      <dt><kbd>"Space"</kbd></dt>
+      <dd><b>"Call a spare puff,"</b> " once in each trial"</dd>
+    }
   </dl>
 }

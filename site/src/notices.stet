@@ -6,7 +6,7 @@ import ./rules/race { Arrival, Outcome }
 // What the first tunnel teaches, by how many meters have been flown.
 table lesson_at(event: Event, distance: Int) -> Str? {
   :race  | 0..=27   => "You're the gold ring. Tighten it with → or by dragging right, and fly through the puffs."
-  :trial | 0..=17   => "You're the gold ring. Tighten it with → or by dragging right, and fly through a puff."
+  :trial | 0..=17   => "You're the gold ring. Tighten it with → or by dragging right, and fly through a puff. Space calls one spare puff."
   :trial | 18..=37  => "Widen with ← to let the marked puff through, then go through it again. Each swap is a leap."
   _      | 28..=49  => "Keep your whole ring inside a hoop's beam. Use ↑ ↓ or drag."
   :race  | 50..=69  => "Each threading slings you on, and tops up your steam."

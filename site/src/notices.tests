@@ -36,7 +36,7 @@ test "a race gives no hint after a threading" with test_tabs {
   expect tab.texts(css(".tally")) == ["1"] and tab.count(css(".hint")) == 0
 }
 
-test "in a window of any shape, the hint hides neither a verdict nor advice" with test_tabs {
+test "in a window of any shape, neither the hint nor a button hides a notice" with test_tabs {
   set_time_limit(3m)
   tab = open_game()
   var trial = Trial(tab, :severn)
@@ -48,5 +48,7 @@ test "in a window of any shape, the hint hides neither a verdict nor advice" wit
     [verdict, advice, hint] = tab.bounding_boxes(css(".notices p")) else panic("all three show")
     expect not hint.overlaps(verdict) and not hint.overlaps(advice)
     expect verdict.y >= stage.y and hint.y + hint.height <= F64(height) + 0.5
+    button = tab.bounding_box("Spare puff")
+    expect button.y + button.height <= stage.y
   }
 }

@@ -52,7 +52,7 @@ pub fn shown_tick(tab: BrowserTab) -> Int {
 // Lets the page run until it's part of the way from this tick to the next, which it has then flown.
 fn run_to(tab: BrowserTab, tick: Int) {
   if shown_tick(tab) >= tick { return }
-  expect becomes_true(2m, () => shown_tick(tab) >= tick - 12)
+  expect becomes_true(2m, () => shown_tick(tab) >= max(tick - 12, 1))
 
   // Now two frames are shorter than a tick.
   tab.set_frame_rate(125)
@@ -91,6 +91,13 @@ pub fn Trial.fly_to(edit self, tab: BrowserTab, tick: Int, steer: fn(Race) -> St
   }
 
   run_to(tab, tick)
+}
+
+// Flies on, and presses Space so that the spare puff would appear on this tick.
+pub fn Trial.call_for(edit self, tab: BrowserTab, tick: Int, steer: fn(Race) -> Steering) {
+  @fly_to(tab, tick - 2, steer)
+  tab.press("space")
+  @twin.call_spare()
 }
 
 // The canvas covers 12.2 m from top to bottom.
