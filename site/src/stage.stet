@@ -9,7 +9,7 @@ const longest_frame_ms = 125.0
 
 // The menu covers the left of the picture, and a player needs to see ahead.
 table shot_for(phase: game.Phase) -> Shot {
-  :menu              => Shot { across: 0.6, strand_ticks: 200 }
+  :menu              => Shot { across: 0.6, strand_ticks: 200, points_side: 1.0 }
   :racing or :paused => Shot { across: 0.3, strand_ticks: 50 }
   :replay            => Shot { across: 0.6, strand_ticks: 600, is_dimmed: true }
 }

@@ -1,6 +1,7 @@
 import test_tabs { BrowserTab, css, wait }
 import ./playing { Trial, open_game, pixels_per_meter, start_race }
 import ./rules/flying { seesaw }
+import ./rules/pilot
 import ./rules/procession { Procession }
 
 with test_tabs
@@ -73,4 +74,18 @@ test "a trial marks the puff that was threaded, and shows a leap's points by the
     behind = List.filled_by(40, i => -1.0 - 0.06 * F64(i))
     expect behind.any(ahead => is_pink(tab, ahead, player.y)) == shows_points
   }
+}
+
+// A second and a half in, the pilot is near tick 1350, where two figures are at their brightest.
+test "behind the menu, the pilot's figures are ahead of its ring, with clear air between them" {
+  set_time_limit(3m)
+  y = flying.trial(:primrose, pilot.steer).film.frames[1350].player.y
+  tab = open_game()
+  tab.click("Trial")
+  wait(1500ms)
+
+  // The ring is 6 m further across the picture than it is in a race.
+  ahead = List.filled_by(50, i => 6.0 + 1.0 + 0.06 * F64(i))
+  is_written = [0.95, 0.5, 0.0, -0.95].map(rise => ahead.any(x => is_pink(tab, x, y + rise)))
+  expect is_written == [true, false, true, false]
 }

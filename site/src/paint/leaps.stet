@@ -1,13 +1,15 @@
 // What only a trial shows: the mark on the player's partner, and the points from each leap.
 import browser
-import ../rules/leap { Leap }
+import ../rules/figure { Figure, figure_ticks }
 import ../rules/ring { Ring }
 import ./brush { Pen, rgb }
 
 pub const leap_color = rgb(255, 143, 224)
 
 const outline_color = rgb(13, 11, 14)
-const points_ticks = 55.0
+
+// The rows are as far apart as the font is high, so that no figure reaches into the next.
+const rises = [0.0, 0.95, -0.95]
 
 // Two arrowheads point at the puff from above and below. They stay bright, however faint it is.
 pub fn paint_mark(pen: Pen, puff: Ring) {
@@ -22,15 +24,13 @@ pub fn paint_mark(pen: Pen, puff: Ring) {
   }
 }
 
-// Each leap's points slip back from the player's ring, and fade. Leaps with different puffs can
-// come on the same tick, so they take turns at three heights.
-pub fn paint_points(pen: Pen, player: Ring, moment: F64, leaps: [Leap]) {
-  rises = [0.0, 0.85, -0.85]
-  for i, leap in leaps {
-    age = (moment - F64(leap.threading.tick)) / points_ticks
-    if not 0.0 <= age < 1.0 { continue }
-    brush.shifted(pen, player.x - 1.7 - 1.6 * age, player.y + rises[i % rises.size], () => {
-      write(pen, "+{leap.points()}", min(3.0 * (1.0 - age), 1.0))
+// Each figure slips away from the player's ring, and fades. `side` is 1 for ahead of the ring, and
+// -1 for behind it.
+pub fn paint_points(pen: Pen, player: Ring, moment: F64, figures: [Figure], side: F64) {
+  for figure in figures {
+    age = (moment - F64(figure.tick)) / F64(figure_ticks)
+    brush.shifted(pen, player.x + side * (1.7 + 1.6 * age), player.y + rises[figure.row], () => {
+      write(pen, "+{figure.points}", min(3.0 * (1.0 - age), 1.0))
     })
   }
 }

@@ -2,6 +2,7 @@
 import browser
 import math { pi }
 import ../rules/course { Course, is_puff_due }
+import ../rules/figure { figures_on }
 import ../rules/gate { Gate }
 import ../rules/outline { Outline, meters }
 import ../rules/partner { Partner }
@@ -32,8 +33,8 @@ pub fn Stamps.new(course: Course) -> Stamps {
 }
 
 // The player's ring is at the share `across` of the picture's width. A dimmed wall sets off the
-// strands.
-pub data Shot { across: F64, strand_ticks: Int, is_dimmed: Bool = false }
+// strands. `points_side` is 1 to show points ahead of the ring, and -1 to show them behind it.
+pub data Shot { across: F64, strand_ticks: Int, is_dimmed: Bool = false, points_side: F64 = -1.0 }
 
 // Paints the race as it was at a moment.
 pub fn paint(canvas: HTMLCanvasElement, stamps: Stamps, race: Race, moment: F64, shot: Shot) {
@@ -64,7 +65,8 @@ pub fn paint(canvas: HTMLCanvasElement, stamps: Stamps, race: Race, moment: F64,
     leaps.paint_mark(pen, puff)
   }
 
-  leaps.paint_points(pen, frame.player, moment, race.leaps())
+  figures = figures_on(race.leaps(), frame.tick)
+  leaps.paint_points(pen, frame.player, moment, figures, shot.points_side)
 }
 
 fn gates_in_view(camera: Camera, race: Race, frame: Procession) -> List<(Gate, Aspect)> {
