@@ -10,6 +10,7 @@ import ./menu { ControlsGuide, Menu }
 import ./notices { Notices }
 import ./replay { ReplayControls }
 import ./results { Results }
+import ./rules/race { Race }
 import ./speaker { Sound, WebAudio }
 import ./stage { Stage }
 
@@ -17,6 +18,9 @@ with Sound = WebAudio {}
 
 // No sound is started without the check for mute.
 claim never uses Sound.start except [speaker.play]
+
+// No spare puff is called without the check for the countdown and the pause, so none by the pilot.
+claim never uses Race.call_spare except [game.call_spare]
 
 type Action = pause | restart | toggle_sound | call_spare
 

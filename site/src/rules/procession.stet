@@ -23,14 +23,14 @@ const spare_lead = 3.0
 
 pub fn Procession.at_start(course: Course) -> Procession {
   claim result.tick == 0 and result.tells_puffs_apart()
-  claim every puff in result.puffs { puff.passage == :spoiled }
+  claim every puff in result.puffs { puff.passage == :spoiled and not puff.id.is_spare }
 
   // The player's ring isn't blown yet. A ring with no steam pulls on nothing.
   unblown = Ring { x: 0.0, y: roof / 2.0, radius: 1.0, steam: 0.0 }
   var procession = Procession { tick: -lead_in_ticks - 1, player: unblown, puffs: [] }
   while procession.tick < 0 {
     invariant procession.tick <= 0 and procession.tells_puffs_apart()
-    invariant every puff in procession.puffs { puff.passage == :spoiled }
+    invariant every puff in procession.puffs { puff.passage == :spoiled and not puff.id.is_spare }
 
     procession.drift()
     procession.renew_puffs(course)
@@ -81,11 +81,31 @@ proof fn unfaded_puffs(puffs: [Puff]) {
   if puffs.size > 0 { unfaded_puffs(puffs[..puffs.size - 1]) }
 }
 
-// Drops the puffs that have faded, and adds the engine's next if it's due.
-pub fn Procession.renew_puffs(edit self, course: Course) {
-  claim identical(@puff_rings(), unfaded(old @puff_rings()) + @newborn(course))
+// The spare puff, if it's due on this tick. It's 3 m ahead, and as level with the player as fits.
+pub spec fn Procession.newborn_spare(self, due: Int?) -> [Ring] {
+  y = min(max(@player.y, 1.5), 5.5)
+  if due == @tick { [Ring { x: @player.x + 3.0, y, radius: 1.5, steam: 0.5 }] } else { [] }
+}
+
+// Whether there's no spare puff here but the one that was due. No two share an id, so that's one.
+pub spec fn Procession.has_no_spare_but(self, due: Int?) -> Bool {
+  @tells_puffs_apart() and every puff in @puffs { not puff.id.is_spare or due == puff.id.born }
+}
+
+// Drops the puffs that have faded, and adds the engine's next and then the spare, if they're due.
+pub fn Procession.renew_puffs(edit self, course: Course, spare_tick: Int? = none) {
+  claim identical(
+    @puff_rings(),
+    unfaded(old @puff_rings()) + @newborn(course) + @newborn_spare(spare_tick),
+  )
   claim if old @tells_puffs_apart() and every puff in old @puffs { puff.id.born < @tick } {
     @carries_on_from(old self)
+  }
+
+  claim every puff in @puffs {
+    not puff.id.is_spare
+      or spare_tick == puff.id.born
+      or any other in old @puffs { other.id == puff.id }
   }
 
   proof unfaded_puffs(@puffs)
@@ -93,11 +113,11 @@ pub fn Procession.renew_puffs(edit self, course: Course) {
   if is_puff_due(@tick) {
     @puffs.push(Puff { id: PuffId { born: @tick }, ring: course.puff(@tick) })
   }
-}
 
-pub fn Procession.add_spare(edit self) {
-  ring = new_puff(@player.x + spare_lead, @player.y).confined()
-  @puffs.push(Puff { id: PuffId { born: @tick, is_spare: true }, ring })
+  if spare_tick == @tick {
+    ring = new_puff(@player.x + spare_lead, @player.y).confined()
+    @puffs.push(Puff { id: PuffId { born: @tick, is_spare: true }, ring })
+  }
 }
 
 // Brings each puff's passage up to date, and returns the threadings that this completes.

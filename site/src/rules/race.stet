@@ -80,6 +80,11 @@ pub type Race {
   claim if @ending is none {
     @now.tells_puffs_apart() and is_up_to_date(@now, @film.frames)
   }
+  // There's at most one spare puff in the whole film, and only in a trial where it was called.
+  claim every frame in @film.frames { frame.has_no_spare_but(@spare_tick) }
+  claim if @spare_tick is some(due) {
+    @event == :trial and due <= (@ending?.tick else @now.tick + 1)
+  }
   // A race ends on the first tick when the ring is out or has faded.
   claim every tick in 0..=@last_raced_tick() {
     (@ending?.tick == tick) == (@is_ring_out(tick) or @film.frames[tick].player.has_faded())
@@ -106,6 +111,8 @@ spec fn Race.chains(self) -> [(Threading, Int)] {
 }
 
 pub fn Race.new(course: Course, event: Event = :race) -> Race {
+  claim result.event == event and result.spare_tick is none and result.now.tick == 0
+
   var now = Procession.at_start(course)
   spec unfollowed = now
   threadings = now.follow_passages()
@@ -144,11 +151,20 @@ pub fn Race.leaps_by(self, tick: Int) -> List<Leap> {
 pub fn Race.has_spare(self) -> Bool { @event == :trial and @ending is none and @spare_tick is none }
 
 pub fn Race.call_spare(edit self) {
+  // Only the first call in a trial that's still on does anything, and it costs nothing.
+  spec is_heard = old (@event == :trial and @ending is none and @spare_tick is none)
+  claim @spare_tick == if is_heard { some(@now.tick + 1) } else { old @spare_tick }
+  claim identical(
+    (@course, @event, @now, @film, @ending, @threadings, @arrivals),
+    old (@course, @event, @now, @film, @ending, @threadings, @arrivals),
+  )
+
   if @has_spare() { @spare_tick = @now.tick + 1 }
 }
 
 pub fn Race.advance(edit self, steering: Steering) {
   claim identical(@film.frames, old @film.frames + [@now])
+  claim @spare_tick == old @spare_tick
 
   // Once the player has steered, one air with every ring in it carries them all, and nothing else
   // moves any. Only a threading or a missed gate does more to the player's steam.
@@ -162,7 +178,9 @@ pub fn Race.advance(edit self, steering: Steering) {
   claim identical(@now.player, Ring { ..steered.carried_by(air), steam: @now.player.steam })
   claim identical(
     @now.puff_rings(),
-    unfaded((old @now).puff_rings().map(ring => ring.carried_by(air))) + @now.newborn(@course),
+    unfaded((old @now).puff_rings().map(ring => ring.carried_by(air)))
+      + @now.newborn(@course)
+      + @now.newborn_spare(@spare_tick),
   )
   claim if @threadings.size == old @threadings.size
       and are_cleared_from(@arrivals, old @arrivals.size) {
@@ -196,8 +214,16 @@ pub fn Race.advance(edit self, steering: Steering) {
   is_racing = @ending is none
   if is_racing { @now.player = steering.applied_to(@now.player) }
   @now.drift()
-  @now.renew_puffs(@course)
-  if @spare_tick == @now.tick { @now.add_spare() }
+  @now.renew_puffs(@course, spare_tick: @spare_tick)
+  prove @now.has_no_spare_but(@spare_tick)
+  prove if (old @now).player.has_faded() { not is_racing and @spare_tick != @now.tick }
+  prove if (old @now).player.has_faded() {
+    identical(
+      @now.puff_rings(),
+      unfaded(puffs.map(ring => ring.carried_by(puffs))) + @now.newborn(@course),
+    )
+  }
+
   if is_racing {
     spec moved = @now
     prove moved.carries_on_from(old @now)
@@ -216,7 +242,9 @@ pub fn Race.advance(edit self, steering: Steering) {
     )
   }
 
+  prove @now.has_no_spare_but(@spare_tick)
   @film.add(@now)
+  prove if is_racing { is_up_to_date(@now, @film.frames) }
 }
 
 fn ending_at(course: Course, now: Procession) -> Ending? {
