@@ -216,6 +216,8 @@ pub fn Race.advance(edit self, steering: Steering) {
   @now.drift()
   @now.renew_puffs(@course, spare_tick: @spare_tick)
   prove @now.has_no_spare_but(@spare_tick)
+
+  // A ring that has faded has ended its trial, so no spare puff can still be due.
   prove if (old @now).player.has_faded() { not is_racing and @spare_tick != @now.tick }
   prove if (old @now).player.has_faded() {
     identical(

@@ -58,6 +58,7 @@ pub proof fn tally_goes_on(
   prove every id: PuffId {
     now.passage_through(id) == passage_after(places_beside(frames + [now], id), frames.size + 1)
   } by {
+    // The new frame takes each passage on from where the earlier ones left it.
     passage_ignores_what_follows(places_beside(frames, id), now.place_beside(id), frames.size)
   }
 
