@@ -46,9 +46,16 @@ Each tunnel has two events, the race and a trial, and the menu opens on Race. A 
 - Proved: a puff is picked for the mark just when it's the last that was threaded in a trial that's still on, and is still there and within 6 m. It's the puff's turn just when you went through it.
 - Only tested: the drawings, the words and where they go, and which sound is sent.
 
-**No figure by your ring covers another.** Leaps that come less than a third of a second after a figure's first one are added to it as they come, so it shows their sum. Behind the menu, the figures are ahead of the ring, where the menu doesn't shade them.
+**No figure by your ring covers another.** Leaps that come less than a third of a second after a figure's first one are added to it as they come, so it shows their sum. Behind the menu, the figures are ahead of the ring, clear of the menu's shade.
+
+- Proved: no two of the figures that are picked for a tick are in the same one of the three rows. Putting leaps together into figures loses no point, and counts none twice.
+- Only tested: which leaps share a figure, when it shows, and that the rows are drawn far enough apart.
 
 **A trial has at most one spare puff, and only if you called it.** It appears on the tick after the call, once the rings have moved, 3 m ahead of your ring and at its height, shifted just enough to fit between the floor and the roof. It has the size, steam and sound of a new puff from the engine, and from then on it's a puff like any other. If the engine puffs on the same tick, they're two puffs, and the spare is the younger. Calling costs nothing, and every new start brings a fresh one. A call in the countdown, a pause or the run-out does nothing and doesn't use it up, and the button is disabled whenever a call would do nothing. A call that's made just before a pause is answered on the first tick after it. From a trial's countdown to the end of its run-out, Space presses no button, but in the pause it works the buttons as usual. A race has no spare puff, and the pilot never calls one. A race, or a trial with no call, comes out as it did before there were spare puffs.
+
+- Proved: a run starts with no call made. Only the first call in a trial that hasn't ended is heard, and it changes nothing but to make the spare due on the next tick. On that tick, and no other, a ring is added beside the engine's, at that place and with that size and steam. The whole film has no spare puff but that one, and none at all in a race or without a call. No puff is ever taken for another. What's proved above of the law, threadings and leaps covers the spare too.
+- Checked by the compiler: the spare is called from just one function, which is the page's and not the pilot's.
+- Only tested: that this function heeds the countdown and the pause, and the key, the button, the sound and the drawings. So is the fact that runs with no call have the results that they had before.
 
 **A failed gate always says whether size or position caused the miss.** A gate goes by the ring's circle alone, and allows nothing for its steam.
 
@@ -80,11 +87,11 @@ It's also proved that each tick is added to the replay's film, and that the figu
 
 ## The code
 
-site/src/rules has the rules, with no vars or views. site/src/paint draws on the canvases. The rest of site/src is the page's state and its views, starting from app.stet and game.stet. A `Race` is one run in either event, and rules/leap.stet works a trial's leaps out from its threadings and missed gates.
+site/src/rules has the rules, with no vars or views. site/src/paint draws on the canvases. The rest of site/src is the page's state and its views, starting from app.stet and game.stet. A `Race` is one run in either event, and rules/leap.stet works a trial's leaps out from its threadings and missed gates. rules/figure.stet puts them together into the figures by the ring.
 
 The page uses Stet's look, icons, tabs, dialog, shortcuts, tooltips and data table. It leaves these out:
 
 - Toasts, for a gate's verdict. A toast runs on the real clock, and a verdict has to follow the race's clock through a pause or a replay.
 - Tabs, for Race or Trial. That choice changes the whole menu and has no panel of its own, so it uses the look's segmented buttons.
 - Shortcuts, for steering, which needs keys that are held.
-- Tooltips, on the two buttons that show during a race. An open tooltip takes the Escape that should pause.
+- Tooltips, on the buttons that show during a race. An open tooltip takes the Escape that should pause.
