@@ -26,64 +26,84 @@ Each tunnel has two events, the race and a trial, and the menu opens on Race. A 
 
 ## The rules
 
+A *tick* is a sixtieth of a second. A *run* is a race or a trial, and its *run-out* is the two seconds in which the rings drift on after its end. The *pilot* is the computer's player, who flies behind the menu.
+
+Under each rule is what's proved of it, and what's only tested. These limits apply to them all:
+
+- The proofs cover what the game works out, and not what the page does with it. So the controls, gauges, notices, results, drawings, replay and saving are only tested. The tests of drawings look at samples.
+- The proofs about threadings, leaps and the mark follow each puff by a label. It's proved that no two puffs in the tunnel share a label, but only tested that a puff keeps its own from tick to tick.
+- Threadings and gates go by positions that are rounded to centimeters.
+- It isn't proved that a run must end, or that the game can't stop with an error.
+
+REVIEWS.md lists the cases where the page is known to fall short.
+
 **The player's ring and the engine's rings push on each other by the same law.** Each ring is a pair of whirls, and is carried by the wind from all of them. The law is made for the game, and isn't exact physics. Only the player's ring is steered, gains steam from a threading or loses it at a gate. A faded ring of either kind pushes on nothing, from the next tick on. The player's still drifts with the air, unseen, and the picture follows it to the end of the run-out.
 
-- Proved: on each tick, once the player has steered, every ring moves by the same function of the draft and of one pull from each ring that hasn't faded. So once the player's ring has faded, before the finish or after it, the puffs move just as they would without it. A pull depends only on the two rings' positions, sizes and steam, and not on whose they are or where they come in the list. Nothing else moves a ring, and steering changes only height and size. A puff leaves only when it has faded. The player's steam follows the same law, except on a tick with a threading or a missed gate.
-- Only tested: the formulas for a pull and a move, which the claims share with the code. That is, a tighter ring is faster, two rings leapfrog, a pull is in proportion to steam, what one ring gives another it loses, and every ring fades. It's also only tested how little steam counts as faded, that a faded ring drifts on smoothly, that the order of adding up the pulls changes no more than the last digits, how fast a ring can be steered, and how much steam a threading adds or a miss spills.
+- Proved: one formula moves every ring, from the tunnel's draft and one pull from each ring that hasn't faded. A pull depends on the two rings' positions, sizes and steam, and not on whose they are. Nothing else moves a ring but your steering, which changes only your height and size. Once your ring has faded, the puffs move just as they would without it. A puff leaves only when it has faded. Your steam fades by the same formula as a puff's, except on a tick with a threading or a missed gate.
+- Only tested: what that formula does. A tighter ring is faster, two rings leapfrog, a pull is in proportion to steam, what one ring gives another it loses, every ring fades, and a faded one drifts on smoothly. The order of adding up the pulls changes no more than the last digits.
+- Only tested: the amounts. These are how fast you can steer, how little steam counts as faded, and how much a threading or a leap adds and a miss spills.
 
 **A threading counts once, and only when one ring passes wholly through another.** It counts whether you go through a puff or it goes through you. Each whole passage of a leapfrog is a new threading. Those between two puffs aren't scored. A threading needs 24 cm between the two circles all the way through, for their steam. In a race, every threading adds the same steam, however faint the puff, though a ring holds no more than it started with.
 
-- Proved: however a race is steered, its threadings are exactly the whole passages that its film shows up to the finish. Each is listed once, with its tick, its puff, and which ring went through which. A whole passage is one in which a ring comes clear of the other, having entered from the far side and been inside its hole on every tick between, of which there's at least one. It can't count again until they have nested again. The figure for the gauge counts all of them so far.
-- Only tested: that no ring is so fast as to jump through another between two ticks, which wouldn't count, and that the gauge and the result show the count.
+- Proved: however you steer, each whole passage up to the finish counts once, with the right ring inside, and nothing else counts. In a whole passage, one ring enters the other, stays inside its hole for a tick or more, and comes clear on the far side. The Threadings gauge is given the count so far.
+- Only tested: that the gap needed is 24 cm, and that no ring is so fast as to jump through another between two ticks, which wouldn't count.
 
-**Points come only from leaps, and each leap scores once, by its place in its chain.** A trial has the race's puffs, gates, steering, law and threadings. A threading is a leap when your last one with that same puff had the other ring inside, so the first with a puff never is. A leap adds the steam that a threading adds in a race, and a trial's other threadings add none. Leaps in a row with one puff make a chain, whose leaps score 1, 2, 3, 4 and 5 points, and then 5 each. A threading that's no leap ends that puff's chain. A missed gate ends every chain, but forgets no turns, so the next swap is a leap that scores 1. On one tick, leaps are scored before a miss. Points are never taken away, and nothing scores after the end.
+**Points come only from leaps, and each leap scores once, by its place in its chain.** A trial has the race's puffs, gates, steering, law and threadings. A threading is a leap when your last one with that same puff had the other ring inside, so the first with a puff never is. A leap adds the steam that a threading adds in a race, and a trial's other threadings add none.
 
-- Proved: however a trial is steered, its leaps are just those of its threadings that swap roles with the same puff's last one. Each is listed once, at the place in its chain that these rules give, and scores that many points, up to five. No later tick takes a leap away or changes its place, and none is added after the end. A race has no leaps. The figure for the Points gauge adds up the leaps so far, in the replay too, and the longest chain is the highest place that a leap reached. On a tick with no leap and no missed gate, the player's steam follows the law alone.
-- Only tested: that a leap adds steam, and how much, and that the gauge and the result show the figures.
+Leaps in a row with one puff make a chain, whose leaps score 1, 2, 3, 4 and 5 points, and then 5 each. A threading that's no leap ends that puff's chain. A missed gate ends every chain, but forgets no turns, so the next swap is a leap that scores 1. On one tick, leaps are scored before a miss. Points are never taken away, and nothing scores after the end.
 
-**A trial shows whose turn it is.** The puff that you last threaded is marked while it's within 6 m of you along the tunnel, and a hint then says to widen or to tighten. Neither hides a gate's verdict or advice. Each leap shows its points by your ring, and has its own sound and its own bead on the braid. No words in a trial praise beating the engine, or promise steam for a plain threading. The mark goes when the puff fades or the trial ends. The replay shows the mark and the points, but the hint, like a gate's advice, shows only while you're steering. If two puffs are threaded on one tick, the younger is marked. A leap's sound takes the place of a threading's chime.
+- Proved: however you steer, leaps, chains and points follow these rules, and a race has no leaps. A threading that's no leap brings a trial no steam. The Points gauge is given the points so far, in the replay too, and the longest chain is worked out correctly.
+- Only tested: that a leap does add steam.
 
-- Proved: a puff is picked for the mark just when it's the last that was threaded in a trial that's still on, and is still there and within 6 m. It's the puff's turn just when you went through it.
-- Only tested: the drawings, the words and where they go, and which sound is sent.
+**A trial shows whose turn it is.** The puff that you last threaded is marked while it's within 6 m of you along the tunnel, and a hint then says to widen or to tighten. Neither hides a gate's verdict or advice. The mark goes when the puff fades or the trial ends. If two puffs are threaded on one tick, the younger is marked.
 
-**No figure by your ring covers another.** Leaps that come less than a third of a second after a figure's first one are added to it as they come, so it shows their sum. Behind the menu, the figures are ahead of the ring, clear of the menu's shade.
+Each leap shows its points by your ring, and has its own bead on the braid, and its own sound in place of a threading's chime. The replay shows the mark and the points, but the hint, like a gate's advice, shows only while you're steering. No words in a trial praise beating the engine, or promise steam for a plain threading.
 
-- Proved: no two of the figures that are picked for a tick are in the same one of the three rows. Putting leaps together into figures loses no point, and counts none twice.
-- Only tested: which leaps share a figure, when it shows, and that the rows are drawn far enough apart.
+- Proved: the puff that you last threaded is chosen for the mark just while the trial is on, and the puff is still there and within 6 m. It's the puff's turn just when it was you who went through.
 
-**A trial has at most one spare puff, and only if you called it.** It appears on the tick after the call, once the rings have moved, 3 m ahead of your ring and at its height, shifted just enough to fit between the floor and the roof. It has the size, steam and sound of a new puff from the engine, and from then on it's a puff like any other. If the engine puffs on the same tick, they're two puffs, and the spare is the younger. Calling costs nothing, and every new start brings a fresh one. A call in the countdown, a pause or the run-out does nothing and doesn't use it up, and the button is disabled whenever a call would do nothing. A call that's made just before a pause is answered on the first tick after it. From a trial's countdown to the end of its run-out, Space presses no button, but in the pause it works the buttons as usual. A race has no spare puff, and the pilot never calls one. A race, or a trial with no call, comes out as it did before there were spare puffs.
+**No figure by your ring covers another.** A figure is a leap's points, such as "+3". Leaps that come less than a third of a second after a figure's first one are added to it as they come, so it shows their sum. Behind the menu, the figures are ahead of the ring, clear of the menu's shade.
 
-- Proved: a run starts with no call made. Only the first call in a trial that hasn't ended is heard, and it changes nothing but to make the spare due on the next tick. On that tick, and no other, a ring is added beside the engine's, at that place and with that size and steam. The whole film has no spare puff but that one, and none at all in a race or without a call. No puff is ever taken for another. What's proved above of the law, threadings and leaps covers the spare too.
-- Checked by the compiler: the spare is called from just one function, which is the page's and not the pilot's.
-- Only tested: that this function heeds the countdown and the pause, and the key, the button, the sound and the drawings. So is the fact that runs with no call have the results that they had before.
+- Proved: the figures that show at one time are each given a different one of three rows. Taken together, a trial's figures add up to its points.
+- Only tested: that each figure is shown, at the right time and with the sum of its own leaps, and that the rows are drawn far enough apart.
+
+**A trial has at most one spare puff, and only if you called it.** It appears on the tick after the call, once the rings have moved, 3 m ahead of your ring and at its height, shifted just enough to fit between the floor and the roof. It has the size, steam and sound of a new puff from the engine, and from then on it's a puff like any other. If the engine puffs on the same tick, they're two puffs, and the spare is the younger. Calling costs nothing, and every new start brings a fresh one.
+
+A call in the countdown, a pause or the run-out does nothing and doesn't use it up, and the button is disabled whenever a call would do nothing. A call that's made just before a pause is answered on the first tick after it. From a trial's countdown to the end of its run-out, Space presses no button, but in the pause it works the buttons as usual. A race has no spare puff, and the pilot never calls one. A race, or a trial with no call, comes out as it did before there were spare puffs.
+
+- Proved: the first call in a trial that hasn't ended brings one spare puff on the next tick, at that place and with that size and steam, and costs nothing. Any other call does nothing. There's no spare puff in a race, or without a call. What's proved of the law, threadings and leaps covers the spare too.
+- Checked by the compiler: every call goes through the one function that's meant to refuse it in the menu, the countdown and a pause.
+- Only tested: that this function does refuse it in the countdown and a pause, and that runs with no call come out as they did before.
 
 **A failed gate always says whether size or position caused the miss.** A gate goes by the ring's circle alone, and allows nothing for its steam.
 
-- Proved: a gate is cleared exactly when the ring fits it. Size is blamed exactly when no height would have done. Position is blamed exactly when another height would have done, or when no size would have. The verdict's words name just the causes that were blamed. Every gate that the ring reaches before the race ends is judged once, in order, as the ring was on its first tick there. So a ring that reaches daylight has had a verdict at every gate. The verdict that's picked for the notice is the latest of the last three seconds, whatever it says.
-- Only tested: that the notice, the gate report and the route show each gate's own verdict, the words for which way the ring was wrong, and that the beams are drawn where the gate wants the ring.
+- Proved: a gate is cleared just when the ring fits it. A miss is blamed on size when no height would have done. It's blamed on position when another height would have done, or when no size would have. The verdict's words name just the causes that were blamed.
+- Proved: every gate that you reach before the run ends is judged once, in order, on your first tick there. So a ring that reaches daylight has had a verdict at every gate. The notice is given the latest verdict of the last three seconds, and the Gates gauge the number cleared so far.
+- Only tested: the words for which way the ring was wrong, such as "too high", and that the beams are drawn where the gate wants the ring.
 
 **A drag moves the ring only as far as the pointer moves, from wherever the start or the keys last left it.** A drag that's held when a race starts carries on from the new ring, and its moves during the countdown count. While a steering key is down, the keys alone steer, and the pointer's moves aren't saved up. When the last one is let go, even during the countdown, the drag carries on from the height and size that the ring has then. A still drag holds the ring against the puffs' pull, and a pause ends a drag.
 
 - Only tested: all of this, by examples and by random mixes of keys, drags, restarts and pauses.
 
-**A star is given just when it's earned, and a best run is never lost to a worse one.** A finish on the same tick as the chimney is a dead heat, which the engine wins. A tick is a sixtieth of a second.
+**A star is given just when it's earned, and a best run is never lost to a worse one.** A finish on the same tick as the chimney is a dead heat, which the engine wins.
 
-- Proved: a race ends on the first tick when the ring is out or has faded, and no threading or gate counts after that. It has a score just when the ring got out, with that tick as its time. The second star is given just when every gate was cleared, and the third just when the chimney was still inside. Entering a race keeps its score just when that's a new best for the tunnel where it was flown, and leaves the other tunnels alone. It never costs a star, and a best time gets slower only in return for more stars. Afterward, the tunnel has a record that's at least as good as that score.
-- Only tested: where the chimney is on a tick, and that a tie is no new best. So is the page's part: that it enters the player's races and not the pilot's, saves the records, even with two tabs racing, reads them back and shows them. The browser has no lock, so if two tabs save within a few milliseconds, one run may be lost.
+- Proved: a run ends on the first tick when the ring is out or has faded, and no threading or gate counts after that. A race has a score just when the ring got out, with that tick as its time. The second star is given just when every gate was cleared, and the third just when the chimney was still inside.
+- Proved: after a race, its tunnel's record is the better of that race and the old record, by stars and then time. The other tunnels' records don't change.
+- Only tested: where the chimney is on a tick, that a tie is no new best, that the pilot earns you nothing, and that three stars can be won in every tunnel, in both events.
 
 **A trial and a race never touch each other's records.** A trial earns a star for daylight, another for clearing every gate, and another for 50 points or more. A ring that fades earns nothing. The browser keeps each tunnel's best trial, by stars, then points, then the shorter time, and a full tie is no new best. Saves from before trials keep all their runs, and a damaged entry of either kind loses only itself.
 
-- Proved: a trial has a score just when the ring got out, with its leaps' points, its time, and a star for each of those goals that it met. Entering it keeps that score just when it's a new best for its tunnel, which a full tie isn't, and leaves the other tunnels alone. A record never loses a star, loses points only for a star, and gets slower only for a star or a point. Afterward, the tunnel has a record that's at least as good as that score. Entering a trial among the races' records changes nothing, and nor does the reverse.
-- Only tested: that the page saves the two kinds under their own keys, reads them back past any damage, and shows the chosen event's.
+- Proved: a trial's stars, points and time follow these rules. After a trial, its tunnel's record is the better of that trial and the old record, and the other tunnels' records don't change. A trial's score is never put among the races' records, or the reverse.
+- Only tested: that the two kinds are saved apart, even with two tabs racing, and are read back past an entry with a value that's missing or of the wrong kind.
+- Not covered: if the saved text is cut short, or is otherwise no longer JSON, all of that event's records are lost. And the browser has no lock, so if two tabs save within a few milliseconds, one run may be lost.
 
 **A race sounds each event as it happens, and a muted game starts no sound.**
 
-- Checked by the compiler: sounds are sent to the speaker from just one function.
-- Only tested: that this function heeds the mute, and which sounds are sent on which tick. Those tests listen in the speaker's place. Nothing checks what the browser then plays, or how it sounds.
+- Checked by the compiler: every sound goes through the one function that's meant to heed the mute.
+- Only tested: that it does, and which sounds are sent on which tick. Those tests listen in the speaker's place. Nothing checks what the browser then plays, or how it sounds.
 
-The claims about threadings and gates go by positions that are rounded to centimeters. Every claim is about calls that return, and none says that a race can't panic or must end.
+**The finish replays the whole run in slow motion.**
 
-It's also proved that each tick is added to the replay's film, and that the figure for the Gates gauge counts those cleared so far. The other gauges, the advice, the controls and the replay are only tested. So is the fact that three stars can be won in every tunnel, in both events. Tests sample the drawings of the rings, the beams, the sparks, a trial's mark and points, and the braid with its beads.
+- Proved: every tick is recorded for the replay, as it was flown.
 
 ## The code
 
