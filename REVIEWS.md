@@ -38,3 +38,32 @@ Three bugs, all in the page. I found no breach of SPEC.md's three rules, or of t
 - A press on Spare puff that begins in the countdown, and is let go after it, uses the puff up.
 - When storage is full or blocked, the result says "new best" beside the notice that nothing could be saved.
 - A saved time isn't checked for sense. `{"stars":3,"ticks":-5}` shows as a best run of -0.08 s, which no run can beat.
+
+## 2027-01-08, a second look, at a51e694
+
+One more bug, in the replay on a small phone. I found no wrong score, verdict or record. The code hasn't changed, so the three bugs above stand.
+
+### What I tried
+
+- The built page in Chromium: the ticket's case 2 up to its saved record, case 5's keys, case 7's result, and a trial of 715 points, whose replay is no slower at its end than at its start.
+- 400 races and trials with no call, in all four tunnels, mixing the pilot and random keys, here and at 601e542, before the spare puff. Each pair ended with the same tick, threadings, gates and points, and the same distance and steam to the last digit.
+- The result, the replay and the gate report at sizes from 320 by 568 to 1000 by 610, the replay's speeds and slider, and the race's top bar from 300 to 1200 px wide.
+- 1,600 random steps of keys, clicks, drags and waits across the screens, quick runs of Escape, and Caps Lock. No error was logged, and nothing was left steering. Twelve races in a row left no nodes or listeners behind.
+- The browser's real audio, by measuring it. It plays, peaks at a third of full scale, and starts nothing while muted.
+- Coming back with Back after another tab had saved better records. They were shown, and a worse run left them alone.
+- Not tried: other browsers, a real phone, listening to the sound, or two tabs saving within milliseconds.
+
+### Bug
+
+**4. On a small upright phone, a gate's verdict hides the ring in the replay.**
+
+- Input: on a touch screen of 320 by 568, fly Severn's trial holding → and ↓ until the ring fades. Press Gate report, then Watch for Signal 1, and look at 7.25 s.
+- Right: the ring can be seen as it passes the signal. Watch is there to show how the gate was missed, and SPEC.md has the finish replay the whole procession.
+- Seen: the ring shows on the approach, and is wholly hidden once the verdict is up. "Signal missed on size and position: too tight, too low" takes two lines, and covers the lower 56 px of a picture that's 96 px high, with the signal's lower beam. A verdict stays for three seconds of the run, which is six at ½×. The same keys in the race at 375 by 553 hide the ring too. At 375 by 667 and 390 by 664, verdicts of two lines left the rings that I tried in view.
+
+### For the owner to decide
+
+- The hint can point the wrong way. Seesaw in Woodhead's trial, and call so that the puff appears on tick 600. From about 39.6 to 41.3 s it says "Your turn: tighten to go through it" while the marked puff is behind the ring, by up to 6 m, so tightening only leaves it farther back. That's as README.md's rule has it.
+- A ring can come out of a puff's hole with no threading, if the puff was still rising from the chimney as it went in. Hold only → in Severn's race. At 42.82 s the ring is in the middle of a new, upright puff, and by 43.15 s it has been slung out ahead. Threadings stays at 23, and no steam is added.
+- On a touch screen of 667 by 375 or 568 by 320, a trial's result opens with its headline scrolled out of sight. Hold only → in Primrose Hill: nothing in view then says how far from daylight the ring faded. At 667 by 375 the braid's legend is also squeezed to a word or two on each line.
+- M does nothing in the menu, which has no Mute either, so a first visit can't be muted before the countdown beeps. M and R do nothing in the gate report, though the replay plays on behind it. README.md gives both keys with no exception.
