@@ -1,5 +1,6 @@
 import test_tabs { css, role, wait }
-import ./playing { Trial, open_game, start_race }
+import ./layout { expect_words_clear, open_phone, words }
+import ./playing { Trial, open_game, run_to, start_race }
 import ./rules/flying { seesaw }
 
 test "a trial's banner never praises beating the engine" {
@@ -50,5 +51,34 @@ test "in a window of any shape, neither the hint nor a button hides a notice" wi
     expect verdict.y >= stage.y and hint.y + hint.height <= F64(height) + 0.5
     button = tab.bounding_box("Spare puff")
     expect button.y + button.height <= stage.y
+  }
+}
+
+test "on a sideways phone, the first tip is clear of a ring that's at the roof" with test_tabs {
+  tab = open_phone(667, 375)
+  tab.click(each("Race", "Trial"))
+  tab.click("Fly")
+  for key in ["right", "up"] { tab.key_down(key) }
+  run_to(tab, 90)
+  for (width, height) in [(568, 320), (667, 375), (844, 390)] {
+    tab.resize(width, height)
+    expect tab.has_text(words(), "You're the gold ring")
+    expect_words_clear(tab)
+  }
+}
+
+test "a verdict, the advice and the hint are all clear of the air at once" with test_tabs {
+  set_time_limit(3m)
+  tab = open_phone(667, 375)
+  var trial = Trial(tab, :severn)
+  trial.fly_to(tab, 648, seesaw)
+  for (width, height) in [(320, 568), (568, 320), (667, 375), (1280, 800)] {
+    tab.resize(width, height)
+    expect tab.texts(words()) == [
+      "Signal missed on size: too tight",
+      "Hoop ahead: tighten and dive",
+      "Its turn: widen to let it through",
+    ]
+    expect_words_clear(tab)
   }
 }

@@ -50,7 +50,7 @@ pub fn shown_tick(tab: BrowserTab) -> Int {
 }
 
 // Lets the page run until it's part of the way from this tick to the next, which it has then flown.
-fn run_to(tab: BrowserTab, tick: Int) {
+pub fn run_to(tab: BrowserTab, tick: Int) {
   if shown_tick(tab) >= tick { return }
   expect becomes_true(2m, () => shown_tick(tab) >= max(tick - 12, 1))
 

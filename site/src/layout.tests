@@ -1,0 +1,46 @@
+// Helpers for the tests of what can be seen in a window.
+import test_tabs { BoundingBox, BrowserTab, css, open_blank_tab, wait }
+import ./paint/camera { Camera }
+import ./rules/ring { roof }
+
+// A touch screen has taller buttons, which leave less room for the rest.
+pub fn open_phone(width: Int, height: Int) -> BrowserTab {
+  tab = open_blank_tab()
+  tab.add_touch_screen()
+  tab.visit("/")
+  tab.resize(width, height)
+  tab.set_frame_rate(10)
+  tab
+}
+
+pub fn encloses(outer: BoundingBox, inner: BoundingBox) -> Bool {
+  outer.x <= inner.x <= outer.x + outer.width - inner.width
+    and outer.y <= inner.y <= outer.y + outer.height - inner.height
+}
+
+// Where the picture has the air between the floor and the roof.
+fn air(tab: BrowserTab) -> BoundingBox {
+  picture = tab.bounding_box(css(".tunnel"))
+  camera = Camera(picture.width, picture.height, 0.0, 0.0)
+  BoundingBox {
+    ..picture,
+    y: picture.y + (camera.top - roof) * camera.scale,
+    height: roof * camera.scale,
+  }
+}
+
+// All the words that are laid over the picture, but for the countdown and the closing banner.
+pub fn words() -> Text { css(".stage p:not(.banner)") }
+
+// Each is whole, and covers neither the air nor another.
+pub fn expect_words_clear(tab: BrowserTab) {
+  (stage, flown_in) = (tab.bounding_box(css(".stage")), air(tab))
+  expect encloses(tab.bounding_box(css("main")), stage)
+  expect not tab.overflows_horizontally(words())
+  boxes = tab.bounding_boxes(words())
+  for i, box in boxes {
+    expect not box.overlaps(flown_in)
+    expect encloses(stage, box)
+    expect not boxes[..i].any(other => other.overlaps(box))
+  }
+}
