@@ -3,6 +3,16 @@ import test_tabs { BoundingBox, BrowserTab, css, open_blank_tab, wait }
 import ./paint/camera { Camera }
 import ./rules/ring { roof }
 
+// The smallest windows, both sides of each size at which the layout changes, and some large ones.
+const widths = [320, 390, 559, 568, 639, 640, 844, 1280, 2560]
+const heights = [320, 375, 480, 559, 568, 667, 800, 1400]
+
+// "Any window" is at least 320 by 568, or at least 568 by 320.
+pub fn windows() -> List<(Int, Int)> {
+  widths.flat_map(width => heights.map(height => (width, height)))
+    .filter(((width, height)) => max(width, height) >= 568)
+}
+
 // A touch screen has taller buttons, which leave less room for the rest.
 pub fn open_phone(width: Int, height: Int) -> BrowserTab {
   tab = open_blank_tab()

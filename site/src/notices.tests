@@ -1,7 +1,7 @@
-import test_tabs { css, role, wait }
-import ./layout { expect_words_clear, open_phone, words }
+import test_tabs { BrowserTab, css, role, wait }
+import ./layout { expect_words_clear, open_phone, windows, words }
 import ./playing { Trial, open_game, run_to, start_race }
-import ./rules/flying { seesaw }
+import ./rules/flying { seesaw, seesaw_and_climb }
 
 test "a trial's banner never praises beating the engine" {
   expect Outcome.all.map(outcome => banner(:trial, outcome))
@@ -81,4 +81,65 @@ test "a verdict, the advice and the hint are all clear of the air at once" with 
     ]
     expect_words_clear(tab)
   }
+}
+
+// The tip may give way only in a window that's less than `tip_needs` high.
+fn expect_clear_in_any_window(tab: BrowserTab, notices: [Text], tip_needs: Int? = none) {
+  for (width, height) in windows() {
+    tab.resize(width, height)
+    expect_words_clear(tab)
+    expect tab.texts(css(".notices p")) == notices
+    if tip_needs is some(least) and height >= least { expect tab.is_visible(css(".lesson")) }
+  }
+
+  tab.resize(320, 240)
+}
+
+test "in any window, the tip and the notices are whole, apart and clear of the air" with test_tabs {
+  set_time_limit(8m)
+  tab = open_phone(667, 375)
+  var trial = Trial(tab, :primrose)
+  trial.fly_to(tab, 90, seesaw)
+  expect_clear_in_any_window(tab, [], tip_needs: 320)
+
+  trial.fly_to(tab, 320, seesaw)
+  notices: List<Text> = ["Hoop ahead: tighten", "Its turn: widen to let it through"]
+  expect_clear_in_any_window(tab, notices, tip_needs: 320)
+
+  trial.call_for(tab, 400, seesaw)
+  trial.fly_to(tab, 590, race => seesaw_and_climb(race, 401))
+  expect_clear_in_any_window(
+    tab,
+    ["Hoop missed on size and position: too wide, too high", "Its turn: widen to let it through"],
+    tip_needs: 375,
+  )
+}
+
+test "in any window, the longest verdict leaves room for the advice and the hint" with test_tabs {
+  set_time_limit(5m)
+  tab = open_phone(667, 375)
+  var trial = Trial(tab, :woodhead)
+  trial.call_for(tab, 300, seesaw)
+  trial.fly_to(tab, 865, seesaw)
+  expect_clear_in_any_window(tab, [
+    "Signal missed on size and position: too tight, too high",
+    "Hoop ahead: tighten and dive",
+    "Its turn: widen to let it through",
+  ])
+}
+
+test "all through the tips, the smallest windows keep the air clear" with test_tabs {
+  set_time_limit(5m)
+  (width, height) = each((320, 568), (568, 320))
+  tab = open_phone(width, height)
+  tab.click("Fly")
+  tab.key_down("right")
+  var tips = Set<Text>()
+  for _ in 0..19 {
+    expect_words_clear(tab)
+    for tip in tab.texts(css(".lesson")) { tips.add(tip) }
+    wait(1s)
+  }
+
+  expect tips.size == 5
 }

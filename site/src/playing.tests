@@ -63,7 +63,7 @@ pub fn run_to(tab: BrowserTab, tick: Int) {
 }
 
 // A trial on the page. Its twin is flown by the rules alone, to find the ticks for changing keys.
-pub type Trial { pub readonly twin: Race, key: Text = "right" }
+pub type Trial { pub readonly twin: Race, keys: List<Text> = ["right"] }
 
 // Starts a trial from the menu, with → held. A small window makes it quicker.
 pub fn Trial.new(tab: BrowserTab, course: Course) -> Trial {
@@ -75,16 +75,22 @@ pub fn Trial.new(tab: BrowserTab, course: Course) -> Trial {
   Trial { twin: Race(course, event: :trial) }
 }
 
-// Holds ← or → as `steer` says, until the page shows this tick.
+fn keys_for(steering: Steering) -> List<Text> {
+  var keys: List<Text> = [if steering.widen > 0.0 { "left" } else { "right" }]
+  if steering.climb != 0.0 { keys.push(if steering.climb > 0.0 { "up" } else { "down" }) }
+  keys
+}
+
+// Holds ← or →, and perhaps ↑ or ↓, as `steer` says, until the page shows this tick.
 pub fn Trial.fly_to(edit self, tab: BrowserTab, tick: Int, steer: fn(Race) -> Steering) {
   while @twin.now.tick <= tick {
     steering = steer(@twin)
-    key = if steering.widen > 0.0 { "left" } else { "right" }
-    if key != @key {
+    keys = keys_for(steering)
+    if keys != @keys {
       run_to(tab, @twin.now.tick - 1)
-      tab.key_up(@key)
-      tab.key_down(key)
-      @key = key
+      for key in @keys { tab.key_up(key) }
+      for key in keys { tab.key_down(key) }
+      @keys = keys
     }
 
     @twin.advance(steering)

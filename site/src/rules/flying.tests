@@ -11,6 +11,11 @@ pub fn seesaw(race: Race) -> Steering {
   Steering { widen: if race.threadings.last()?.role == :inner { 1.0 } else { -1.0 } }
 }
 
+// Seesaws, and also holds ↑ from the tick `from`.
+pub fn seesaw_and_climb(race: Race, from: Int) -> Steering {
+  Steering { ..seesaw(race), climb: if race.now.tick + 1 >= from { 1.0 } else { 0.0 } }
+}
+
 // Widens while the hint says to, and otherwise tightens.
 pub fn follow_hint(race: Race) -> Steering {
   Steering { widen: if Partner.of(race, race.now.tick)?.turn == :puff { 1.0 } else { -1.0 } }
