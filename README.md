@@ -26,7 +26,7 @@ Each tunnel has two events, the race and a trial, and the menu opens on Race. A 
 
 ## The rules
 
-A *tick* is a sixtieth of a second. A *run* is a race or a trial, and its *run-out* is the two seconds in which the rings drift on after its end. The *pilot* is the computer's player, who flies behind the menu.
+A *tick* is a sixtieth of a second. A *run* is a race or a trial, and its *run-out* is the two seconds in which the rings drift on after its end. The *pilot* is the computer's player, who flies behind the menu. *Any window* is one of at least 320 by 568, or at least 568 by 320.
 
 Under each rule is what's proved of it, and what's only tested. These limits apply to them all:
 
@@ -79,6 +79,10 @@ A call in the countdown, a pause or the run-out does nothing and doesn't use it 
 - Proved: a gate is cleared just when the ring fits it. A miss is blamed on size when no height would have done. It's blamed on position when another height would have done, or when no size would have. The verdict's words name just the causes that were blamed.
 - Proved: every gate that you reach before the run ends is judged once, in order, on your first tick there. So a ring that reaches daylight has had a verdict at every gate. The notice is given the latest verdict of the last three seconds, and the Gates gauge the number cleared so far.
 - Only tested: the words for which way the ring was wrong, such as "too high", and that the beams are drawn where the gate wants the ring.
+
+**No tip, verdict, advice or hint hides your ring.** In any window, they're all below the floor, whole, and clear of each other. The tip is at the bottom, and is left out for as long as there's no room for it under the rest. The countdown and the closing banner do lie over the tunnel.
+
+- Only tested: all of this, at a few crowded moments in 60 windows, with one set of fonts at their usual size.
 
 **A drag moves the ring only as far as the pointer moves, from wherever the start or the keys last left it.** A drag that's held when a race starts carries on from the new ring, and its moves during the countdown count. While a steering key is down, the keys alone steer, and the pointer's moves aren't saved up. When the last one is let go, even during the countdown, the drag carries on from the height and size that the ring has then. A still drag holds the ring against the puffs' pull, and a pause ends a drag.
 

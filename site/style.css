@@ -47,6 +47,7 @@ main {
 
 .stage {
   position: relative;
+  container-type: size;
   flex: 1;
   min-height: 6rem;
 }
@@ -65,7 +66,7 @@ main {
 
 @media (prefers-reduced-motion: no-preference) {
   @keyframes land {
-    from { opacity: 0; scale: 1.25 }
+    from { opacity: 0; scale: var(--land-from, 1.25) }
   }
 }
 

@@ -1,26 +1,40 @@
-.notices, .caption, .banner {
+.below-floor, .banner, .corner, .lesson {
   position: absolute;
   margin: 0;
   text-align: center;
   pointer-events: none;
 }
 
-/* These start below the rings, and move up if there's no room for them all. */
+/* This starts 0.4 m below the floor, clear of a ring's steam. The figures are paint/camera.stet's. */
+.below-floor {
+  --meter: min(100cqw / 15, 100cqh / 12.2);
+  --spare-height: calc(100cqh - 12.2 * var(--meter));
+  --space: clamp(0.1rem, 2.5cqh - 0.35rem, 0.35rem);
+
+  inset: calc((7.9 + 0.4) * var(--meter) + 0.35 * var(--spare-height)) 0.5rem var(--space);
+  display: flex;
+  flex-direction: column;
+  justify-content: end;
+}
+
+/* These start at the top, and move up out of it only in a window that's too small to play in. */
 .notices {
-  inset: auto 0.5rem 0;
-  min-height: 31%;
-  display: grid;
-  align-content: start;
-  justify-items: center;
-  gap: 0.4rem;
+  display: flex;
+  flex-direction: column;
+  align-items: center;
+  gap: var(--space) 0.4rem;
+  margin-bottom: auto;
 }
 
 .notices p, .caption {
-  margin: 0 auto;
-  width: fit-content;
-  padding: 0.35rem 1.1rem;
+  /* These grow into place, since one that began too large would cover its neighbors. */
+  --land-from: 0.9;
+
+  margin: 0;
+  padding: var(--space, 0.35rem) 0.7em;
   border-radius: 1.4rem;
   font-size: clamp(0.9rem, 3vmin, 1.25rem);
+  line-height: 1.2;
   background: #0d0b0eeb;
   animation: land 0.2s ease-out;
 }
@@ -30,8 +44,15 @@ p.cleared { color: var(--cleared) }
 p.missed { color: var(--missed) }
 .advice { color: #b5d2ff }
 .hint { color: var(--leap) }
-.caption { inset: 0.25rem 0.5rem auto; font-size: clamp(0.85rem, 2.6vmin, 1.1rem); color: #ffe9b0 }
-.caption.corner { margin-left: 0 }
+.caption { font-size: clamp(0.85rem, 2.6vmin, 1.1rem); color: #ffe9b0 }
+.corner { inset: 0.25rem auto auto 0.5rem }
+.lesson { inset: auto 0 0; width: fit-content; margin: 0 auto }
+.gives-way { visibility: hidden }
+
+/* A short window has no room for a row each. */
+@media (height < 35rem) {
+  .notices { flex-flow: row wrap; justify-content: center }
+}
 
 .banner {
   inset: 14% 0 auto;

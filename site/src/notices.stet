@@ -1,4 +1,5 @@
 // The words that are laid over the tunnel.
+import browser
 import ./game
 import ./rules/event { Event }
 import ./rules/race { Arrival, Outcome }
@@ -34,18 +35,40 @@ pub view Notices() {
   } else if game.countdown > 0 {
     <p class="banner countdown" key={game.countdown}>"{game.countdown}"</p>
   }
-  if @is_steering and game.course == :primrose and @lesson is some(lesson) {
-    <p class="caption lesson">{lesson}</p>
-  }
-  <div class="notices">
-    <div role="status">
-      if game.readings.latest_arrival is some(arrival) {
-        <Verdict arrival={arrival} key={arrival.tick}/>
-      }
+  <div class="below-floor">
+    <div class="notices">
+      <div role="status">
+        if game.readings.latest_arrival is some(arrival) {
+          <Verdict arrival={arrival} key={arrival.tick}/>
+        }
+      </div>
+      if @is_steering and game.readings.advice is some(advice) { <p class="advice">{advice}</p> }
+      if @is_steering and game.readings.turn is some(turn) { <p class="hint">{turn.hint}</p> }
     </div>
-    if @is_steering and game.readings.advice is some(advice) { <p class="advice">{advice}</p> }
-    if @is_steering and game.readings.turn is some(turn) { <p class="hint">{turn.hint}</p> }
+    if @is_steering and game.course == :primrose and @lesson is some(lesson) {
+      <Tip lesson={lesson}/>
+    }
   </div>
+}
+
+// The tip needs this many pixels between it and the notices above it.
+const least_gap = 2
+
+// A tip that gives way keeps its place unseen, so that it can tell when there's room again.
+view Tip(lesson: Str) {
+  var gives_way = false
+
+  fn watch_room(tip: HTMLElement) {
+    room = tip.parent_element else panic("the tip is below the floor")
+    notices = tip.previous_element_sibling?.as<HTMLElement>() else panic("it follows the notices")
+    observer = ResizeObserver(_ => {
+      @gives_way = tip.offset_top - (notices.offset_top + notices.offset_height) < least_gap
+    })
+
+    for element in [room, notices, tip] { observer.observe(element) }
+  }
+
+  <p class="caption lesson" class.gives-way={@gives_way} on.mount={watch_room(element)}>{lesson}</p>
 }
 
 view Verdict(arrival: Arrival) {

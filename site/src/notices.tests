@@ -1,4 +1,4 @@
-import test_tabs { BrowserTab, css, role, wait }
+import test_tabs { BrowserTab, becomes_true, css, role, wait }
 import ./layout { expect_words_clear, open_phone, windows, words }
 import ./playing { Trial, open_game, run_to, start_race }
 import ./rules/flying { seesaw, seesaw_and_climb }
@@ -21,6 +21,7 @@ test "the first tunnel teaches the trial, and the hint says whose turn it is" wi
   trial.fly_to(tab, 183, seesaw)
   expect tab.count(css(".hint")) == 0 and tab.is_visible("70%")
   trial.fly_to(tab, 184, seesaw)
+  tab.resize(568, 320)
   expect tab.texts(css(".hint")) == ["Its turn: widen to let it through"] and tab.is_visible("70%")
   expect tab.has_text(css(".lesson"), "Each swap is a leap.")
   trial.fly_to(tab, 233, seesaw)
@@ -83,13 +84,12 @@ test "a verdict, the advice and the hint are all clear of the air at once" with 
   }
 }
 
-// The tip may give way only in a window that's less than `tip_needs` high.
-fn expect_clear_in_any_window(tab: BrowserTab, notices: [Text], tip_needs: Int? = none) {
+fn expect_clear_in_any_window(tab: BrowserTab, notices: [Text], has_tip: Bool = false) {
   for (width, height) in windows() {
     tab.resize(width, height)
     expect_words_clear(tab)
     expect tab.texts(css(".notices p")) == notices
-    if tip_needs is some(least) and height >= least { expect tab.is_visible(css(".lesson")) }
+    expect tab.is_visible(css(".lesson")) == has_tip
   }
 
   tab.resize(320, 240)
@@ -100,19 +100,27 @@ test "in any window, the tip and the notices are whole, apart and clear of the a
   tab = open_phone(667, 375)
   var trial = Trial(tab, :primrose)
   trial.fly_to(tab, 90, seesaw)
-  expect_clear_in_any_window(tab, [], tip_needs: 320)
+  expect_clear_in_any_window(tab, [], has_tip: true)
 
   trial.fly_to(tab, 320, seesaw)
   notices: List<Text> = ["Hoop ahead: tighten", "Its turn: widen to let it through"]
-  expect_clear_in_any_window(tab, notices, tip_needs: 320)
+  expect_clear_in_any_window(tab, notices, has_tip: true)
 
   trial.call_for(tab, 400, seesaw)
   trial.fly_to(tab, 590, race => seesaw_and_climb(race, 401))
   expect_clear_in_any_window(
     tab,
     ["Hoop missed on size and position: too wide, too high", "Its turn: widen to let it through"],
-    tip_needs: 375,
+    has_tip: true,
   )
+
+  // In a window that's shorter still, the tip gives way, and only until the verdict has gone.
+  tab.resize(568, 280)
+  expect not tab.is_visible(css(".lesson"))
+  expect_words_clear(tab)
+  expect becomes_true(4s, () => tab.count(css("p.missed")) == 0)
+  expect tab.has_text(css(".lesson"), "Only leaps bring steam") and tab.count(css(".hint")) == 1
+  expect_words_clear(tab)
 }
 
 test "in any window, the longest verdict leaves room for the advice and the hint" with test_tabs {

@@ -1,4 +1,4 @@
-// Which part of the tunnel a canvas shows.
+// Which part of the tunnel a canvas shows. notices.css finds the floor by the same figures.
 
 // The picture always covers these heights, from under the track to above the roof.
 const lowest = -4.3
