@@ -1,7 +1,7 @@
 import test_tabs { BrowserTab, becomes_true, css, role, wait }
 import ./layout { expect_words_clear, open_phone, windows, words }
 import ./playing { Trial, open_game, run_to, start_race }
-import ./rules/flying { seesaw, seesaw_and_climb }
+import ./rules/flying { seesaw, seesaw_and_climb, slip_past }
 
 test "a trial's banner never praises beating the engine" {
   expect Outcome.all.map(outcome => banner(:trial, outcome))
@@ -29,6 +29,34 @@ test "the first tunnel teaches the trial, and the hint says whose turn it is" wi
   trial.fly_to(tab, 234, seesaw)
   expect tab.texts(css(".points")) == ["1"] and tab.is_visible("85%")
   expect tab.texts(css(".hint")) == ["Your turn: tighten to go through it"]
+}
+
+test "the hint says to drop back once the marked puff has slipped behind" with test_tabs {
+  set_time_limit(3m)
+  tab = open_game()
+  var trial = Trial(tab, :primrose)
+  for (tick, hint) in [
+    (302, "Your turn: tighten to go through it"),
+    (303, "It's behind: widen to drop back"),
+    (429, "It's behind: widen to drop back"),
+  ] {
+    trial.fly_to(tab, tick, slip_past)
+    expect tab.texts(css(".hint")) == [hint]
+  }
+
+  trial.fly_to(tab, 430, slip_past)
+  expect tab.count(css(".hint")) == 0
+}
+
+test "the hint says to get past once the marked puff has slipped ahead" with test_tabs {
+  set_time_limit(3m)
+  tab = open_game()
+  var trial = Trial(tab, :primrose)
+  trial.fly_to(tab, 240, race => seesaw_and_climb(race, 151))
+  expect tab.texts(css(".hint")) == ["Its turn: widen to let it through"]
+  trial.fly_to(tab, 241, race => seesaw_and_climb(race, 151))
+  expect tab.texts(css(".hint")) == ["It's ahead: tighten to get past it"]
+  expect tab.texts(css(".tally")) == ["1"]
 }
 
 test "a race gives no hint after a threading" with test_tabs {

@@ -16,6 +16,11 @@ pub fn seesaw_and_climb(race: Race, from: Int) -> Steering {
   Steering { ..seesaw(race), climb: if race.now.tick + 1 >= from { 1.0 } else { 0.0 } }
 }
 
+// In Primrose Hill, this lets a puff through on tick 234, and then goes over the top of it.
+pub fn slip_past(race: Race) -> Steering {
+  if race.now.tick < 234 { seesaw(race) } else { Steering { widen: -1.0, climb: 1.0 } }
+}
+
 // Widens while the hint says to, and otherwise tightens.
 pub fn follow_hint(race: Race) -> Steering {
   Steering { widen: if Partner.of(race, race.now.tick)?.turn == :puff { 1.0 } else { -1.0 } }
