@@ -9,7 +9,8 @@ const heights = [320, 375, 480, 559, 568, 667, 800, 1400]
 
 // "Any window" is at least 320 by 568, or at least 568 by 320.
 pub fn windows() -> List<(Int, Int)> {
-  widths.flat_map(width => heights.map(height => (width, height)))
+  widths
+    .flat_map(width => heights.map(height => (width, height)))
     .filter(((width, height)) => max(width, height) >= 568)
 }
 

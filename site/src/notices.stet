@@ -43,7 +43,7 @@ pub view Notices() {
         }
       </div>
       if @is_steering and game.readings.advice is some(advice) { <p class="advice">{advice}</p> }
-      if @is_steering and game.readings.turn is some(turn) { <p class="hint">{turn.hint}</p> }
+      if @is_steering and game.readings.hint is some(hint) { <p class="hint">{hint}</p> }
     </div>
     if @is_steering and game.course == :primrose and @lesson is some(lesson) {
       <Tip lesson={lesson}/>

@@ -77,7 +77,10 @@ pub fn Trial.new(tab: BrowserTab, course: Course) -> Trial {
 
 fn keys_for(steering: Steering) -> List<Text> {
   var keys: List<Text> = [if steering.widen > 0.0 { "left" } else { "right" }]
-  if steering.climb != 0.0 { keys.push(if steering.climb > 0.0 { "up" } else { "down" }) }
+  if steering.climb != 0.0 {
+    keys.push(if steering.climb > 0.0 { "up" } else { "down" })
+  }
+
   keys
 }
 

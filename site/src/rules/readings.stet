@@ -1,7 +1,7 @@
 // The figures and the notices for one tick of a race, whether it's being flown or replayed.
 import ./leap { points_of }
-import ./outline { Outline, meters }
-import ./partner { Partner, Turn }
+import ./outline { Outline, meters, rounded }
+import ./partner { Partner }
 import ./race { Arrival, Race }
 import ./ring { faintest_steam, tick_seconds, ticks_per_second }
 
@@ -18,8 +18,14 @@ pub data Readings {
   points: Int,
   gates_cleared: Size,
   advice: Text?,
-  turn: Turn?,
+  hint: Text?,
   latest_arrival: Arrival?,
+}
+
+// Tightening speeds a ring up, and widening slows it. The puff is `lead` centimeters ahead.
+spec fn leads_toward(hint: Str, lead: Int) -> Bool {
+  (if lead < -24 { hint.contains("widen") and not hint.contains("tighten") })
+    and (if lead > 24 { hint.contains("tighten") and not hint.contains("widen") })
 }
 
 pub fn Readings.of(race: Race, tick: Int) -> Readings {
@@ -34,6 +40,13 @@ pub fn Readings.of(race: Race, tick: Int) -> Readings {
   claim result.latest_arrival
     == race.arrivals.last_where(arrival => 0 <= tick - arrival.tick < 3 * ticks_per_second)
 
+  // There's a hint just while a puff is marked, and it never sends the player away from that puff.
+  claim (result.hint is none) == (Partner.of(race, tick) is none)
+  claim if result.hint is some(hint) and Partner.of(race, tick) is some(partner) {
+    race.film.frames[tick].ring_of(partner.id) is some(puff)
+      and leads_toward(hint, rounded(puff).x - rounded(race.film.frames[tick].player).x)
+  }
+
   player = race.film.frames[tick].player
   arrivals = race.arrivals_by(tick)
   step = player.x - race.film.frames[max(tick - 1, 0)].player.x
@@ -47,7 +60,7 @@ pub fn Readings.of(race: Race, tick: Int) -> Readings {
     points: points_of(race.leaps_by(tick)),
     gates_cleared: arrivals.count(arrival => arrival.verdict() == :cleared),
     advice: advice(race, tick),
-    turn: Partner.of(race, tick)?.turn,
+    hint: Partner.of(race, tick).map(partner => partner.turn.hint),
     latest_arrival: arrivals.last_where(arrival => tick < arrival.tick + verdict_ticks),
   }
 }
