@@ -32,7 +32,7 @@ Under each rule is what's proved of it, and what's only tested. These limits app
 
 - The proofs cover what the game works out, and not what the page does with it. So the controls, gauges, notices, results, drawings, replay and saving are only tested. The tests of drawings look at samples.
 - The proofs about threadings, leaps and the mark follow each puff by a label. It's proved that no two puffs in the tunnel share a label, but only tested that a puff keeps its own from tick to tick.
-- Threadings and gates go by positions that are rounded to centimeters.
+- Threadings, gates and the hint go by positions that are rounded to centimeters.
 - It isn't proved that a run must end, or that the game can't stop with an error.
 
 REVIEWS.md lists the cases where the page is known to fall short.
@@ -55,11 +55,13 @@ Leaps in a row with one puff make a chain, whose leaps score 1, 2, 3, 4 and 5 po
 - Proved: however you steer, leaps, chains and points follow these rules, and a race has no leaps. A threading that's no leap brings a trial no steam. The Points gauge is given the points so far, in the replay too, and the longest chain is worked out correctly.
 - Only tested: that a leap does add steam.
 
-**A trial shows whose turn it is.** The puff that you last threaded is marked while it's within 6 m of you along the tunnel, and a hint then says to widen or to tighten. Neither hides a gate's verdict or advice. The mark goes when the puff fades or the trial ends. If two puffs are threaded on one tick, the younger is marked.
+**A trial shows whose turn it is.** The puff that you last threaded is marked while it's within 6 m of you along the tunnel, and a hint then says to tighten on your turn, and to widen on the puff's. But if it's your turn and the puff is more than 24 cm behind you, the hint says to widen and drop back. If it's the puff's turn and it's more than 24 cm ahead, the hint says to tighten and get past it. Neither the mark nor the hint hides a gate's verdict or advice. The mark goes when the puff fades or the trial ends. If two puffs are threaded on one tick, the younger is marked.
 
 Each leap shows its points by your ring, and has its own bead on the braid, and its own sound in place of a threading's chime. The replay shows the mark and the points, but the hint, like a gate's advice, shows only while you're steering. No words in a trial praise beating the engine, or promise steam for a plain threading.
 
 - Proved: the puff that you last threaded is chosen for the mark just while the trial is on, and the puff is still there and within 6 m. It's the puff's turn just when it was you who went through.
+- Proved: there's a hint for just the ticks with a mark. It says to widen, and not to tighten, when the marked puff is more than 24 cm behind you, and the reverse when it's more than 24 cm ahead. It names whose turn it is unless the puff is more than 24 cm on the wrong side.
+- Only tested: the rest of the hint's words.
 
 **No figure by your ring covers another.** A figure is a leap's points, such as "+3". Leaps that come less than a third of a second after a figure's first one are added to it as they come, so it shows their sum. Behind the menu, the figures are ahead of the ring, clear of the menu's shade.
 

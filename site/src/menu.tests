@@ -1,7 +1,7 @@
 import json
 import test_tabs { BrowserTab, becomes_true, css, role, wait }
 import ./playing { Trial, fly_to_replay, hold, open_game, start_race }
-import ./rules/flying { follow_hint }
+import ./rules/flying { take_turns }
 import ./rules/score { Score }
 
 with test_tabs
@@ -171,7 +171,7 @@ test "a trial is saved beside a race from before there were trials" {
   expect stars_shown(tab) == [0, 0, 0, 0]
 
   var trial = Trial(tab, :primrose)
-  trial.fly_to(tab, 2494, follow_hint)
+  trial.fly_to(tab, 2494, take_turns)
   fly_to_replay(tab, [])
   tab.click("Next tunnel")
   expect tab.texts(role(:heading)) == ["Kilsby"] and tab.is_visible("Points")
@@ -193,7 +193,7 @@ test "a trial and a race in the same tunnel, in two tabs at once, are both saved
 
   leaper = open_game()
   var trial = Trial(leaper, :primrose)
-  trial.fly_to(leaper, 2494, follow_hint)
+  trial.fly_to(leaper, 2494, take_turns)
   wait(200ms)
   expect racer.stored(:local, "bests") == `{"scores":{"primrose":{"stars":2,"ticks":1781}}}`
   expect racer.stored(:local, "trials")

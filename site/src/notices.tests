@@ -138,7 +138,7 @@ test "in any window, the tip and the notices are whole, apart and clear of the a
   trial.fly_to(tab, 590, race => seesaw_and_climb(race, 401))
   expect_clear_in_any_window(
     tab,
-    ["Hoop missed on size and position: too wide, too high", "Its turn: widen to let it through"],
+    ["Hoop missed on size and position: too wide, too high", "It's ahead: tighten to get past it"],
     has_tip: true,
   )
 

@@ -21,8 +21,8 @@ pub fn slip_past(race: Race) -> Steering {
   if race.now.tick < 234 { seesaw(race) } else { Steering { widen: -1.0, climb: 1.0 } }
 }
 
-// Widens while the hint says to, and otherwise tightens.
-pub fn follow_hint(race: Race) -> Steering {
+// Widens while it's the marked puff's turn, and otherwise tightens.
+pub fn take_turns(race: Race) -> Steering {
   Steering { widen: if Partner.of(race, race.now.tick)?.turn == :puff { 1.0 } else { -1.0 } }
 }
 

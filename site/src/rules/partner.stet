@@ -1,15 +1,14 @@
 // The puff that the player is leapfrogging with in a trial, and whose turn it is to go through.
+import ./outline { Outline, rounded }
 import ./procession { PuffId }
 import ./race { Race }
 import ./ring { Ring }
+import ./threading { place_of }
 
 // This is in meters along the tunnel.
 const reach = 6.0
 
-pub table Turn | hint: Str {
-  puff         | "Its turn: widen to let it through"
-  player       | "Your turn: tighten to go through it"
-}
+pub type Turn = puff | player
 
 pub data Partner { id: PuffId, ring: Ring, turn: Turn }
 
@@ -27,6 +26,10 @@ pub fn Partner.of(race: Race, tick: Int) -> Partner? {
       }
   }
 
+  claim if result is some(partner) {
+    identical(race.film.frames[tick].ring_of(partner.id), some(partner.ring))
+  }
+
   if race.event != :trial or tick > (race.ending?.tick else tick) { return none }
 
   last = try race.threadings.last_where(threading => threading.tick <= tick)
@@ -34,4 +37,25 @@ pub fn Partner.of(race: Race, tick: Int) -> Partner? {
   ring = try frame.ring_of(last.puff)
   if (ring.x - frame.player.x).abs() > reach { return none }
   Partner { id: last.puff, ring, turn: if last.role == :inner { :puff } else { :player } }
+}
+
+// Tightening speeds a ring up, and widening slows it. The puff is `lead` centimeters ahead.
+pub spec fn leads_toward(hint: Str, lead: Int) -> Bool {
+  (if lead < -24 { hint.contains("widen") and not hint.contains("tighten") })
+    and (if lead > 24 { hint.contains("tighten") and not hint.contains("widen") })
+}
+
+pub fn Partner.hint(self, player: Ring) -> Text {
+  spec lead = rounded(@ring).x - rounded(player).x
+  claim leads_toward(result, lead)
+  claim result.starts_with("Your turn") == (@turn == :player and lead >= -24)
+  claim result.starts_with("Its turn") == (@turn == :puff and lead <= 24)
+
+  // A puff that has slipped past with no threading has to change sides before the turn is taken.
+  match (@turn, place_of(Outline.of(@ring), Outline.of(player))) {
+    (:player, :apart(:behind)) => "It's behind: widen to drop back"
+    (:player, _) => "Your turn: tighten to go through it"
+    (:puff, :apart(:ahead)) => "It's ahead: tighten to get past it"
+    (:puff, _) => "Its turn: widen to let it through"
+  }
 }

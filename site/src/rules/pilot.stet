@@ -25,7 +25,7 @@ fn aim_for_gate(race: Race) -> Aim? {
   if meters(gate.x) - player.x < run_up { aim } else { none }
 }
 
-// In a trial, the pilot does just what the hint says.
+// In a trial, the pilot goes by whose turn it is.
 fn aim_for_leap(race: Race) -> Aim? {
   partner = try Partner.of(race, race.now.tick)
   Aim { y: partner.ring.y, radius: if partner.turn == :puff { open_radius } else { min_radius } }

@@ -1,7 +1,7 @@
 // The figures and the notices for one tick of a race, whether it's being flown or replayed.
 import ./leap { points_of }
 import ./outline { Outline, meters, rounded }
-import ./partner { Partner }
+import ./partner { Partner, leads_toward }
 import ./race { Arrival, Race }
 import ./ring { faintest_steam, tick_seconds, ticks_per_second }
 
@@ -20,12 +20,6 @@ pub data Readings {
   advice: Text?,
   hint: Text?,
   latest_arrival: Arrival?,
-}
-
-// Tightening speeds a ring up, and widening slows it. The puff is `lead` centimeters ahead.
-spec fn leads_toward(hint: Str, lead: Int) -> Bool {
-  (if lead < -24 { hint.contains("widen") and not hint.contains("tighten") })
-    and (if lead > 24 { hint.contains("tighten") and not hint.contains("widen") })
 }
 
 pub fn Readings.of(race: Race, tick: Int) -> Readings {
@@ -60,7 +54,7 @@ pub fn Readings.of(race: Race, tick: Int) -> Readings {
     points: points_of(race.leaps_by(tick)),
     gates_cleared: arrivals.count(arrival => arrival.verdict() == :cleared),
     advice: advice(race, tick),
-    hint: Partner.of(race, tick).map(partner => partner.turn.hint),
+    hint: Partner.of(race, tick).map(partner => partner.hint(player)),
     latest_arrival: arrivals.last_where(arrival => tick < arrival.tick + verdict_ticks),
   }
 }

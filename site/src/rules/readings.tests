@@ -1,5 +1,7 @@
-import ./flying { seesaw, trial }
+import ./flying { seesaw, slip_past, trial }
+import ./ring { Ring }
 import ./steering { Steering }
+import ./trial_score { TrialScore }
 
 fn flown_to(distance: F64, steering: Steering) -> Race {
   var race = Race(:primrose)
@@ -55,6 +57,44 @@ test "the points read as they stood on each tick" {
 test "a leap doesn't take a verdict down" {
   race = trial(:severn, seesaw)
   expect Readings.of(race, each(469, 473, 648)).latest_arrival == race.arrivals[0]
+}
+
+const go_through = "Your turn: tighten to go through it"
+const drop_back = "It's behind: widen to drop back"
+
+fn hint_on(race: Race, tick: Int) -> Text { Readings.of(race, tick).hint else "none" }
+
+test "the hint turns round only once the marked puff is more than 24 whole centimeters past" {
+  (turn, x, expected): (partner.Turn, F64, Str) = each(
+    (:player, 9.754, drop_back),
+    (:player, 9.756, go_through),
+    (:player, 13.0, go_through),
+    (:puff, 7.0, "Its turn: widen to let it through"),
+    (:puff, 10.244, "Its turn: widen to let it through"),
+    (:puff, 10.246, "It's ahead: tighten to get past it"),
+  )
+  player = Ring { x: 10.004, y: 3.5, radius: 1.0, steam: 1.0 }
+  id = Race(:primrose).now.puffs[0].id
+  expect Partner { id, ring: Ring { ..player, x }, turn }.hint(player) == expected
+}
+
+test "a ring that drops back behind the marked puff is told to go through it again" {
+  race = trial(:primrose, flown => {
+    if flown.now.tick < 310 { slip_past(flown) } else { Steering { widen: 1.0 } }
+  })
+
+  for tick in 303..394 { expect hint_on(race, tick) == drop_back }
+  expect hint_on(race, 394) == go_through and Readings.of(race, 394).threadings == 2
+}
+
+test "the hint says to drop back for as long as the puff is behind, and changes no score" {
+  race = trial(:woodhead, seesaw, calls: [600])
+  for tick in 2373..=2477 {
+    expect (hint_on(race, tick) == drop_back) == (2374 <= tick <= 2476)
+  }
+
+  expect race.threadings.size == 205
+  expect TrialScore.of(race) == TrialScore { stars: 2, points: 715, ticks: 4348 }
 }
 
 expect time_of(1755) == "29.25 s"
