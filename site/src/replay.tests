@@ -1,4 +1,5 @@
 import test_tabs { BoundingBox, BrowserTab, css, role, wait }
+import ./layout { expect_words_clear, open_phone }
 import ./playing { Trial, finish_race, fly_to_replay, open_game, pixels_per_meter }
 import ./rules/braid { Braid, place_of }
 import ./rules/flying { seesaw, trial }
@@ -89,6 +90,32 @@ test "in a window of any shape, the replay can be watched while its slider is in
       lane = BoundingBox { x: 0.6 * F64(width) - 10.0, y: 0.0, width: 20.0, height: F64(height) }
       expect not tab.bounding_box(css(".caption")).overlaps(lane)
     }
+  }
+}
+
+// Flies Severn along the floor until the ring fades, and then watches it come to the first signal.
+fn watch_first_signal(event: Str, width: Int, height: Int) -> BrowserTab {
+  tab = open_phone(width, height)
+  tab.click(event)
+  tab.click(css("[role=tab]", text: "Severn"))
+  tab.click("Fly")
+  fly_to_replay(tab, ["right", "down"])
+  tab.resize(width, height)
+  tab.click("Gate report")
+  tab.click("Watch Signal 1")
+  tab
+}
+
+const missed_signal = "Signal missed on size and position: too tight, too low"
+
+test "on a small phone, the replay's verdict is clear of the ring for its three seconds" {
+  set_time_limit(3m)
+  (event, width, height) = each(("Trial", 320, 568), ("Race", 375, 553))
+  tab = watch_first_signal(event, width, height)
+  for (tick, is_up) in [(402, false), (403, true), (582, true), (583, false)] {
+    tab.type("Replay position", "{tick}")
+    expect tab.is_visible("Slow-motion replay") and tab.is_visible(missed_signal) == is_up
+    expect_words_clear(tab)
   }
 }
 
