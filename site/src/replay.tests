@@ -1,5 +1,5 @@
 import test_tabs { BoundingBox, BrowserTab, css, role, wait }
-import ./layout { expect_words_clear, open_phone }
+import ./layout { expect_words_clear, open_phone, windows, words }
 import ./playing { Trial, finish_race, fly_to_replay, open_game, pixels_per_meter }
 import ./rules/braid { Braid, place_of }
 import ./rules/flying { seesaw, trial }
@@ -115,6 +115,17 @@ test "on a small phone, the replay's verdict is clear of the ring for its three 
   for (tick, is_up) in [(402, false), (403, true), (582, true), (583, false)] {
     tab.type("Replay position", "{tick}")
     expect tab.is_visible("Slow-motion replay") and tab.is_visible(missed_signal) == is_up
+    expect_words_clear(tab)
+  }
+}
+
+test "in any window, the replay's label and verdict are whole, apart and clear of the air" {
+  set_time_limit(5m)
+  tab = watch_first_signal(each("Trial", "Race"), 1000, 610)
+  tab.type("Replay position", "403")
+  for (width, height) in windows() {
+    tab.resize(width, height)
+    expect tab.texts(words()).sorted() == [missed_signal, "Slow-motion replay"]
     expect_words_clear(tab)
   }
 }
