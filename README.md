@@ -82,7 +82,7 @@ A call in the countdown, a pause or the run-out does nothing and doesn't use it 
 - Proved: every gate that you reach before the run ends is judged once, in order, on your first tick there. So a ring that reaches daylight has had a verdict at every gate. The notice is given the latest verdict of the last three seconds, and the Gates gauge the number cleared so far.
 - Only tested: the words for which way the ring was wrong, such as "too high", and that the beams are drawn where the gate wants the ring.
 
-**No tip, verdict, advice or hint hides your ring.** In any window, they're all below the floor, whole, and clear of each other. The tip is at the bottom, and is left out for as long as there's no room for it under the rest. The countdown and the closing banner do lie over the tunnel.
+**No tip, verdict, advice, hint or label hides your ring.** In any window, in a run or its replay, they're all below the floor, whole, and clear of each other. The tip is at the bottom, and is left out for as long as there's no room for it under the rest. The countdown and the closing banner do lie over the tunnel.
 
 - Only tested: all of this, at a few crowded moments in 60 windows, with one set of fonts at their usual size.
 

@@ -52,6 +52,9 @@ main {
   min-height: 6rem;
 }
 
+/* The replay needs room under its floor for a verdict and its label. */
+.stage:has(+ .deck) { min-height: clamp(6rem, 40dvh, 14rem) }
+
 .tunnel {
   position: absolute;
   width: 100%;

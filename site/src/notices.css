@@ -1,4 +1,4 @@
-.below-floor, .banner, .corner, .lesson {
+.below-floor, .banner, .lesson {
   position: absolute;
   margin: 0;
   text-align: center;
@@ -31,9 +31,9 @@
   --land-from: 0.9;
 
   margin: 0;
-  padding: var(--space, 0.35rem) 0.7em;
+  padding: var(--space) 0.7em;
   border-radius: 1.4rem;
-  font-size: clamp(0.9rem, 3vmin, 1.25rem);
+  font-size: clamp(0.9rem, min(3vmin, 6cqh), 1.25rem);
   line-height: 1.2;
   background: #0d0b0eeb;
   animation: land 0.2s ease-out;
@@ -44,14 +44,16 @@ p.cleared { color: var(--cleared) }
 p.missed { color: var(--missed) }
 .advice { color: #b5d2ff }
 .hint { color: var(--leap) }
-.caption { font-size: clamp(0.85rem, 2.6vmin, 1.1rem); color: #ffe9b0 }
-.corner { inset: 0.25rem auto auto 0.5rem }
+.caption { font-size: clamp(0.85rem, min(2.6vmin, 5cqh), 1.1rem); color: #ffe9b0 }
+.corner { width: fit-content }
 .lesson { inset: auto 0 0; width: fit-content; margin: 0 auto }
 .gives-way { visibility: hidden }
 
 /* A short window has no room for a row each. */
-@media (height < 35rem) {
+@media (height < 35rem) and (orientation: landscape) {
   .notices { flex-flow: row wrap; justify-content: center }
+  .below-floor:has(.corner) { display: grid; grid-template-columns: auto 1fr; column-gap: 0.4rem }
+  .corner { order: -1; align-self: start }
 }
 
 .banner {

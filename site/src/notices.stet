@@ -28,10 +28,8 @@ pub view Notices() {
   live is_steering = game.phase == :racing and game.race.ending is none
   live lesson = lesson_at(game.event, game.readings.distance.to_int_clamped())
 
-  if game.phase == :replay {
-    <p class="caption corner">"Slow-motion replay"</p>
-  } else if game.race.ending is some(ending) {
-    <p class="banner">{banner(game.event, ending.outcome)}</p>
+  if game.race.ending is some(ending) {
+    if game.phase != :replay { <p class="banner">{banner(game.event, ending.outcome)}</p> }
   } else if game.countdown > 0 {
     <p class="banner countdown" key={game.countdown}>"{game.countdown}"</p>
   }
@@ -48,6 +46,7 @@ pub view Notices() {
     if @is_steering and game.course == :primrose and @lesson is some(lesson) {
       <Tip lesson={lesson}/>
     }
+    if game.phase == :replay { <p class="caption corner">"Slow-motion replay"</p> }
   </div>
 }
 
