@@ -1,4 +1,5 @@
 import test_tabs { BrowserTab, becomes_true, css, wait }
+import ./layout { open_phone }
 import ./playing {
   finish_race, fly_to_replay, hold, open_game, pixels_per_meter, shows_rims, shows_ring, start_race,
 }
@@ -52,6 +53,37 @@ test "a second finger neither steers nor ends the first one's drag" {
   tab.finger_move(css(".tunnel"), 700.0, 300.0 + pixels_per_meter(tab))
   wait(600ms)
   expect shows_ring(tab, 1.5, 3.5)
+}
+
+fn tap_with_second_finger(tab: BrowserTab, button: Str) {
+  tab.finger_down(button, 20.0, 20.0, finger: 2)
+  tab.finger_up(finger: 2)
+}
+
+// In this window, a meter is 26 pixels.
+test "a second finger works Mute, which leaves the drag going, and Pause, which ends it" {
+  tab = open_phone(390, 800)
+  tab.click("Fly")
+  wait(2200ms)
+  tab.finger_down(css(".tunnel"), 200.0, 500.0)
+  tap_with_second_finger(tab, "Mute")
+  expect tab.is_visible("Unmute")
+  tab.finger_move(css(".tunnel"), 200.0, 474.0)
+  wait(500ms)
+  tap_with_second_finger(tab, "Unmute")
+  expect tab.is_visible("Mute")
+
+  // The ring has no time to follow this move before the pause.
+  tab.finger_move(css(".tunnel"), 200.0, 526.0)
+  tap_with_second_finger(tab, "Pause")
+  expect tab.is_visible("Carry on")
+  tab.finger_up()
+  wait(500ms)
+  tab.tap("Carry on")
+  tab.tap("Mute")
+  tab.resize(1000, 610)
+  wait(500ms)
+  expect tab.is_visible("Unmute") and shows_ring(tab, 3.5, 5.5)
 }
 
 test "a touch that's interrupted stops steering" {
