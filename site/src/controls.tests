@@ -86,6 +86,62 @@ test "a second finger works Mute, which leaves the drag going, and Pause, which 
   expect tab.is_visible("Unmute") and shows_ring(tab, 3.5, 5.5)
 }
 
+table Press                | should_act: Bool {
+  click                    | true
+  enter                    | true
+  tap                      | true
+  tap_while_steering       | true
+  steer_during_tap         | true
+  stop_steering_during_tap | true
+  slide_off                | false
+  interrupted              | false
+}
+
+fn press(tab: BrowserTab, button: Str, way: Press) {
+  if way is :tap_while_steering | :stop_steering_during_tap | :slide_off {
+    tab.finger_down(css(".tunnel"), 200.0, 500.0)
+    tab.finger_move(css(".tunnel"), 220.0, 480.0)
+  }
+
+  match way {
+    :click => return tab.click(button)
+    :enter => return tab.press_in(button, "enter")
+    :tap => return tab.tap(button)
+    else => tab.finger_down(button, 20.0, 20.0, finger: 2)
+  }
+
+  match way {
+    :steer_during_tap => tab.finger_down(css(".tunnel"), 200.0, 500.0)
+    :stop_steering_during_tap => tab.finger_up()
+    :slide_off => tab.finger_move(css(".tunnel"), 200.0, 100.0, finger: 2)
+    :interrupted => return tab.cancel_touch()
+    else => tab.finger_move(css(".tunnel"), 180.0, 520.0)
+  }
+
+  tab.finger_up(finger: 2)
+  if way != :stop_steering_during_tap { tab.finger_up() }
+}
+
+// Twice would undo a mute. Spare puff acts as it's touched, however the touch goes on.
+test "every button that shows while steering acts once, however it's pressed" {
+  set_time_limit(5m)
+  way = each(Press.all)
+  tab = open_phone(390, 800)
+  tab.click("Trial")
+  tab.click("Fly")
+  wait(2200ms)
+  buttons = ["Spare puff", "Mute", "Pause"]
+  expect tab.count(css("button")) == buttons.size
+  for button in buttons {
+    press(tab, button, way)
+    wait(400ms)
+    expect tab.count(css(".spare:disabled")) == 1
+  }
+
+  expect (tab.stored(:local, "sound") == "false") == way.should_act
+  expect tab.is_visible("Carry on") == way.should_act
+}
+
 test "a touch that's interrupted stops steering" {
   tab = start_race()
   tab.finger_down(css(".tunnel"), 700.0, 300.0)
