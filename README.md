@@ -90,6 +90,10 @@ A call in the countdown, a pause or the run-out does nothing and doesn't use it 
 
 - Only tested: all of this, by examples and by random mixes of keys, drags, restarts and pauses.
 
+**Mute and Pause answer a tap once, even while another finger steers.** They act as the finger lifts from the button. Mute leaves the drag going.
+
+- Only tested: all of this, with simulated fingers.
+
 **A star is given just when it's earned, and a best run is never lost to a worse one.** A finish on the same tick as the chimney is a dead heat, which the engine wins.
 
 - Proved: a run ends on the first tick when the ring is out or has faded, and no threading or gate counts after that. A race has a score just when the ring got out, with that tick as its time. The second star is given just when every gate was cleared, and the third just when the chimney was still inside.

@@ -35,8 +35,8 @@ main {
   color: var(--gold);
 }
 
-.bar-buttons { display: flex }
-.spare { white-space: nowrap; touch-action: none }
+.bar-buttons { display: flex; touch-action: none }
+.spare { white-space: nowrap }
 .spare:enabled { border-color: var(--leap); color: var(--leap) }
 
 /* Where a trial's gauges take two rows, so do its buttons. */

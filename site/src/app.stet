@@ -1,4 +1,5 @@
 // A race in which the player flies a steam ring out of a railway tunnel.
+import browser
 import icons { Icon }
 import widgets/dialog
 import widgets/shortcuts { Command }
@@ -110,25 +111,41 @@ view TopBar() {
 view Buttons() {
   <div class="bar-buttons">
     if game.event == :trial { <SpareButton/> }
-    <button
-      class="ghost icon"
+    <TapButton
       aria-label={if speaker.is_on { "Mute" } else { "Unmute" }}
-      on.click={speaker.toggle()}
+      on.press={speaker.toggle()}
     >
       <Icon name={if speaker.is_on { icons.volume_2 } else { icons.volume_x }}/>
-    </button>
-    <button
-      class="ghost icon"
-      aria-label="Pause"
-      disabled={game.phase == :replay}
-      on.click={game.pause()}
-    >
+    </TapButton>
+    <TapButton aria-label="Pause" disabled={game.phase == :replay} on.press={game.pause()}>
       <Icon name={icons.pause}/>
-    </button>
+    </TapButton>
   </div>
 }
 
-// A finger makes no click while another is steering, so this heeds the press itself too.
+fn is_lifted_from(touch: Touch, button: HTMLButtonElement) -> Bool {
+  box = button.get_bounding_client_rect()
+  box.left <= touch.client_x <= box.right and box.top <= touch.client_y <= box.bottom
+}
+
+// A finger makes no click while another is steering. So this acts as a finger lifts from it, and
+// stops the click that a lone finger would then make.
+view TapButton(children: view(), on.press, ...button) {
+  fn heed_fingers(button: HTMLButtonElement) {
+    button.on_touchend(event => {
+      if not button.disabled and event.changed_touches.any(touch => is_lifted_from(touch, button)) {
+        event.prevent_default()
+        on.press()
+      }
+    })
+  }
+
+  <button class="ghost icon" on.click={on.press()} on.mount={heed_fingers(element)} ...>
+    children()
+  </button>
+}
+
+// This acts as soon as it's pressed, by any finger. The click that may follow finds the puff used.
 view SpareButton() {
   <button
     class="spare"

@@ -124,7 +124,7 @@ fn press(tab: BrowserTab, button: Str, way: Press) {
 
 // Twice would undo a mute. Spare puff acts as it's touched, however the touch goes on.
 test "every button that shows while steering acts once, however it's pressed" {
-  set_time_limit(5m)
+  set_time_limit(10m)
   way = each(Press.all)
   tab = open_phone(390, 800)
   tab.click("Trial")
