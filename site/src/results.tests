@@ -1,4 +1,5 @@
-import test_tabs { css, role, wait }
+import test_tabs { BrowserTab, becomes_true, css, role, wait }
+import ./layout { encloses, open_phone }
 import ./playing { Trial, finish_race, fly_to_replay, hold, open_game, start_race }
 import ./rules/flying { seesaw }
 import ./rules/race { Race }
@@ -115,4 +116,34 @@ test "a trial that gets out gives its figures and its goals, and its replay has 
 
   tab.click("Fly again")
   expect tab.texts(css(".points")) == ["0"] and tab.count(css(".deck")) == 0
+}
+
+// Holds → in Primrose Hill until the result opens, in a window of this size.
+fn open_result(event: Str, width: Int, height: Int) -> BrowserTab {
+  tab = open_phone(width, height)
+  tab.click(event)
+  tab.click("Fly")
+  tab.key_down("right")
+  expect becomes_true(1m, () => tab.count(css(".deck")) == 1)
+  wait(500ms)
+  tab
+}
+
+// A line of the legend is a little over 15 pixels high.
+fn expect_result_readable(tab: BrowserTab) {
+  deck = tab.bounding_box(css(".deck"))
+  expect encloses(deck, tab.bounding_box(css(".results h2")))
+  expect deck.y + deck.height <= tab.bounding_box(css("main")).height + 0.5
+  expect tab.bounding_box(css(".transport p")).height < 5.5 * 15.0
+  expect tab.is_focused("Fly again")
+}
+
+test "on a sideways phone, a trial's result opens at its headline, and Enter flies again" {
+  set_time_limit(5m)
+  (width, height) = each((667, 375), (568, 320))
+  tab = open_result("Trial", width, height)
+  expect tab.texts(css(".results h2")) == ["Faded 105 m from daylight"]
+  expect_result_readable(tab)
+  tab.press("enter")
+  expect tab.texts(css(".countdown")) == ["3"]
 }
