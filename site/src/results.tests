@@ -1,5 +1,5 @@
 import test_tabs { BrowserTab, becomes_true, css, role, wait }
-import ./layout { encloses, open_phone }
+import ./layout { encloses, open_phone, windows }
 import ./playing { Trial, finish_race, fly_to_replay, hold, open_game, start_race }
 import ./rules/flying { seesaw }
 import ./rules/race { Race }
@@ -146,4 +146,35 @@ test "on a sideways phone, a trial's result opens at its headline, and Enter fli
   expect_result_readable(tab)
   tab.press("enter")
   expect tab.texts(css(".countdown")) == ["3"]
+}
+
+// A result that opens unscrolled in the smallest windows has no cause to scroll in a larger one.
+test "in any window, a result has its whole headline in view, and a legend of five lines at most" {
+  set_time_limit(10m)
+  event = each("Race", "Trial")
+  (first_width, first_height) = each((568, 320), (320, 568))
+  tab = open_result(event, first_width, first_height)
+  expect_result_readable(tab)
+  for (width, height) in windows() {
+    tab.resize(width, height)
+    expect_result_readable(tab)
+  }
+}
+
+test "a key that's still down from steering doesn't scroll the result, but a new press does" {
+  set_time_limit(5m)
+  tab = open_phone(568, 320)
+  tab.click("Fly")
+  for key in ["right", "down"] { tab.key_down(key) }
+  wait(3s)
+  tab.key_repeat("down")
+  expect becomes_true(1m, () => tab.count(css(".deck")) == 1)
+  for _ in 0..10 { tab.key_repeat("down") }
+  wait(500ms)
+  expect_result_readable(tab)
+
+  top = tab.bounding_box(css(".results h2")).y
+  tab.key_up("down")
+  tab.press("down")
+  expect becomes_true(10s, () => tab.bounding_box(css(".results h2")).y < top)
 }
