@@ -115,6 +115,10 @@ A call in the countdown, a pause or the run-out does nothing and doesn't use it 
 
 - Proved: every tick is recorded for the replay, as it was flown.
 
+**A result opens with its whole headline in view, and Fly again has the focus.** That's so in any window, though the rest may need scrolling, and even if a steering key is still held. The braid's legend takes five lines at most.
+
+- Only tested: all of this. Results are opened in the smallest windows, and then read in 60.
+
 ## The code
 
 site/src/rules has the rules, with no vars or views. site/src/paint draws on the canvases. The rest of site/src is the page's state and its views, starting from app.stet and game.stet. A `Race` is one run in either event, and rules/leap.stet works a trial's leaps out from its threadings and missed gates. rules/figure.stet puts them together into the figures by the ring.

@@ -56,10 +56,19 @@ fn keep_space_from_buttons(event: KeyEvent) {
   }
 }
 
+// Whether the key that's repeating has been down in a run.
+var is_held_from_run = false
+
+// A key that steers scrolls nothing. Nor does it by being held until the result takes the focus.
+fn keep_steering_from_scrolling(event: KeyEvent) {
+  @is_held_from_run = game.phase == :racing or (event.repeat and @is_held_from_run)
+  if @is_held_from_run and controls.is_steering_key(event) { event.prevent_default() }
+}
+
 fn press_key(event: KeyEvent) {
   controls.press_key(event)
   keep_space_from_buttons(event)
-  if game.phase == :racing and controls.is_steering_key(event) { event.prevent_default() }
+  keep_steering_from_scrolling(event)
 
   // The browser itself would close the pause on a repeat of Escape.
   if event.repeat and event.key == "Escape" { event.prevent_default() }

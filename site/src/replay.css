@@ -1,7 +1,7 @@
 .replay { display: grid; grid-template-rows: auto 1fr; gap: 0.4rem; min-width: 0 }
-.transport { display: flex; align-items: center; gap: 0.6rem }
+.transport { display: flex; flex-wrap: wrap; align-items: center; gap: 0.3rem 0.6rem }
 .transport > :not(p) { flex: none }
-.transport p { margin: 0; font-size: 0.8rem; line-height: 1.2 }
+.transport p { flex: 1 12rem; margin: 0; font-size: 0.8rem; line-height: 1.2 }
 
 .timeline { position: relative; min-height: clamp(3.5rem, 16vh, 9rem) }
 .timeline > * { position: absolute; width: 100%; height: 100%; margin: 0; border-radius: 0.4rem }

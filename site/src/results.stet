@@ -1,4 +1,5 @@
 // How a race went, and what to do next.
+import browser
 import icons { Icon }
 import ./game
 import ./report { Report }
@@ -42,7 +43,14 @@ pub view Results(ending: Ending) {
       <Goals/>
     }
     <div class="choices">
-      <button class="primary" autofocus on.click={game.start(game.course)}>"Fly again"</button>
+      // In a short window, autofocus would scroll the headline away.
+      <button
+        class="primary"
+        on.mount={element.focus(prevent_scroll: true)}
+        on.click={game.start(game.course)}
+      >
+        "Fly again"
+      </button>
       if ending.outcome != :faded and @next_course is some(next) {
         <button on.click={game.start(next)}>"Next tunnel"</button>
       }
