@@ -16,26 +16,33 @@ It's written in Stet, whose pages are experimental. It has been tried only in Ch
 | ← or A | left | Widen. A wide ring is slow, and lets puffs through. |
 | ↑ ↓ or W S | up, down | Climb and dive. |
 
-Escape pauses, R starts again, and M turns the sound on or off. In a trial, Space or the Spare puff button calls your one spare puff. The steering keys go by their places on a QWERTY keyboard, and only steer. So on Colemak, where one of them types R, start again from the pause.
+Escape pauses a run. In a run, its pause and its replay, R starts again, and M turns the sound on or off. In a trial, Space or the Spare puff button calls your one spare puff. The steering keys go by their places on a QWERTY keyboard, and only steer. So on Colemak, where one of them types R, start again from the pause.
 
 A hoop throws one beam, and wants your whole ring inside it. A signal throws two, and wants your top in one and your bottom in the other. The beams turn green when you're lined up. A miss spills some of your steam.
 
-There are four tunnels. Getting out of one earns a star, with another if you cleared every gate, and another if you got out before the engine's chimney. The browser keeps your best run in each, going by stars first and then by time. A saved run that can't be read is left out, and the others stand.
+There are four tunnels. Getting out of one earns a star, with another if you cleared every gate, and another if you got out before the engine's chimney. The browser keeps your best run in each, going by stars first and then by time.
 
 Each tunnel has two events, the race and a trial, and the menu opens on Race. A trial is won by leapfrogging: go through a puff, widen to let it through you, tighten to go through it again, and so on. Each swap is a leap, and only leaps bring steam and points. The engine doesn't matter, and the third star is for 50 points. Starting again, going on to the next tunnel and going back to the menu all keep the event.
+
+## Limits
+
+- In a narrow window, the menu may shade the pilot's ring and figures.
+- Saved text that's cut short or garbled loses that event's records.
+- A puff that forms round your ring isn't threaded when you come out of it.
+- M and R do nothing in the menu or the gate report.
+
+REVIEWS.md has what reviewers found in earlier versions.
 
 ## The rules
 
 A *tick* is a sixtieth of a second. A *run* is a race or a trial, and its *run-out* is the two seconds in which the rings drift on after its end. The *pilot* is the computer's player, who flies behind the menu. *Any window* is one of at least 320 by 568, or at least 568 by 320.
 
-Under each rule is what's proved of it, and what's only tested. These limits apply to them all:
+Under each rule is what's proved of it, and what's only tested. This much applies to them all:
 
 - The proofs cover what the game works out, and not what the page does with it. So the controls, gauges, notices, results, drawings, replay and saving are only tested. The tests of drawings look at samples.
-- The proofs about threadings, leaps and the mark follow each puff by a label. It's proved that no two puffs in the tunnel share a label, but only tested that a puff keeps its own from tick to tick.
+- The proofs about threadings, leaps, the mark and the hint follow each puff by a label. It's proved that no two puffs in the tunnel share a label, but only tested that a puff keeps its own from tick to tick.
 - Threadings, gates and the hint go by positions that are rounded to centimeters.
 - It isn't proved that a run must end, or that the game can't stop with an error.
-
-REVIEWS.md lists the cases where the page is known to fall short.
 
 **The player's ring and the engine's rings push on each other by the same law.** Each ring is a pair of whirls, and is carried by the wind from all of them. The law is made for the game, and isn't exact physics. Only the player's ring is steered, gains steam from a threading or loses it at a gate. A faded ring of either kind pushes on nothing, from the next tick on. The player's still drifts with the air, unseen, and the picture follows it to the end of the run-out.
 
@@ -63,7 +70,7 @@ Each leap shows its points by your ring, and has its own bead on the braid, and 
 - Proved: there's a hint for just the ticks with a mark. It says to widen, and not to tighten, when the marked puff is more than 24 cm behind you, and the reverse when it's more than 24 cm ahead. It names whose turn it is unless the puff is more than 24 cm on the wrong side.
 - Only tested: the rest of the hint's words.
 
-**No figure by your ring covers another.** A figure is a leap's points, such as "+3". Leaps that come less than a third of a second after a figure's first one are added to it as they come, so it shows their sum. Behind the menu, the figures are ahead of the ring, clear of the menu's shade.
+**No figure by your ring covers another.** A figure is a leap's points, such as "+3". Leaps that come less than a third of a second after a figure's first one are added to it as they come, so it shows their sum. Behind the menu, the figures are ahead of the ring.
 
 - Proved: the figures that show at one time are each given a different one of three rows. Taken together, a trial's figures add up to its points.
 - Only tested: that each figure is shown, at the right time and with the sum of its own leaps, and that the rows are drawn far enough apart.
@@ -100,11 +107,11 @@ A call in the countdown, a pause or the run-out does nothing and doesn't use it 
 - Proved: after a race, its tunnel's record is the better of that race and the old record, by stars and then time. The other tunnels' records don't change.
 - Only tested: where the chimney is on a tick, that a tie is no new best, that the pilot earns you nothing, and that three stars can be won in every tunnel, in both events.
 
-**A trial and a race never touch each other's records.** A trial earns a star for daylight, another for clearing every gate, and another for 50 points or more. A ring that fades earns nothing. The browser keeps each tunnel's best trial, by stars, then points, then the shorter time, and a full tie is no new best. Saves from before trials keep all their runs, and a damaged entry of either kind loses only itself.
+**A trial and a race never touch each other's records.** A trial earns a star for daylight, another for clearing every gate, and another for 50 points or more. A ring that fades earns nothing. The browser keeps each tunnel's best trial, by stars, then points, then the shorter time, and a full tie is no new best. Saves from before trials keep all their runs.
 
 - Proved: a trial's stars, points and time follow these rules. After a trial, its tunnel's record is the better of that trial and the old record, and the other tunnels' records don't change. A trial's score is never put among the races' records, or the reverse.
 - Only tested: that the two kinds are saved apart, even with two tabs racing, and are read back past an entry with a value that's missing or of the wrong kind.
-- Not covered: if the saved text is cut short, or is otherwise no longer JSON, all of that event's records are lost. And the browser has no lock, so if two tabs save within a few milliseconds, one run may be lost.
+- Not covered: the browser has no lock, so if two tabs save within a few milliseconds, one run may be lost.
 
 **A race sounds each event as it happens, and a muted game starts no sound.**
 
@@ -121,7 +128,7 @@ A call in the countdown, a pause or the run-out does nothing and doesn't use it 
 
 ## The code
 
-site/src/rules has the rules, with no vars or views. site/src/paint draws on the canvases. The rest of site/src is the page's state and its views, starting from app.stet and game.stet. A `Race` is one run in either event, and rules/leap.stet works a trial's leaps out from its threadings and missed gates. rules/figure.stet puts them together into the figures by the ring.
+site/src/rules has the rules, with no vars or views. site/src/paint draws on the canvases. The rest of site/src is the page's state and its views, starting from app.stet and game.stet. A `Race` is one run in either event, and rules/leap.stet works a trial's leaps out from its threadings and missed gates. rules/figure.stet puts them together into the figures by the ring. notices.css finds the floor by the same figures as paint/camera.stet, and the tests check one against the other.
 
 The page uses Stet's look, icons, tabs, dialog, shortcuts, tooltips and data table. It leaves these out:
 
