@@ -37,7 +37,8 @@ pub fn Readings.of(race: Race, tick: Int) -> Readings {
   // There's a hint just while a puff is marked, and it never sends the player away from that puff.
   claim (result.hint is none) == (Partner.of(race, tick) is none)
   claim if result.hint is some(hint) and Partner.of(race, tick) is some(partner) {
-    race.film.frames[tick].ring_of(partner.id) is some(puff)
+    hint == partner.hint(race.film.frames[tick].player)
+      and race.film.frames[tick].ring_of(partner.id) is some(puff)
       and leads_toward(hint, rounded(puff).x - rounded(race.film.frames[tick].player).x)
   }
 
