@@ -30,8 +30,8 @@ Each tunnel has two events, the race and a trial, and the menu opens on Race. A 
 - Saved text that's cut short or garbled loses that event's records.
 - A puff that forms round your ring isn't threaded when you come out of it.
 - M and R do nothing in the menu or the gate report.
-
-REVIEWS.md has what reviewers found in earlier versions.
+- In a short window, the pause opens scrolled past its heading.
+- In a short window, a result's buttons may need a scroll to be seen.
 
 ## The rules
 
