@@ -128,7 +128,7 @@ A call in the countdown, a pause or the run-out does nothing and doesn't use it 
 
 ## The code
 
-site/src/rules has the rules, with no vars or views. site/src/paint draws on the canvases. The rest of site/src is the page's state and its views, starting from app.stet and game.stet. A `Race` is one run in either event, and rules/leap.stet works a trial's leaps out from its threadings and missed gates. rules/figure.stet puts them together into the figures by the ring. notices.css finds the floor by the same figures as paint/camera.stet, and the tests check one against the other.
+site/src/rules has the rules, with no vars or views. site/src/paint draws on the canvases. The rest of site/src is the page's state and its views, starting from app.stet and game.stet. A `Run` is one race or trial, and rules/leap.stet works a trial's leaps out from its threadings and missed gates. rules/figure.stet puts them together into the figures by the ring. notices.css finds the floor by the same figures as paint/camera.stet, and the tests check one against the other.
 
 The page uses Stet's look, icons, tabs, dialog, shortcuts, tooltips and data table. It leaves these out:
 

@@ -1,4 +1,4 @@
-// A race in which the player flies a steam ring out of a railway tunnel.
+// A game in which the player flies a steam ring out of a railway tunnel.
 import browser
 import icons { Icon }
 import widgets/dialog
@@ -11,7 +11,7 @@ import ./menu { ControlsGuide, Menu }
 import ./notices { Notices }
 import ./replay { ReplayControls }
 import ./results { Results }
-import ./rules/race { Race }
+import ./rules/run { Run }
 import ./speaker { Sound, WebAudio }
 import ./stage { Stage }
 
@@ -21,7 +21,7 @@ with Sound = WebAudio {}
 claim never uses Sound.start except [speaker.play]
 
 // No spare puff is called without the check for the countdown and the pause, so none by the pilot.
-claim never uses Race.call_spare except [game.call_spare]
+claim never uses Run.call_spare except [game.call_spare]
 
 type Action = pause | restart | toggle_sound | call_spare
 
@@ -32,8 +32,8 @@ const spare_command = Command { id: Action.call_spare, label: "Spare puff", keys
 
 live commands: List<Command<Action>> = match game.phase {
   :menu => []
-  :racing if game.event == :trial => [pause_command, restart_command, sound_command, spare_command]
-  :racing => [pause_command, restart_command, sound_command]
+  :flying if game.event == :trial => [pause_command, restart_command, sound_command, spare_command]
+  :flying => [pause_command, restart_command, sound_command]
   :paused | :replay => [restart_command, sound_command]
 }
 
@@ -51,7 +51,7 @@ fn shortcut_for(
 
 // In a trial, Space presses no button. Nor does it by being held until the result takes the focus.
 fn keep_space_from_buttons(event: KeyEvent) {
-  if event.key == " " and game.event == :trial and (game.phase == :racing or event.repeat) {
+  if event.key == " " and game.event == :trial and (game.phase == :flying or event.repeat) {
     event.prevent_default()
   }
 }
@@ -61,7 +61,7 @@ var is_held_from_run = false
 
 // A key that steers scrolls nothing. Nor does it by being held until the result takes the focus.
 fn keep_steering_from_scrolling(event: KeyEvent) {
-  @is_held_from_run = game.phase == :racing or (event.repeat and @is_held_from_run)
+  @is_held_from_run = game.phase == :flying or (event.repeat and @is_held_from_run)
   if @is_held_from_run and controls.is_steering_key(event) { event.prevent_default() }
 }
 
@@ -83,7 +83,7 @@ fn press_key(event: KeyEvent) {
 
 // Some browsers press a button when Space is let go, whatever was done as it went down.
 fn release_key(event: KeyEvent) {
-  controls.release_key(event, game.race.now.player)
+  controls.release_key(event, game.run.now.player)
   keep_space_from_buttons(event)
 }
 
@@ -96,10 +96,10 @@ view Page() {
     </div>
     match game.phase {
       :menu => <Menu/>
-      :racing => {}
+      :flying => {}
       :paused => <PauseDialog/>
       :replay => <div class="deck">
-        if game.race.ending is some(ending) { <Results ending={ending}/> }
+        if game.run.ending is some(ending) { <Results ending={ending}/> }
         <ReplayControls/>
       </div>
     }
@@ -116,7 +116,7 @@ view TopBar() {
   <dashboard.Route/>
 }
 
-// These have no tooltips, since one that's open would take the Escape that should pause the race.
+// These have no tooltips, since one that's open would take the Escape that should pause the run.
 view Buttons() {
   <div class="bar-buttons">
     if game.event == :trial { <SpareButton/> }

@@ -7,7 +7,7 @@ import ./rules/steering { Aim, Steering }
 const tightening_per_meter = 0.45
 
 // `wanted` is where the drag has put the ring so far. The real one follows as fast as keys would
-// move it. `x` and `y` are in the window, since the canvas moves when a race starts from the menu.
+// move it. `x` and `y` are in the window, since the canvas moves when a run starts from the menu.
 data Drag { pointer: Int, x: F64, y: F64, wanted: Ring }
 
 // These are physical keys, so one is still let go if Shift has been pressed meanwhile.
@@ -40,7 +40,7 @@ pub fn is_steering_key(event: KeyEvent) -> Bool {
   direction_of(event.code) is not none and not (event.ctrl or event.meta or event.alt)
 }
 
-// Every screen calls this, since a key that's pressed there may still be down when a race begins.
+// Every screen calls this, since a key that's pressed there may still be down when a run begins.
 pub fn press_key(event: KeyEvent) {
   if is_steering_key(event) { @held_keys.add(event.code) }
 }

@@ -39,7 +39,7 @@ fn percent_along(distance: F64) -> F64 { min(distance / game.course.length, 1.0)
 
 // The whole tunnel as a line, with its gates, the engine and the player's ring.
 pub view Route() {
-  live verdicts = game.race.arrivals_by(game.tick).map(arrival => arrival.verdict())
+  live verdicts = game.run.arrivals_by(game.tick).map(arrival => arrival.verdict())
 
   <div class="route" aria-hidden="true">
     for i, gate in game.course.gates() key i {

@@ -1,4 +1,4 @@
-// The race that's on the screen, and the clock that moves it.
+// The run that's on the screen, and the clock that moves it.
 import ./controls
 import ./records
 import ./rules/course { Course }
@@ -6,68 +6,68 @@ import ./rules/cues { cues_on }
 import ./rules/event { Event }
 import ./rules/film { Pace }
 import ./rules/pilot
-import ./rules/race { Race }
+import ./rules/run { Run }
 import ./rules/readings { Readings }
 import ./rules/ring { ticks_per_second }
 import ./speaker
 
 // Behind the menu, the pilot flies the chosen tunnel and event.
-pub type Phase = menu | racing | paused | replay
+pub type Phase = menu | flying | paused | replay
 
 const ticks_per_count = 40
 const approach_ticks = 75
 
-// The pilot's race is joined this far in, when it's in sight of the engine.
+// The pilot's run is joined this far in, when it's in sight of the engine.
 const demo_start = 1260.0
 
 pub var phase = Phase.menu
-pub var race = Race(:primrose)
+pub var run = Run(:primrose)
 pub var is_new_best = false
 pub var is_replaying = false
 pub var pace = Pace.half
 
-// The moment that's shown, in ticks since the race's start. It's negative during the countdown.
+// The moment that's shown, in ticks since the run's start. It's negative during the countdown.
 pub var moment = demo_start
 
-pub live course = @race.course
-pub live event = @race.event
+pub live course = @run.course
+pub live event = @run.event
 
-// The gauges stop where the race ended.
-pub live tick = @moment.to_int_clamped(0, max(@race.ending?.tick else @race.now.tick, 0))
-pub live readings = Readings.of(@race, @tick)
+// The gauges stop where the run ended.
+pub live tick = @moment.to_int_clamped(0, max(@run.ending?.tick else @run.now.tick, 0))
+pub live readings = Readings.of(@run, @tick)
 
 pub live countdown = (-@moment / F64(ticks_per_count)).ceil().to_int_clamped(0, 3)
-pub live can_call_spare = @phase == :racing and @countdown == 0 and @race.has_spare()
+pub live can_call_spare = @phase == :flying and @countdown == 0 and @run.has_spare()
 
 pub fn show_menu(course: Course) { choose(course, @event) }
 
 // This is the only way to change the event.
 pub fn choose(course: Course, event: Event) {
   @phase = :menu
-  @race = Race(course, event: event)
+  @run = Run(course, event: event)
   @moment = demo_start
 }
 
 pub fn start(course: Course) {
-  @phase = :racing
-  @race = Race(course, event: @event)
+  @phase = :flying
+  @run = Run(course, event: @event)
   @moment = F64(-3 * ticks_per_count)
-  controls.carry_on_from(@race.now.player)
+  controls.carry_on_from(@run.now.player)
   speaker.wake()
   speaker.play(:count)
 }
 
 pub fn call_spare() {
-  if @can_call_spare { @race.call_spare() }
+  if @can_call_spare { @run.call_spare() }
 }
 
 pub fn pause() {
   controls.forget_drag()
-  if @phase == :racing { @phase = :paused }
+  if @phase == :flying { @phase = :paused }
 }
 
 pub fn resume() {
-  if @phase == :paused { @phase = :racing }
+  if @phase == :paused { @phase = :flying }
 }
 
 // A key that's let go in another window is never reported.
@@ -82,37 +82,37 @@ task pause_when_left {
 pub fn pass_time(seconds: F64) {
   ticks = seconds * F64(ticks_per_second)
   match @phase {
-    :menu => run_demo(ticks)
-    :racing => run_race(ticks)
+    :menu => fly_demo(ticks)
+    :flying => fly_player(ticks)
     :paused => {}
-    :replay => run_replay(ticks)
+    :replay => play_replay(ticks)
   }
 }
 
-fn run_demo(ticks: F64) {
+fn fly_demo(ticks: F64) {
   @moment += ticks
-  while F64(@race.now.tick) < @moment { @race.advance(pilot.steer(@race)) }
-  if @race.is_played_out() { show_menu(@race.course) }
+  while F64(@run.now.tick) < @moment { @run.advance(pilot.steer(@run)) }
+  if @run.is_played_out() { show_menu(@run.course) }
 }
 
-fn run_race(ticks: F64) {
-  was_racing = @race.ending is none
-  while F64(@race.now.tick) < @moment + ticks {
-    @race.advance(controls.steering_for(@race.now.player))
+fn fly_player(ticks: F64) {
+  was_on = @run.ending is none
+  while F64(@run.now.tick) < @moment + ticks {
+    @run.advance(controls.steering_for(@run.now.player))
   }
 
   play_on_to(@moment + ticks)
 
   // The score is saved at the line, since the player may leave while the rings run out.
-  if was_racing and @race.ending is not none { @is_new_best = records.enter(@race) }
-  if @race.is_played_out() { replay_approach_to(0) }
+  if was_on and @run.ending is not none { @is_new_best = records.enter(@run) }
+  if @run.is_played_out() { replay_approach_to(0) }
 }
 
 // Moves on to a later moment, and sounds whatever happens on the way.
 fn play_on_to(later: F64) {
   for passed in @moment.floor().to_int_clamped() + 1..=later.floor().to_int_clamped() {
     if passed >= 0 {
-      for cue in cues_on(@race, passed) { speaker.play(cue) }
+      for cue in cues_on(@run, passed) { speaker.play(cue) }
     } else if passed % ticks_per_count == 0 {
       speaker.play(:count)
     }
@@ -128,15 +128,15 @@ pub fn replay_approach_to(target: Int) {
   @is_replaying = true
 }
 
-fn run_replay(ticks: F64) {
+fn play_replay(ticks: F64) {
   if not @is_replaying { return }
-  end = F64(@race.film.last_tick())
+  end = F64(@run.film.last_tick())
   play_on_to(min(@moment + ticks * @pace.rate, end))
   @is_replaying = @moment < end
 }
 
 pub fn toggle_replay() {
-  if @moment >= F64(@race.film.last_tick()) { @moment = 0.0 }
+  if @moment >= F64(@run.film.last_tick()) { @moment = 0.0 }
   @is_replaying = not @is_replaying
 }
 

@@ -2,7 +2,7 @@
 import browser
 import ./game
 import ./rules/event { Event }
-import ./rules/race { Arrival, Outcome }
+import ./rules/run { Arrival, Outcome }
 
 // What the first tunnel teaches, by how many meters have been flown.
 table lesson_at(event: Event, distance: Int) -> Str? {
@@ -25,10 +25,10 @@ table banner(event: Event, outcome: Outcome) -> Str {
 }
 
 pub view Notices() {
-  live is_steering = game.phase == :racing and game.race.ending is none
+  live is_steering = game.phase == :flying and game.run.ending is none
   live lesson = lesson_at(game.event, game.readings.distance.to_int_clamped())
 
-  if game.race.ending is some(ending) {
+  if game.run.ending is some(ending) {
     if game.phase != :replay { <p class="banner">{banner(game.event, ending.outcome)}</p> }
   } else if game.countdown > 0 {
     <p class="banner countdown" key={game.countdown}>"{game.countdown}"</p>

@@ -1,6 +1,6 @@
 import test_tabs { BrowserTab, becomes_true, css, role, wait }
 import ./layout { expect_words_clear, open_phone, windows, words }
-import ./playing { Trial, open_game, run_to, start_race }
+import ./playing { Trial, open_game, wait_for_tick, start_race }
 import ./rules/flying { seesaw, seesaw_and_climb, slip_past }
 
 test "a trial's banner never praises beating the engine" {
@@ -52,9 +52,9 @@ test "the hint says to get past once the marked puff has slipped ahead" with tes
   set_time_limit(3m)
   tab = open_game()
   var trial = Trial(tab, :primrose)
-  trial.fly_to(tab, 240, race => seesaw_and_climb(race, 151))
+  trial.fly_to(tab, 240, run => seesaw_and_climb(run, 151))
   expect tab.texts(css(".hint")) == ["Its turn: widen to let it through"]
-  trial.fly_to(tab, 241, race => seesaw_and_climb(race, 151))
+  trial.fly_to(tab, 241, run => seesaw_and_climb(run, 151))
   expect tab.texts(css(".hint")) == ["It's ahead: tighten to get past it"]
   expect tab.texts(css(".tally")) == ["1"]
 }
@@ -88,7 +88,7 @@ test "on a sideways phone, the first tip is clear of a ring that's at the roof" 
   tab.click(each("Race", "Trial"))
   tab.click("Fly")
   for key in ["right", "up"] { tab.key_down(key) }
-  run_to(tab, 90)
+  wait_for_tick(tab, 90)
   for (width, height) in [(568, 320), (667, 375), (844, 390)] {
     tab.resize(width, height)
     expect tab.has_text(words(), "You're the gold ring")
@@ -135,7 +135,7 @@ test "in any window, the tip and the notices are whole, apart and clear of the a
   expect_clear_in_any_window(tab, notices, has_tip: true)
 
   trial.call_for(tab, 400, seesaw)
-  trial.fly_to(tab, 590, race => seesaw_and_climb(race, 401))
+  trial.fly_to(tab, 590, run => seesaw_and_climb(run, 401))
   expect_clear_in_any_window(
     tab,
     ["Hoop missed on size and position: too wide, too high", "It's ahead: tighten to get past it"],

@@ -1,7 +1,7 @@
 // Helpers for the page's tests.
 import test_tabs { BrowserTab, becomes_true, css, open_tab, wait }
 import ./rules/course { Course }
-import ./rules/race { Race }
+import ./rules/run { Run }
 import ./rules/steering { Steering }
 
 pub fn open_game() -> BrowserTab {
@@ -33,7 +33,7 @@ pub fn finish_race(keys: [Str]) -> BrowserTab {
   tab
 }
 
-// Holds some keys for the rest of a race. A small window makes that quicker.
+// Holds some keys for the rest of a run. A small window makes that quicker.
 pub fn fly_to_replay(tab: BrowserTab, keys: [Str]) {
   tab.resize(320, 240)
   for key in keys { tab.key_down(key) }
@@ -50,7 +50,7 @@ pub fn shown_tick(tab: BrowserTab) -> Int {
 }
 
 // Lets the page run until it's part of the way from this tick to the next, which it has then flown.
-pub fn run_to(tab: BrowserTab, tick: Int) {
+pub fn wait_for_tick(tab: BrowserTab, tick: Int) {
   if shown_tick(tab) >= tick { return }
   expect becomes_true(2m, () => shown_tick(tab) >= max(tick - 12, 1))
 
@@ -63,7 +63,7 @@ pub fn run_to(tab: BrowserTab, tick: Int) {
 }
 
 // A trial on the page. Its twin is flown by the rules alone, to find the ticks for changing keys.
-pub type Trial { pub readonly twin: Race, keys: List<Text> = ["right"] }
+pub type Trial { pub readonly twin: Run, keys: List<Text> = ["right"] }
 
 // Starts a trial from the menu, with → held. A small window makes it quicker.
 pub fn Trial.new(tab: BrowserTab, course: Course) -> Trial {
@@ -72,7 +72,7 @@ pub fn Trial.new(tab: BrowserTab, course: Course) -> Trial {
   tab.click("Fly")
   tab.resize(320, 240)
   tab.key_down("right")
-  Trial { twin: Race(course, event: :trial) }
+  Trial { twin: Run(course, event: :trial) }
 }
 
 fn keys_for(steering: Steering) -> List<Text> {
@@ -85,12 +85,12 @@ fn keys_for(steering: Steering) -> List<Text> {
 }
 
 // Holds ← or →, and perhaps ↑ or ↓, as `steer` says, until the page shows this tick.
-pub fn Trial.fly_to(edit self, tab: BrowserTab, tick: Int, steer: fn(Race) -> Steering) {
+pub fn Trial.fly_to(edit self, tab: BrowserTab, tick: Int, steer: fn(Run) -> Steering) {
   while @twin.now.tick <= tick {
     steering = steer(@twin)
     keys = keys_for(steering)
     if keys != @keys {
-      run_to(tab, @twin.now.tick - 1)
+      wait_for_tick(tab, @twin.now.tick - 1)
       for key in @keys { tab.key_up(key) }
       for key in keys { tab.key_down(key) }
       @keys = keys
@@ -99,11 +99,11 @@ pub fn Trial.fly_to(edit self, tab: BrowserTab, tick: Int, steer: fn(Race) -> St
     @twin.advance(steering)
   }
 
-  run_to(tab, tick)
+  wait_for_tick(tab, tick)
 }
 
 // Flies on, and presses Space so that the spare puff would appear on this tick.
-pub fn Trial.call_for(edit self, tab: BrowserTab, tick: Int, steer: fn(Race) -> Steering) {
+pub fn Trial.call_for(edit self, tab: BrowserTab, tick: Int, steer: fn(Run) -> Steering) {
   @fly_to(tab, tick - 2, steer)
   tab.press("space")
   @twin.call_spare()

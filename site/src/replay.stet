@@ -1,4 +1,4 @@
-// The controls of the slow-motion replay, whose slider lies over the race's braid.
+// The controls of the slow-motion replay, whose slider lies over the run's braid.
 import browser
 import icons { Icon }
 import ./game
@@ -6,7 +6,7 @@ import ./paint/braid_chart
 import ./rules/film { Pace }
 
 fn keep_painted(canvas: HTMLCanvasElement) {
-  ResizeObserver(_ => braid_chart.paint(canvas, game.race)).observe(canvas)
+  ResizeObserver(_ => braid_chart.paint(canvas, game.run)).observe(canvas)
 }
 
 pub view ReplayControls() {
@@ -45,7 +45,7 @@ pub view ReplayControls() {
         type="range"
         aria-label="Replay position"
         min="0"
-        max={game.race.film.last_tick()}
+        max={game.run.film.last_tick()}
         value={game.moment.to_int_clamped()}
         on.input={game.seek(value)}
       />

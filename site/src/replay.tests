@@ -3,7 +3,7 @@ import ./layout { expect_words_clear, open_phone, windows, words }
 import ./playing { Trial, finish_race, fly_to_replay, open_game, pixels_per_meter }
 import ./rules/braid { Braid, place_of }
 import ./rules/flying { seesaw, trial }
-import ./rules/race { Race }
+import ./rules/run { Run }
 import ./rules/steering { Steering }
 
 with test_tabs
@@ -49,14 +49,14 @@ test "the finish replays the race from its start, slowly, and stops at its end" 
 
 test "the braid marks each gate at its time, and ends with the winner's strand on top" {
   set_time_limit(3m)
-  var race = Race(:primrose)
-  while not race.is_played_out() { race.advance(Steering { widen: -1.0 }) }
+  var run = Run(:primrose)
+  while not run.is_played_out() { run.advance(Steering { widen: -1.0 }) }
 
   tab = finish_race(["right"])
   tab.press_in("Replay position", "end")
   wait(200ms)
   size = tab.bounding_box(css(".braid"))
-  marks = race.arrivals.map(arrival => {
+  marks = run.arrivals.map(arrival => {
     color = tab.color_at(css(".braid"), size.width * F64(arrival.tick) / F64(position(tab)), 2.0)
     if color.g > 150 { "green" } else if color.r > 150 { "red" } else { "nothing" }
   })
@@ -141,29 +141,29 @@ fn shows_spark(tab: BrowserTab, tick: Int, y: F64) -> Bool {
 
 test "each threading has a bead on the braid, and sparks fly once it counts" {
   set_time_limit(3m)
-  var race = Race(:primrose)
-  while not race.is_played_out() { race.advance(Steering { widen: -1.0 }) }
+  var run = Run(:primrose)
+  while not run.is_played_out() { run.advance(Steering { widen: -1.0 }) }
 
   // The braid has a margin of 9 pixels above and below.
   tab = finish_race(["right"])
   wait(200ms)
   size = tab.bounding_box(css(".braid"))
-  pixels_per_place = (size.height - 18.0) / Braid.of(race.film).last_place()
-  for threading in race.threadings {
-    frame = race.film.frames[threading.tick]
-    x = size.width * F64(threading.tick) / F64(race.now.tick)
+  pixels_per_place = (size.height - 18.0) / Braid.of(run.film).last_place()
+  for threading in run.threadings {
+    frame = run.film.frames[threading.tick]
+    x = size.width * F64(threading.tick) / F64(run.now.tick)
     color = tab.color_at(css(".braid"), x, 9.0 + place_of(frame.player, frame) * pixels_per_place)
     expect (color.r, color.g, color.b) == (255, 255, 255)
   }
 
-  tick = race.threadings[0].tick
-  y = race.film.frames[tick].player.y
+  tick = run.threadings[0].tick
+  y = run.film.frames[tick].player.y
   expect [-1, 5, 45].map(later => shows_spark(tab, tick + later, y)) == [false, true, false]
 }
 
 test "on a trial's braid, a leap is pink and a plain threading is white" {
   set_time_limit(5m)
-  race = trial(:primrose, seesaw)
+  run = trial(:primrose, seesaw)
   tab = open_game()
   var flown = Trial(tab, :primrose)
   flown.fly_to(tab, 2951, seesaw)
@@ -171,10 +171,10 @@ test "on a trial's braid, a leap is pink and a plain threading is white" {
   wait(200ms)
 
   size = tab.bounding_box(css(".braid"))
-  pixels_per_place = (size.height - 18.0) / Braid.of(race.film).last_place()
+  pixels_per_place = (size.height - 18.0) / Braid.of(run.film).last_place()
   colors = [184, 234, 292, 350, 410, 472, 533].map(tick => {
-    frame = race.film.frames[tick]
-    x = size.width * F64(tick) / F64(race.now.tick)
+    frame = run.film.frames[tick]
+    x = size.width * F64(tick) / F64(run.now.tick)
     color = tab.color_at(css(".braid"), x, 9.0 + place_of(frame.player, frame) * pixels_per_place)
     (color.r, color.g, color.b)
   })

@@ -6,7 +6,7 @@ import ./controls
 import ./game
 import ./rules/gate { Gate }
 import ./rules/outline { meters }
-import ./rules/race { Arrival }
+import ./rules/run { Arrival }
 
 data Line { name: Text, wanted: Text, ring: Text, verdict: Text, is_cleared: Bool, tick: Int }
 Line is fields.Fields
@@ -38,7 +38,7 @@ fn offset(rise: Int) -> Text {
 }
 
 pub view Report(on.close) {
-  live lines = List.filled_by(game.race.arrivals.size, i => Line.of(i + 1, game.race.arrivals[i]))
+  live lines = List.filled_by(game.run.arrivals.size, i => Line.of(i + 1, game.run.arrivals[i]))
   live columns = [
     column("name", "Gate", sortable: false),
     column("wanted", "Size wanted", sortable: false),

@@ -1,4 +1,4 @@
-// How a race went, and what to do next.
+// How a run went, and what to do next.
 import browser
 import icons { Icon }
 import ./game
@@ -6,12 +6,12 @@ import ./report { Report }
 import ./rules/course { Course }
 import ./rules/event { Event }
 import ./rules/leap { Leap, longest_chain, points_of }
-import ./rules/race { Ending }
+import ./rules/run { Ending }
 import ./rules/readings { time_of }
 import ./rules/score { goals_of }
 
 fn headline(ending: Ending) -> Text {
-  shortfall = game.course.length - game.race.film.frames[ending.tick].player.x
+  shortfall = game.course.length - game.run.film.frames[ending.tick].player.x
   match ending.outcome {
     :beat_engine | :followed_engine if game.event == :trial => "Out in {time_of(ending.tick)}"
     :beat_engine => "First out, in {time_of(ending.tick)}!"
@@ -31,10 +31,10 @@ pub view Results(ending: Ending) {
 
   <section class="results" aria-label="Result">
     <h2>{headline(ending)}</h2>
-    if game.event == :trial { <Leaps leaps={game.race.leaps()}/> }
+    if game.event == :trial { <Leaps leaps={game.run.leaps()}/> }
     <p class="totals">
-      "{game.race.threadings.size.with_noun("threading", "threadings")} · "
-      "{game.race.gates_cleared()} of {game.course.gates().size} gates"
+      "{game.run.threadings.size.with_noun("threading", "threadings")} · "
+      "{game.run.gates_cleared()} of {game.course.gates().size} gates"
       if game.is_new_best { <strong>" · new best"</strong> }
     </p>
     if ending.outcome == :faded {
@@ -71,7 +71,7 @@ view Leaps(leaps: [Leap]) {
 view Goals() {
   <ul class="goals">
     for goal in goals_of(game.event) {
-      is_met = goal.is_met_by(game.race)
+      is_met = goal.is_met_by(game.run)
       <li class.met={is_met}>
         <span
           class="star"

@@ -2,19 +2,19 @@ import test_tabs { BrowserTab, becomes_true, css, role, wait }
 import ./layout { encloses, open_phone, windows }
 import ./playing { Trial, finish_race, fly_to_replay, hold, open_game, start_race }
 import ./rules/flying { seesaw }
-import ./rules/race { Race }
+import ./rules/run { Run }
 import ./rules/steering { Steering }
 
 with test_tabs
 
 test "a ring that only tightens beats the engine, but misses gates" {
   set_time_limit(3m)
-  var race = Race(:primrose)
-  while race.now.player.x < 200.0 { race.advance(Steering { widen: -1.0 }) }
+  var run = Run(:primrose)
+  while run.now.player.x < 200.0 { run.advance(Steering { widen: -1.0 }) }
 
   tab = finish_race(["right"])
   expect tab.texts(css(".results h2"))
-    == ["First out, in {(F64(race.now.tick) / 60.0).to_fixed(2)} s!"]
+    == ["First out, in {(F64(run.now.tick) / 60.0).to_fixed(2)} s!"]
   expect tab.texts(css(".totals")) == ["16 threadings · 1 of 4 gates · new best"]
   expect tab.texts(css(".goals .met")) == ["Reach daylight", "Beat the engine"]
   expect tab.count(css(".met .earned[aria-label=Earned]")) == 2
@@ -29,12 +29,12 @@ test "a ring that only tightens beats the engine, but misses gates" {
 
 test "a ring that stays under the puffs fades, and earns nothing" {
   set_time_limit(3m)
-  var race = Race(:primrose)
-  while race.now.player.steam >= 0.15 { race.advance(Steering { widen: -1.0, climb: -1.0 }) }
+  var run = Run(:primrose)
+  while run.now.player.steam >= 0.15 { run.advance(Steering { widen: -1.0, climb: -1.0 }) }
 
   tab = finish_race(["right", "down"])
   expect tab.texts(css(".results h2"))
-    == ["Faded {200.0 - race.now.player.x.floor()} m from daylight"]
+    == ["Faded {200.0 - run.now.player.x.floor()} m from daylight"]
   expect tab.texts(css(".totals")) == ["0 threadings · 0 of 4 gates"]
   expect tab.is_focused("Fly again") and not tab.is_visible("Next tunnel")
   tab.click("Menu")

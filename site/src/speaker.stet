@@ -4,7 +4,7 @@ import random
 import storage
 import ./rules/cues { Cue }
 
-// A pentatonic scale, so that any run of threadings is in tune.
+// A pentatonic scale, so that any streak of threadings is in tune.
 const chimes = [523.3, 587.3, 659.3, 784.0, 880.0, 1046.5, 1174.7, 1318.5]
 
 data Speaker { context: AudioContext, noise: AudioBuffer }
@@ -55,8 +55,8 @@ fn Speaker.sound(self, cue: Cue) {
     :count => @tone(440.0, 0.2, 0.12)
     :chuff => @hiss(500.0, 0.25, 0.1)
     :puff => @hiss(260.0, 0.7, 0.4)
-    :threading(run) => {
-      @tone(chimes[min(run, chimes.size - 1)], 0.9, 0.14)
+    :threading(streak) => {
+      @tone(chimes[min(streak, chimes.size - 1)], 0.9, 0.14)
       @hiss(2200.0, 0.5, 0.1)
     }
     :leap(points) => {

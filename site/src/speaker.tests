@@ -2,7 +2,7 @@ import test_tabs { becomes_true, wait }
 import ./playing { Trial, fly_to_replay, open_game, shown_tick, start_race }
 import ./rules/cues { cues_on }
 import ./rules/flying { seesaw }
-import ./rules/race { Race }
+import ./rules/run { Run }
 import ./rules/steering { Steering }
 
 type Ear { heard: List<Cue> = [] }
@@ -36,10 +36,10 @@ test "a race sounds each event as it happens" {
   expect Sound.heard.count(cue => cue == :whistle) == 1
 
   // Nothing was left out or repeated on the way.
-  var race = Race(:primrose)
+  var run = Run(:primrose)
   last_tick = shown_tick(tab)
-  while race.now.tick < last_tick { race.advance(Steering { widen: -1.0 }) }
-  expect Sound.heard[3..] == race.film.frames.flat_map(frame => cues_on(race, frame.tick))
+  while run.now.tick < last_tick { run.advance(Steering { widen: -1.0 }) }
+  expect Sound.heard[3..] == run.film.frames.flat_map(frame => cues_on(run, frame.tick))
 }
 
 test "a muted game starts no sound in the countdown, the race or the replay, until it's unmuted" {

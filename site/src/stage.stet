@@ -10,7 +10,7 @@ const longest_frame_ms = 125.0
 // The menu covers the left of the picture, and a player needs to see ahead.
 table shot_for(phase: game.Phase) -> Shot {
   :menu              => Shot { across: 0.6, strand_ticks: 200, points_side: 1.0 }
-  :racing or :paused => Shot { across: 0.3, strand_ticks: 50 }
+  :flying or :paused => Shot { across: 0.3, strand_ticks: 50 }
   :replay            => Shot { across: 0.6, strand_ticks: 600, is_dimmed: true }
 }
 
@@ -22,7 +22,7 @@ fn animate(canvas: HTMLCanvasElement) {
     game.pass_time(min(now - last_frame, longest_frame_ms) / 1000.0)
     last_frame = now
     if stamps.course != game.course { stamps = Stamps(game.course) }
-    scene.paint(canvas, stamps, game.race, game.moment, shot_for(game.phase))
+    scene.paint(canvas, stamps, game.run, game.moment, shot_for(game.phase))
   }
 }
 
@@ -31,7 +31,7 @@ pub view Stage() {
     class="tunnel"
     role="img"
     aria-label="The tunnel"
-    on.pointerdown={controls.start_drag(event, game.race.now.player)}
+    on.pointerdown={controls.start_drag(event, game.run.now.player)}
     on.pointermove={controls.move_drag(event)}
     on.pointerup={controls.end_drag(event)}
     on.pointercancel={controls.end_drag(event)}

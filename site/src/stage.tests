@@ -84,7 +84,7 @@ test "behind the menu, the pilot's figures are ahead of its ring, with clear air
   tab.click("Trial")
   wait(1500ms)
 
-  // The ring is 6 m further across the picture than it is in a race.
+  // The ring is 6 m further across the picture than it is when the player flies.
   ahead = List.filled_by(50, i => 6.0 + 1.0 + 0.06 * F64(i))
   is_written = [0.95, 0.5, 0.0, -0.95].map(rise => ahead.any(x => is_pink(tab, x, y + rise)))
   expect is_written == [true, false, true, false]

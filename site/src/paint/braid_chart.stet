@@ -1,7 +1,7 @@
-// The braid of a finished race, with time running across and the leading ring at the top.
+// The braid of a finished run, with time running across and the leading ring at the top.
 import browser
 import ../rules/braid { Braid, Strand }
-import ../rules/race { Race }
+import ../rules/run { Run }
 import ./brush { Pen, disc, line }
 import ./gates { Aspect }
 import ./leaps { leap_color }
@@ -18,22 +18,22 @@ fn Axes.point(self, tick: Int, place: F64) -> (F64, F64) {
   (F64(tick) * @pixels_per_tick, margin + place * @pixels_per_place)
 }
 
-fn Axes.point_on_player(self, race: Race, tick: Int) -> (F64, F64) {
-  frame = race.film.frames[tick]
+fn Axes.point_on_player(self, run: Run, tick: Int) -> (F64, F64) {
+  frame = run.film.frames[tick]
   @point(tick, braid.place_of(frame.player, frame))
 }
 
-pub fn paint(canvas: HTMLCanvasElement, race: Race) {
+pub fn paint(canvas: HTMLCanvasElement, run: Run) {
   pen = brush.sharp_pen(canvas) else return
   (width, height) = (F64(canvas.client_width), F64(canvas.client_height))
-  strands = Braid.of(race.film)
+  strands = Braid.of(run.film)
   axes = Axes {
-    pixels_per_tick: width / F64(max(race.film.last_tick(), 1)),
+    pixels_per_tick: width / F64(max(run.film.last_tick(), 1)),
     pixels_per_place: (height - 2.0 * margin) / max(strands.last_place(), 1.0),
   }
 
   brush.box(pen, 0.0, 0.0, width, height, background)
-  for arrival in race.arrivals {
+  for arrival in run.arrivals {
     (x, _) = axes.point(arrival.tick, 0.0)
     line(pen, [(x, 0.0), (x, height)], 3.0, Aspect.after(arrival.verdict()).color.css(0.7))
   }
@@ -44,17 +44,17 @@ pub fn paint(canvas: HTMLCanvasElement, race: Race) {
   }
 
   paint_strand(pen, axes, strands.player, thickness + 1.5, player_color.css())
-  leaps = race.leaps()
+  leaps = run.leaps()
   for leap in leaps {
-    (x, y) = axes.point_on_player(race, leap.threading.tick)
+    (x, y) = axes.point_on_player(run, leap.threading.tick)
     paint_diamond(pen, x, y, thickness + 5.0, background)
     paint_diamond(pen, x, y, thickness + 3.5, leap_color.css())
   }
 
   // The other threadings' beads are smaller, so they go on top.
-  for threading in race.threadings {
+  for threading in run.threadings {
     if leaps.any(leap => leap.threading == threading) { continue }
-    (x, y) = axes.point_on_player(race, threading.tick)
+    (x, y) = axes.point_on_player(run, threading.tick)
     disc(pen, x, y, thickness + 2.5, background)
     disc(pen, x, y, thickness + 1.2, "#fff")
   }

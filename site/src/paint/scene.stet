@@ -7,7 +7,7 @@ import ../rules/gate { Gate }
 import ../rules/outline { Outline, meters }
 import ../rules/partner { Partner }
 import ../rules/procession { Procession }
-import ../rules/race { Race }
+import ../rules/run { Run }
 import ../rules/ring { Ring, tick_seconds }
 import ./brush { Pen }
 import ./camera { Camera }
@@ -36,10 +36,10 @@ pub fn Stamps.new(course: Course) -> Stamps {
 // strands. `points_side` is 1 to show points ahead of the ring, and -1 to show them behind it.
 pub data Shot { across: F64, strand_ticks: Int, is_dimmed: Bool = false, points_side: F64 = -1.0 }
 
-// Paints the race as it was at a moment.
-pub fn paint(canvas: HTMLCanvasElement, stamps: Stamps, race: Race, moment: F64, shot: Shot) {
+// Paints the run as it was at a moment.
+pub fn paint(canvas: HTMLCanvasElement, stamps: Stamps, run: Run, moment: F64, shot: Shot) {
   pen = brush.sharp_pen(canvas) else return
-  frame = race.film.at(moment)
+  frame = run.film.at(moment)
   camera = Camera(F64(canvas.client_width), F64(canvas.client_height), frame.player.x, shot.across)
   brush.look_through(pen, camera)
 
@@ -48,31 +48,31 @@ pub fn paint(canvas: HTMLCanvasElement, stamps: Stamps, race: Race, moment: F64,
     brush.box(pen, camera.left, camera.bottom(), camera.width, camera.height, "#08071080")
   }
 
-  daylight.paint(pen, camera, race.course)
+  daylight.paint(pen, camera, run.course)
   tunnel.paint_track(pen, camera)
-  in_view = gates_in_view(camera, race, frame)
+  in_view = gates_in_view(camera, run, frame)
   for (gate, aspect) in in_view { gates.paint_back(pen, gate, aspect) }
-  train.paint(pen, camera, race.course, moment)
+  train.paint(pen, camera, run.course, moment)
   paint_rising_puff(pen, stamps, frame.tick, moment)
   if moment > 0.0 {
-    trails.paint_strands(pen, race.film, moment, shot.strand_ticks)
+    trails.paint_strands(pen, run.film, moment, shot.strand_ticks)
   }
 
   paint_rings(pen, camera, stamps, frame, moment)
   for (gate, aspect) in in_view { gates.paint_front(pen, gate, aspect) }
-  for threading in race.threadings { trails.paint_sparks(pen, race.film, moment, threading) }
-  if Partner.of(race, frame.tick) is some(partner) and frame.ring_of(partner.id) is some(puff) {
+  for threading in run.threadings { trails.paint_sparks(pen, run.film, moment, threading) }
+  if Partner.of(run, frame.tick) is some(partner) and frame.ring_of(partner.id) is some(puff) {
     leaps.paint_mark(pen, puff)
   }
 
-  figures = figures_on(race.leaps(), frame.tick)
+  figures = figures_on(run.leaps(), frame.tick)
   leaps.paint_points(pen, frame.player, moment, figures, shot.points_side)
 }
 
-fn gates_in_view(camera: Camera, race: Race, frame: Procession) -> List<(Gate, Aspect)> {
-  arrivals = race.arrivals_by(frame.tick)
+fn gates_in_view(camera: Camera, run: Run, frame: Procession) -> List<(Gate, Aspect)> {
+  arrivals = run.arrivals_by(frame.tick)
   var found = List<(Gate, Aspect)>()
-  for i, gate in race.course.gates() {
+  for i, gate in run.course.gates() {
     if not camera.sees(meters(gate.x) - gates.beam_length, meters(gate.x) + 3.0) { continue }
     aspect: Aspect = match arrivals.get(i) {
       some(arrival) => Aspect.after(arrival.verdict())
@@ -87,7 +87,7 @@ fn gates_in_view(camera: Camera, race: Race, frame: Procession) -> List<(Gate, A
 
 const rising_ticks = 40
 
-// A puff leaves the chimney lying flat, and has tipped upright by the time that it joins the race.
+// A puff leaves the chimney lying flat, and has tipped upright by the time that it joins the rest.
 fn paint_rising_puff(pen: Pen, stamps: Stamps, tick: Int, moment: F64) {
   for due in tick + 1..=tick + rising_ticks {
     if not is_puff_due(due) { continue }

@@ -1,4 +1,4 @@
-// A whole race as a braid. Each ring is a strand, whose height is its place in the procession, so
+// A whole run as a braid. Each ring is a strand, whose height is its place in the procession, so
 // two strands cross wherever one ring overtakes another.
 import ./film { Film }
 import ./procession { Procession, PuffId }

@@ -94,7 +94,7 @@ const puff_ticks = [0, 70, 330]
 
 pub fn is_puff_due(tick: Int) -> Bool { puff_ticks.has(tick.floor_mod(bar_ticks)) }
 
-// How many puffs the engine blows from the race's start until just before this tick.
+// How many puffs the engine blows from a run's start until just before this tick.
 pub fn puff_number(tick: Int) -> Int {
   tick.floor_div(bar_ticks) * puff_ticks.size
     + puff_ticks.count(due => due < tick.floor_mod(bar_ticks))

@@ -2,45 +2,45 @@ import ./flying { seesaw, tighten, trial }
 import ./steering { Steering }
 
 test "each threading and each gate is heard once, between two whistles" {
-  var race = Race(:primrose)
-  while not race.is_played_out() { race.advance(Steering { widen: -1.0 }) }
+  var run = Run(:primrose)
+  while not run.is_played_out() { run.advance(Steering { widen: -1.0 }) }
 
-  heard = race.film.frames.flat_map(frame => cues_on(race, frame.tick))
-  expect heard.count(cue => cue is :threading(_)) == race.threadings.size
+  heard = run.film.frames.flat_map(frame => cues_on(run, frame.tick))
+  expect heard.count(cue => cue is :threading(_)) == run.threadings.size
   expect heard.filter(cue => cue is :whistle | :cleared | :missed | :sigh)
     == [:whistle, :cleared, :missed, :missed, :missed, :whistle]
 }
 
 test "a puff that comes back through chimes a note higher, and a ring that fades sighs" {
-  var race = Race(:primrose)
-  while not race.is_played_out() {
-    race.advance(Steering { widen: if race.now.tick < 180 { -1.0 } else { 1.0 } })
+  var run = Run(:primrose)
+  while not run.is_played_out() {
+    run.advance(Steering { widen: if run.now.tick < 180 { -1.0 } else { 1.0 } })
   }
 
-  heard = race.film.frames.flat_map(frame => cues_on(race, frame.tick))
+  heard = run.film.frames.flat_map(frame => cues_on(run, frame.tick))
   expect heard.filter(cue => cue is :whistle | :threading(_) | :sigh)
     == [:whistle, :threading(0), :threading(1), :sigh]
 }
 
 test "in a trial, each leap has its own sound, and only a plain threading chimes" {
-  race = trial(:primrose, seesaw)
-  heard = race.film.frames[..600].flat_map(frame => cues_on(race, frame.tick))
+  run = trial(:primrose, seesaw)
+  heard = run.film.frames[..600].flat_map(frame => cues_on(run, frame.tick))
   expect heard.filter(cue => cue is :threading(_) | :leap(_))
     == [:threading(0), :leap(1), :leap(2), :leap(3), :leap(4), :leap(5), :leap(5)]
 }
 
 test "every leap is heard once when several puffs have chains going" {
-  race = trial(:severn, seesaw)
-  heard = race.film.frames.flat_map(frame => cues_on(race, frame.tick))
+  run = trial(:severn, seesaw)
+  heard = run.film.frames.flat_map(frame => cues_on(run, frame.tick))
   expect (heard.count(cue => cue is :leap(_)), heard.count(cue => cue is :threading(_))) == (53, 8)
 }
 
 // The engine puffs on ticks 0 and 70.
 test "the spare puff sounds as the engine's do, even on the same tick as one" {
   (call, expected) = each((30, [0, 30, 70]), (70, [0, 70, 70]))
-  race = trial(:primrose, tighten, calls: [call])
-  heard = race.film.frames[..300].flat_map(frame => {
-    cues_on(race, frame.tick).filter(cue => cue == :puff).map(_ => frame.tick)
+  run = trial(:primrose, tighten, calls: [call])
+  heard = run.film.frames[..300].flat_map(frame => {
+    cues_on(run, frame.tick).filter(cue => cue == :puff).map(_ => frame.tick)
   })
 
   expect heard == expected

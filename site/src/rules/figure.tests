@@ -30,9 +30,9 @@ test "the pilot's ten quick leaps in Primrose Hill make three figures" {
 }
 
 test "however quickly the pilot leaps, no two figures are in one row" {
-  race = trial(each(Course.all), pilot.steer)
-  leaps = race.leaps()
-  for tick in 0..=race.now.tick {
+  run = trial(each(Course.all), pilot.steer)
+  leaps = run.leaps()
+  for tick in 0..=run.now.tick {
     rows = figures_on(leaps, tick).map(figure => figure.row)
     expect Set.of(rows).size == rows.size
   }

@@ -1,4 +1,4 @@
-// Every tick of a race so far. The page draws from this, both during the race and in its replay.
+// Every tick of a run so far. The page draws from this, both during the run and in its replay.
 import ./procession { Procession, Puff }
 import ./ring { Ring }
 

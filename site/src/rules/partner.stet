@@ -1,7 +1,7 @@
 // The puff that the player is leapfrogging with in a trial, and whose turn it is to go through.
 import ./outline { Outline, rounded }
 import ./procession { PuffId }
-import ./race { Race }
+import ./run { Run }
 import ./ring { Ring }
 import ./threading { place_of }
 
@@ -13,27 +13,27 @@ pub type Turn = puff | player
 pub data Partner { id: PuffId, ring: Ring, turn: Turn }
 
 // The puff that was last threaded, while it's within reach and the trial is still on.
-pub fn Partner.of(race: Race, tick: Int) -> Partner? {
-  spec is_on = race.event == :trial and not (race.ending is some(ending) and ending.tick < tick)
-  claim match race.threadings.last_where(threading => threading.tick <= tick) {
+pub fn Partner.of(run: Run, tick: Int) -> Partner? {
+  spec is_on = run.event == :trial and not (run.ending is some(ending) and ending.tick < tick)
+  claim match run.threadings.last_where(threading => threading.tick <= tick) {
     none => result is none
     some(last) => (result is not none)
         == (is_on
-          and race.film.frames[tick].ring_of(last.puff) is some(ring)
-          and not (ring.x - race.film.frames[tick].player.x).abs() > 6.0)
+          and run.film.frames[tick].ring_of(last.puff) is some(ring)
+          and not (ring.x - run.film.frames[tick].player.x).abs() > 6.0)
       and if result is some(partner) {
         partner.id == last.puff and (partner.turn == :puff) == (last.role == :inner)
       }
   }
 
   claim if result is some(partner) {
-    identical(race.film.frames[tick].ring_of(partner.id), some(partner.ring))
+    identical(run.film.frames[tick].ring_of(partner.id), some(partner.ring))
   }
 
-  if race.event != :trial or tick > (race.ending?.tick else tick) { return none }
+  if run.event != :trial or tick > (run.ending?.tick else tick) { return none }
 
-  last = try race.threadings.last_where(threading => threading.tick <= tick)
-  frame = race.film.frames[tick]
+  last = try run.threadings.last_where(threading => threading.tick <= tick)
+  frame = run.film.frames[tick]
   ring = try frame.ring_of(last.puff)
   if (ring.x - frame.player.x).abs() > reach { return none }
   Partner { id: last.puff, ring, turn: if last.role == :inner { :puff } else { :player } }

@@ -15,7 +15,7 @@ pub data Procession { tick: Int, player: Ring, puffs: List<Puff> }
 // `role` is the player's.
 pub data Threading { tick: Int, puff: PuffId, role: Role }
 
-// The engine has been puffing for this long when a race starts.
+// The engine has been puffing for this long when a run starts.
 const lead_in_ticks: Int = 21 * ticks_per_second
 
 // A spare puff appears this many meters ahead of the player's ring.

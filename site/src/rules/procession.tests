@@ -51,7 +51,7 @@ test "in a crowd of rings, it makes no difference which is the player's" (
   }
 }
 
-test "a race starts with a line of puffs between the player and the engine" {
+test "a run starts with a line of puffs between the player and the engine" {
   course = each(Course.all)
   start = Procession.at_start(course)
   expect start.tick == 0 and start.puffs.size >= 3

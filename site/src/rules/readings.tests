@@ -3,10 +3,10 @@ import ./ring { Ring }
 import ./steering { Steering }
 import ./trial_score { TrialScore }
 
-fn flown_to(distance: F64, steering: Steering) -> Race {
-  var race = Race(:primrose)
-  while race.now.player.x < distance { race.advance(steering) }
-  race
+fn flown_to(distance: F64, steering: Steering) -> Run {
+  var run = Run(:primrose)
+  while run.now.player.x < distance { run.advance(steering) }
+  run
 }
 
 test "the advice for a gate comes once it's in sight, and says what to change" {
@@ -21,8 +21,8 @@ test "the advice for a gate comes once it's in sight, and says what to change" {
     (134.0, Steering { widen: 1.0 }, "Hoop ahead: tighten and climb"),
     (176.0, Steering { widen: -1.0 }, "none"),
   )
-  race = flown_to(distance, steering)
-  expect (Readings.of(race, race.now.tick).advice else "none") == expected
+  run = flown_to(distance, steering)
+  expect (Readings.of(run, run.now.tick).advice else "none") == expected
 }
 
 test "a tick reads the same in the replay as it did at the time" {
@@ -33,15 +33,15 @@ test "a tick reads the same in the replay as it did at the time" {
 }
 
 test "a verdict shows from the tick of its gate, for three seconds" {
-  race = flown_to(90.0, Steering {})
-  tick = race.arrivals[0].tick
-  expect Readings.of(race, tick + each(0, 179)).latest_arrival == race.arrivals[0]
-  expect Readings.of(race, tick + each(-1, 180)).latest_arrival is none
+  run = flown_to(90.0, Steering {})
+  tick = run.arrivals[0].tick
+  expect Readings.of(run, tick + each(0, 179)).latest_arrival == run.arrivals[0]
+  expect Readings.of(run, tick + each(-1, 180)).latest_arrival is none
 }
 
 test "in a trial, the steam goes up at a leap, and not at a plain threading" {
-  race = trial(:primrose, seesaw)
-  expect [183, 184, 233, 234].map(tick => Readings.of(race, tick).steam_percent) == [70, 70, 67, 85]
+  run = trial(:primrose, seesaw)
+  expect [183, 184, 233, 234].map(tick => Readings.of(run, tick).steam_percent) == [70, 70, 67, 85]
 }
 
 test "the points read as they stood on each tick" {
@@ -55,14 +55,14 @@ test "the points read as they stood on each tick" {
 }
 
 test "a leap doesn't take a verdict down" {
-  race = trial(:severn, seesaw)
-  expect Readings.of(race, each(469, 473, 648)).latest_arrival == race.arrivals[0]
+  run = trial(:severn, seesaw)
+  expect Readings.of(run, each(469, 473, 648)).latest_arrival == run.arrivals[0]
 }
 
 const go_through = "Your turn: tighten to go through it"
 const drop_back = "It's behind: widen to drop back"
 
-fn hint_on(race: Race, tick: Int) -> Text { Readings.of(race, tick).hint else "none" }
+fn hint_on(run: Run, tick: Int) -> Text { Readings.of(run, tick).hint else "none" }
 
 test "the hint turns round only once the marked puff is more than 24 whole centimeters past" {
   (turn, x, expected): (partner.Turn, F64, Str) = each(
@@ -74,27 +74,27 @@ test "the hint turns round only once the marked puff is more than 24 whole centi
     (:puff, 10.246, "It's ahead: tighten to get past it"),
   )
   player = Ring { x: 10.004, y: 3.5, radius: 1.0, steam: 1.0 }
-  id = Race(:primrose).now.puffs[0].id
+  id = Run(:primrose).now.puffs[0].id
   expect Partner { id, ring: Ring { ..player, x }, turn }.hint(player) == expected
 }
 
 test "a ring that drops back behind the marked puff is told to go through it again" {
-  race = trial(:primrose, flown => {
+  run = trial(:primrose, flown => {
     if flown.now.tick < 310 { slip_past(flown) } else { Steering { widen: 1.0 } }
   })
 
-  for tick in 303..394 { expect hint_on(race, tick) == drop_back }
-  expect hint_on(race, 394) == go_through and Readings.of(race, 394).threadings == 2
+  for tick in 303..394 { expect hint_on(run, tick) == drop_back }
+  expect hint_on(run, 394) == go_through and Readings.of(run, 394).threadings == 2
 }
 
 test "the hint says to drop back for as long as the puff is behind, and changes no score" {
-  race = trial(:woodhead, seesaw, calls: [600])
+  run = trial(:woodhead, seesaw, calls: [600])
   for tick in 2373..=2477 {
-    expect (hint_on(race, tick) == drop_back) == (2374 <= tick <= 2476)
+    expect (hint_on(run, tick) == drop_back) == (2374 <= tick <= 2476)
   }
 
-  expect race.threadings.size == 205
-  expect TrialScore.of(race) == TrialScore { stars: 2, points: 715, ticks: 4348 }
+  expect run.threadings.size == 205
+  expect TrialScore.of(run) == TrialScore { stars: 2, points: 715, ticks: 4348 }
 }
 
 expect time_of(1755) == "29.25 s"

@@ -3,7 +3,7 @@ import json { Json }
 import ./course { Course }
 import ./event { Event }
 import ./leap { points_of }
-import ./race { Outcome, Race }
+import ./run { Outcome, Run }
 
 const points_for_star = 50
 
@@ -20,21 +20,21 @@ pub table goals_of(event: Event) -> [Goal; 3] {
 }
 
 // A ring that fades in the tunnel earns nothing.
-pub fn Goal.is_met_by(self, race: Race) -> Bool {
-  spec is_out = race.is_ring_out(race.last_raced_tick())
+pub fn Goal.is_met_by(self, run: Run) -> Bool {
+  spec is_out = run.is_ring_out(run.last_flown_tick())
   claim result
     == (is_out and match self {
       :escape => true
-      :clear_gates => every i, gate in race.course.gates() {
-        race.arrivals.get(i) is some(arrival) and gate.judge(arrival.ring) == :cleared
+      :clear_gates => every i, gate in run.course.gates() {
+        run.arrivals.get(i) is some(arrival) and gate.judge(arrival.ring) == :cleared
       }
-      :beat_engine => race.is_chimney_inside(race.last_raced_tick())
-      :score_points => points_of(race.leaps()) >= 50
+      :beat_engine => run.is_chimney_inside(run.last_flown_tick())
+      :score_points => points_of(run.leaps()) >= 50
     })
 
-  outcome = race.ending?.outcome else return false
-  is_clean = race.gates_cleared() == race.course.gates().size
-  @is_met_at(Finish { outcome, is_clean, points: points_of(race.leaps()) })
+  outcome = run.ending?.outcome else return false
+  is_clean = run.gates_cleared() == run.course.gates().size
+  @is_met_at(Finish { outcome, is_clean, points: points_of(run.leaps()) })
 }
 
 // A run is clean if it cleared every gate.
@@ -53,24 +53,24 @@ fn Goal.is_met_at(self, finish: Finish) -> Bool {
 
 pub type Stars = Int where 1 <= it <= 3
 
-pub fn stars_of(race: Race) -> Stars? {
-  Stars.of(goals_of(race.event).count(goal => goal.is_met_by(race)))
+pub fn stars_of(run: Run) -> Stars? {
+  Stars.of(goals_of(run.event).count(goal => goal.is_met_by(run)))
 }
 
 pub data Score { stars: Stars, ticks: Int }
 pub Score is Json
 
 // Only a race has one of these. A trial has a TrialScore.
-pub fn Score.of(race: Race) -> Score? {
-  claim (result is not none) == (race.event == :race and race.is_ring_out(race.last_raced_tick()))
+pub fn Score.of(run: Run) -> Score? {
+  claim (result is not none) == (run.event == :race and run.is_ring_out(run.last_flown_tick()))
   claim if result is some(score) {
     score.stars
-        == [Goal.escape, Goal.clear_gates, Goal.beat_engine].count(goal => goal.is_met_by(race))
-      and score.ticks == race.last_raced_tick()
+        == [Goal.escape, Goal.clear_gates, Goal.beat_engine].count(goal => goal.is_met_by(run))
+      and score.ticks == run.last_flown_tick()
   }
 
-  if race.event != :race { return none }
-  Score { stars: try stars_of(race), ticks: try race.ending?.tick }
+  if run.event != :race { return none }
+  Score { stars: try stars_of(run), ticks: try run.ending?.tick }
 }
 
 // Stars come before time, so that skipping the gates can't set a record.
@@ -105,16 +105,16 @@ pub fn readable_scores<S: Json + Owned>(text: Str) -> Map<Text, S>? {
 pub fn Bests.best_in(self, course: Course) -> Score? { @scores.get(course.name) }
 
 // Keeps a race's score if it's a new best, and returns whether it is.
-pub fn Bests.enter(edit self, race: Race) -> Bool {
-  claim result == (Score.of(race) is some(score) and score.beats(old @best_in(race.course)))
+pub fn Bests.enter(edit self, run: Run) -> Bool {
+  claim result == (Score.of(run) is some(score) and score.beats(old @best_in(run.course)))
 
   // A trial never touches a race's record.
-  claim if race.event == :trial { not result and identical(self, old self) }
+  claim if run.event == :trial { not result and identical(self, old self) }
 
   // A run counts in the tunnel where it was flown, and in no other.
   claim every course: Course {
     @best_in(course)
-      == if result and course == race.course { Score.of(race) } else { (old self).best_in(course) }
+      == if result and course == run.course { Score.of(run) } else { (old self).best_in(course) }
   }
 
   // No race ever costs the player a star that they've earned, in this tunnel or another. A best
@@ -126,17 +126,17 @@ pub fn Bests.enter(edit self, race: Race) -> Bool {
       and (after.ticks <= before.ticks or after.stars > before.stars)
   }
 
-  claim if Score.of(race) is some(score) { not score.beats(@best_in(race.course)) }
+  claim if Score.of(run) is some(score) { not score.beats(@best_in(run.course)) }
 
   // Whatever `beats` says, a run is never passed over for a worse record, or for none.
-  claim if Score.of(race) is some(score) {
-    @scores.get(race.course.name) is some(best)
+  claim if Score.of(run) is some(score) {
+    @scores.get(run.course.name) is some(best)
       and best.stars >= score.stars
       and (best.ticks <= score.ticks or best.stars > score.stars)
   }
 
-  score = Score.of(race) else return false
-  is_best = score.beats(@best_in(race.course))
-  if is_best { @scores[race.course.name] = score }
+  score = Score.of(run) else return false
+  is_best = score.beats(@best_in(run.course))
+  if is_best { @scores[run.course.name] = score }
   is_best
 }

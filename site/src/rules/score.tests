@@ -2,14 +2,14 @@ import ./flying { seesaw, trial }
 import ./pilot
 import ./steering { Steering }
 
-fn goals_met(steer: fn(Race) -> Steering) -> (List<Goal>, Int) {
-  var race = Race(:primrose)
-  while race.ending is none {
-    expect Score.of(race) is none
-    race.advance(steer(race))
+fn goals_met(steer: fn(Run) -> Steering) -> (List<Goal>, Int) {
+  var run = Run(:primrose)
+  while run.ending is none {
+    expect Score.of(run) is none
+    run.advance(steer(run))
   }
 
-  (Goal.all.filter(goal => goal.is_met_by(race)), Score.of(race)?.stars else 0)
+  (Goal.all.filter(goal => goal.is_met_by(run)), Score.of(run)?.stars else 0)
 }
 
 test "a star is earned for each goal that's met" {
@@ -19,19 +19,19 @@ test "a star is earned for each goal that's met" {
 }
 
 test "one missed gate costs the star for clearing them all" {
-  var race = Race(:primrose)
-  while race.arrivals.size < 3 { race.advance(pilot.steer(race)) }
-  while race.ending is none { race.advance(Steering { widen: -1.0 }) }
+  var run = Run(:primrose)
+  while run.arrivals.size < 3 { run.advance(pilot.steer(run)) }
+  while run.ending is none { run.advance(Steering { widen: -1.0 }) }
 
-  expect race.gates_cleared() == 3
-  expect Goal.all.filter(goal => goal.is_met_by(race)) == [:escape, :beat_engine]
+  expect run.gates_cleared() == 3
+  expect Goal.all.filter(goal => goal.is_met_by(run)) == [:escape, :beat_engine]
 }
 
 test "a ring that dawdles after the last gate loses to the engine" {
-  met = goals_met(race => if race.next_gate() is none {
+  met = goals_met(run => if run.next_gate() is none {
     Steering { widen: 1.0, climb: 1.0 }
   } else {
-    pilot.steer(race)
+    pilot.steer(run)
   })
 
   expect met == ([:escape, :clear_gates], 2)
@@ -51,13 +51,13 @@ test "a run is saved under its own tunnel's name" {
     (Course.severn, "severn"),
     (Course.woodhead, "woodhead"),
   )
-  var race = Race(course), bests = Bests {}
-  while race.ending is none { race.advance(pilot.steer(race)) }
+  var run = Run(course), bests = Bests {}
+  while run.ending is none { run.advance(pilot.steer(run)) }
 
-  expect bests.enter(race)
-  expect not bests.enter(race)
+  expect bests.enter(run)
+  expect not bests.enter(run)
   expect bests.scores.size == 1
-    and bests.scores.get(name) == Score { stars: 3, ticks: race.now.tick }
+    and bests.scores.get(name) == Score { stars: 3, ticks: run.now.tick }
 }
 
 test "a trial's third star is for 50 points, and the engine doesn't matter" {
@@ -73,9 +73,9 @@ test "a trial's third star is for 50 points, and the engine doesn't matter" {
 }
 
 test "a trial that earns stars sets no record for the race" {
-  race = trial(:severn, seesaw)
+  run = trial(:severn, seesaw)
   var bests = Bests {}
-  expect stars_of(race) == 2
-  expect not bests.enter(race)
+  expect stars_of(run) == 2
+  expect not bests.enter(run)
   expect bests == Bests {}
 }

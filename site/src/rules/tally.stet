@@ -1,4 +1,4 @@
-// What a race's list of threadings has to be, going only by where its film shows the rings. None of
+// What a run's list of threadings has to be, going only by where its film shows the rings. None of
 // this is built into the page.
 import ./procession { Procession, PuffId, Threading }
 import ./threading {

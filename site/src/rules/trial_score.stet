@@ -2,26 +2,26 @@
 import json { Json }
 import ./course { Course }
 import ./leap { points_of }
-import ./race { Race }
+import ./run { Run }
 import ./score { Goal, Stars, readable_scores, stars_of }
 
 pub data TrialScore { stars: Stars, points: Int, ticks: Int }
 pub TrialScore is Json
 
-pub fn TrialScore.of(race: Race) -> TrialScore? {
-  claim (result is not none) == (race.event == :trial and race.is_ring_out(race.last_raced_tick()))
+pub fn TrialScore.of(run: Run) -> TrialScore? {
+  claim (result is not none) == (run.event == :trial and run.is_ring_out(run.last_flown_tick()))
   claim if result is some(score) {
     score.stars
-        == [Goal.escape, Goal.clear_gates, Goal.score_points].count(goal => goal.is_met_by(race))
-      and score.points == points_of(race.leaps())
-      and score.ticks == race.last_raced_tick()
+        == [Goal.escape, Goal.clear_gates, Goal.score_points].count(goal => goal.is_met_by(run))
+      and score.points == points_of(run.leaps())
+      and score.ticks == run.last_flown_tick()
   }
 
-  if race.event != :trial { return none }
+  if run.event != :trial { return none }
   TrialScore {
-    stars: try stars_of(race),
-    points: points_of(race.leaps()),
-    ticks: try race.ending?.tick,
+    stars: try stars_of(run),
+    points: points_of(run.leaps()),
+    ticks: try run.ending?.tick,
   }
 }
 
@@ -53,17 +53,17 @@ pub fn TrialBests.from_saved(text: Str) -> TrialBests? {
 pub fn TrialBests.best_in(self, course: Course) -> TrialScore? { @scores.get(course.name) }
 
 // Keeps a trial's score if it's a new best, and returns whether it is.
-pub fn TrialBests.enter(edit self, race: Race) -> Bool {
-  claim result == (TrialScore.of(race) is some(score) and score.beats(old @best_in(race.course)))
+pub fn TrialBests.enter(edit self, run: Run) -> Bool {
+  claim result == (TrialScore.of(run) is some(score) and score.beats(old @best_in(run.course)))
 
   // A race never touches a trial's record.
-  claim if race.event == :race { not result and identical(self, old self) }
+  claim if run.event == :race { not result and identical(self, old self) }
 
   // A run counts in the tunnel where it was flown, and in no other.
   claim every course: Course {
     @best_in(course)
-      == if result and course == race.course {
-        TrialScore.of(race)
+      == if result and course == run.course {
+        TrialScore.of(run)
       } else {
         (old self).best_in(course)
       }
@@ -74,12 +74,12 @@ pub fn TrialBests.enter(edit self, race: Race) -> Bool {
     @scores.get(name) is some(after) and after.is_as_good_as(before)
   }
 
-  claim if TrialScore.of(race) is some(score) {
-    @scores.get(race.course.name) is some(best) and best.is_as_good_as(score)
+  claim if TrialScore.of(run) is some(score) {
+    @scores.get(run.course.name) is some(best) and best.is_as_good_as(score)
   }
 
-  score = TrialScore.of(race) else return false
-  is_best = score.beats(@best_in(race.course))
-  if is_best { @scores[race.course.name] = score }
+  score = TrialScore.of(run) else return false
+  is_best = score.beats(@best_in(run.course))
+  if is_best { @scores[run.course.name] = score }
   is_best
 }

@@ -18,18 +18,18 @@ test "trials go by stars, then points, then the shorter time, and a tie beats no
 }
 
 test "a trial is saved once, under its own tunnel's name" {
-  race = trial(:severn, seesaw)
+  run = trial(:severn, seesaw)
   var bests = TrialBests {}
-  expect bests.enter(race)
-  expect not bests.enter(race)
+  expect bests.enter(run)
+  expect not bests.enter(run)
   expect json.encode(bests) == `{"scores":{"severn":{"stars":2,"points":147,"ticks":3880}}}`
 }
 
 test "neither a trial that fades nor a race sets a record for the trial" {
-  var race = Race(:primrose), bests = TrialBests {}
-  while race.ending is none { race.advance(pilot.steer(race)) }
+  var run = Run(:primrose), bests = TrialBests {}
+  while run.ending is none { run.advance(pilot.steer(run)) }
 
-  expect not bests.enter(race)
+  expect not bests.enter(run)
   expect not bests.enter(trial(:primrose, _ => Steering { widen: -1.0 }))
   expect not bests.enter(trial(:primrose, seesaw))
   expect bests == TrialBests {}

@@ -6,16 +6,16 @@ import ./procession { PuffId }
 import ./ring { Ring }
 import ./threading { Role }
 
-fn flown(course: Course, steer: fn(Race) -> Steering) -> Race {
-  var race = Race(course)
-  while race.ending is none { race.advance(steer(race)) }
-  race
+fn flown(course: Course, steer: fn(Run) -> Steering) -> Run {
+  var run = Run(course)
+  while run.ending is none { run.advance(steer(run)) }
+  run
 }
 
 test "the pilot can clear every gate and beat the engine in each tunnel" {
-  race = flown(each(Course.all), pilot.steer)
-  expect race.ending?.outcome == :beat_engine
-  expect race.gates_cleared() == race.course.gates().size
+  run = flown(each(Course.all), pilot.steer)
+  expect run.ending?.outcome == :beat_engine
+  expect run.gates_cleared() == run.course.gates().size
 }
 
 test "a ring that nobody steers fades before the end" {
@@ -23,30 +23,30 @@ test "a ring that nobody steers fades before the end" {
 }
 
 test "a ring that threads nothing fades before the end" {
-  race = flown(each(Course.all), _ => Steering { widen: 1.0 })
-  expect race.threadings.is_empty() and race.ending?.outcome == :faded
+  run = flown(each(Course.all), _ => Steering { widen: 1.0 })
+  expect run.threadings.is_empty() and run.ending?.outcome == :faded
 }
 
 test "a threading adds steam, and a missed gate takes a quarter" {
-  var race = Race(:kilsby)
-  while race.arrivals.is_empty() {
-    (steam, count) = (race.now.player.steam, race.threadings.size)
-    race.advance(Steering { widen: -1.0 })
-    gained = min(steam + 0.15 * F64(race.threadings.size - count), 1.0)
-    expect race.now.player.steam.is_near(
-      gained * if race.arrivals.is_empty() { 1.0 } else { 0.75 },
+  var run = Run(:kilsby)
+  while run.arrivals.is_empty() {
+    (steam, count) = (run.now.player.steam, run.threadings.size)
+    run.advance(Steering { widen: -1.0 })
+    gained = min(steam + 0.15 * F64(run.threadings.size - count), 1.0)
+    expect run.now.player.steam.is_near(
+      gained * if run.arrivals.is_empty() { 1.0 } else { 0.75 },
       0.002,
     )
   }
 
-  expect race.threadings.size > 0 and race.gates_cleared() == 0
+  expect run.threadings.size > 0 and run.gates_cleared() == 0
 }
 
 type Push = Int where -1 <= it <= 1
 
 // Holds each pair of controls for half a second in turn, and then just tightens.
-fn pushed(race: Race, pushes: [(Push, Push)]) -> Steering {
-  (widen, climb) = pushes.get(race.now.tick / 30) else (-1, 0)
+fn pushed(run: Run, pushes: [(Push, Push)]) -> Steering {
+  (widen, climb) = pushes.get(run.now.tick / 30) else (-1, 0)
   Steering { widen: F64(widen), climb: F64(climb) }
 }
 
@@ -90,21 +90,22 @@ test "a race counts just the threadings that a look back over its frames finds" 
   course: Course,
   pushes: List<(Push, Push)>,
 ) {
-  race = flown(course, so_far => pushed(so_far, pushes))
-  expect race.threadings == looked_back(race.film.frames)
+  run = flown(course, so_far => pushed(so_far, pushes))
+  expect run.threadings == looked_back(run.film.frames)
 }
 
 // Random steering seldom lets a puff through, so this shoots the first one and then opens up.
 test "a puff that comes back through the player's ring is a threading too, and adds steam" {
-  race =
-    flown(:primrose, so_far => Steering { widen: if so_far.now.tick < 180 { -1.0 } else { 1.0 } })
-  frames = race.film.frames
-  first = frames[0].puffs[0].id
-  expect race.threadings.map(found => (found.puff, found.role))
-    == [(first, :inner), (first, :outer)]
-  expect race.threadings == looked_back(frames)
+  run = flown(:primrose, so_far => Steering {
+    widen: if so_far.now.tick < 180 { -1.0 } else { 1.0 },
+  })
 
-  tick = race.threadings[1].tick
+  frames = run.film.frames
+  first = frames[0].puffs[0].id
+  expect run.threadings.map(found => (found.puff, found.role)) == [(first, :inner), (first, :outer)]
+  expect run.threadings == looked_back(frames)
+
+  tick = run.threadings[1].tick
   expect frames[tick - 1].player.steam < 0.9 and frames[tick].player.steam == 1.0
 }
 
@@ -123,18 +124,18 @@ test "in a race, an unsteered ring and every puff go just where the air carries 
 }
 
 test "threading a puff slings a ring along faster than it could go alone" {
-  race = flown(:primrose, pilot.steer)
-  frame = race.film.frames[race.threadings[1].tick]
+  run = flown(:primrose, pilot.steer)
+  frame = run.film.frames[run.threadings[1].tick]
   alone = frame.player.carried_by([frame.player]).x - frame.player.x
   threading = frame.player.carried_by(frame.air()).x - frame.player.x
   expect threading > alone * 1.2
 }
 
 test "a gate is judged on the first tick that the ring reaches it, as the ring is then" {
-  race = flown(each(Course.all), pilot.steer)
-  for arrival in race.arrivals {
-    expect arrival.ring == Outline.of(race.film.frames[arrival.tick].player)
-    expect Outline.of(race.film.frames[arrival.tick - 1].player).x < arrival.gate.x
+  run = flown(each(Course.all), pilot.steer)
+  for arrival in run.arrivals {
+    expect arrival.ring == Outline.of(run.film.frames[arrival.tick].player)
+    expect Outline.of(run.film.frames[arrival.tick - 1].player).x < arrival.gate.x
   }
 }
 
@@ -164,44 +165,44 @@ test "the engine wins a dead heat, and daylight counts even on the last of the s
   expect ending_at(:primrose, now)?.outcome == outcome
 }
 
-fn played_out(course: Course, steer: fn(Race) -> Steering) -> Race {
-  var race = Race(course)
-  while not race.is_played_out() { race.advance(steer(race)) }
-  race
+fn played_out(course: Course, steer: fn(Run) -> Steering) -> Run {
+  var run = Run(course)
+  while not run.is_played_out() { run.advance(steer(run)) }
+  run
 }
 
 test "a ring that fades inside a puff doesn't tow it" {
-  race = played_out(:woodhead, _ => Steering { climb: 1.0 })
-  expect race.ending == Ending { tick: 906, outcome: :faded }
-  expect race.film.frames[906].player.x.is_near(73.33, 0.005)
-  expect race.threadings.is_empty() and race.gates_cleared() == 0
+  run = played_out(:woodhead, _ => Steering { climb: 1.0 })
+  expect run.ending == Ending { tick: 906, outcome: :faded }
+  expect run.film.frames[906].player.x.is_near(73.33, 0.005)
+  expect run.threadings.is_empty() and run.gates_cleared() == 0
 
-  puff = race.now.ring_of(PuffId { born: -1170 }) else panic("that puff outlasts the film")
-  expect race.now.tick == 1036
+  puff = run.now.ring_of(PuffId { born: -1170 }) else panic("that puff outlasts the film")
+  expect run.now.tick == 1036
   expect puff.x.is_near(79.61, 0.005) and puff.radius.is_near(2.31, 0.005)
 }
 
 test "a ring that fades in the open after the finish pulls on no puff either" {
-  race = played_out(:severn, so_far => {
+  run = played_out(:severn, so_far => {
     if so_far.now.tick < 2310 { pilot.steer(so_far) } else { Steering { widen: -1.0 } }
   })
 
-  before = race.film.frames.first_where(frame => frame.player.has_faded()) else panic("it fades")
-  expect race.ending?.outcome == :beat_engine and before.tick > (race.ending?.tick else 0)
+  before = run.film.frames.first_where(frame => frame.player.has_faded()) else panic("it fades")
+  expect run.ending?.outcome == :beat_engine and before.tick > (run.ending?.tick else 0)
 
   puffs = before.puffs.map(puff => puff.ring)
-  after = race.film.frames[before.tick + 1].puffs.map(puff => puff.ring)
+  after = run.film.frames[before.tick + 1].puffs.map(puff => puff.ring)
   expect after == puffs.map(ring => ring.carried_by(puffs))
 }
 
 // The camera follows the player's ring, which covers 5 cm a tick on the draft alone.
 test "a faded ring drifts on smoothly to the end of the run-out" {
   steering = Steering { widen: each(0.0, 1.0), climb: each(-1.0, 0.0, 1.0) }
-  race = played_out(each(Course.all), _ => steering)
-  end = race.ending else panic("a race that's played out has ended")
+  run = played_out(each(Course.all), _ => steering)
+  end = run.ending else panic("a race that's played out has ended")
   expect end.outcome == :faded
 
-  xs = race.film.frames.map(frame => frame.player.x)
+  xs = run.film.frames.map(frame => frame.player.x)
   for tick in end.tick + 1..xs.size {
     (step, last_step) = (xs[tick] - xs[tick - 1], xs[tick - 1] - xs[tick - 2])
     expect step > 0.0 and step.is_near(last_step, 0.015)
@@ -216,42 +217,42 @@ test "a race that's flown by held keys comes out as it always has" {
     (Course.severn, Steering {}, 1845, Outcome.faded, 3, 0),
     (Course.woodhead, Steering { widen: 1.0, climb: -1.0 }, 2408, Outcome.faded, 0, 0),
   )
-  race = flown(course, _ => steering)
-  expect race.ending == Ending { tick, outcome }
-  expect (race.threadings.size, race.gates_cleared()) == (threadings, cleared)
+  run = flown(course, _ => steering)
+  expect run.ending == Ending { tick, outcome }
+  expect (run.threadings.size, run.gates_cleared()) == (threadings, cleared)
 }
 
 test "a ring that only tightens makes no leap in a trial, and fades" {
-  race = trial(:primrose, _ => Steering { widen: -1.0 })
-  expect race.threadings.map(threading => threading.tick) == [184, 527, 538, 553]
-  expect race.leaps().is_empty()
-  expect race.ending == Ending { tick: 1096, outcome: :faded }
-  expect race.film.frames[1096].player.x.is_near(95.03, 0.005)
+  run = trial(:primrose, _ => Steering { widen: -1.0 })
+  expect run.threadings.map(threading => threading.tick) == [184, 527, 538, 553]
+  expect run.leaps().is_empty()
+  expect run.ending == Ending { tick: 1096, outcome: :faded }
+  expect run.film.frames[1096].player.x.is_near(95.03, 0.005)
 }
 
 test "a ring that seesaws in Primrose Hill's trial makes one chain of six leaps" {
-  race = trial(:primrose, seesaw)
-  expect race.threadings[0].tick == 184
-  expect race.leaps().map(leap => (leap.threading.tick, leap.place))
+  run = trial(:primrose, seesaw)
+  expect run.threadings[0].tick == 184
+  expect run.leaps().map(leap => (leap.threading.tick, leap.place))
     == [(234, 1), (292, 2), (350, 3), (410, 4), (472, 5), (533, 6)]
-  expect race.ending == Ending { tick: 2952, outcome: :faded }
+  expect run.ending == Ending { tick: 2952, outcome: :faded }
 }
 
 test "a ring that seesaws gets out of Severn's trial, though every gate ends its chains" {
-  race = trial(:severn, seesaw)
-  leaps = race.leaps()
-  expect (race.arrivals[0].tick, race.gates_cleared()) == (469, 0)
+  run = trial(:severn, seesaw)
+  leaps = run.leaps()
+  expect (run.arrivals[0].tick, run.gates_cleared()) == (469, 0)
   expect (leaps[5].threading.tick, leaps[5].threading.puff, leaps[5].points())
     == (473, leaps[4].threading.puff, 1)
-  expect race.ending == Ending { tick: 3880, outcome: :followed_engine }
-  expect (race.threadings.size, leaps.size, longest_chain(leaps), points_of(leaps))
+  expect run.ending == Ending { tick: 3880, outcome: :followed_engine }
+  expect (run.threadings.size, leaps.size, longest_chain(leaps), points_of(leaps))
     == (61, 53, 8, 147)
 }
 
 test "a race has no leaps, though the rings swap roles" {
-  race = flown(:primrose, seesaw)
-  expect race.threadings[..2].map(threading => threading.role) == [:inner, :outer]
-  expect race.leaps().is_empty()
+  run = flown(:primrose, seesaw)
+  expect run.threadings[..2].map(threading => threading.role) == [:inner, :outer]
+  expect run.leaps().is_empty()
 }
 
 // Random steering seldom leaps, so a tenth of a second of it comes between spells of seesawing.
@@ -260,18 +261,18 @@ test "a trial's steam and points go as they would for someone who kept count tic
   pushes: List<(Push, Push)>,
   call: u8?,
 ) {
-  var race = Race(course, event: :trial)
+  var run = Run(course, event: :trial)
   var last_roles = Map<PuffId, Role>(), chains = Map<PuffId, Int>(), points = 0
-  while race.ending is none {
+  while run.ending is none {
     // Every tenth tick takes in all those on which the engine puffs.
-    if call is some(tenths) and race.now.tick + 1 == 10 * Int(tenths) { race.call_spare() }
-    steering = if race.now.tick % 30 < 6 { pushed(race, pushes) } else { seesaw(race) }
-    steered = steering.applied_to(race.now.player)
-    var steam = steered.carried_by([steered] + race.now.puffs.map(puff => puff.ring)).steam
-    (threaded, reached) = (race.threadings.size, race.arrivals.size)
-    race.advance(steering)
+    if call is some(tenths) and run.now.tick + 1 == 10 * Int(tenths) { run.call_spare() }
+    steering = if run.now.tick % 30 < 6 { pushed(run, pushes) } else { seesaw(run) }
+    steered = steering.applied_to(run.now.player)
+    var steam = steered.carried_by([steered] + run.now.puffs.map(puff => puff.ring)).steam
+    (threaded, reached) = (run.threadings.size, run.arrivals.size)
+    run.advance(steering)
 
-    for threading in race.threadings[threaded..] {
+    for threading in run.threadings[threaded..] {
       if last_roles.get(threading.puff) is some(last) and last != threading.role {
         chain = (chains.get(threading.puff) else 0) + 1
         chains[threading.puff] = chain
@@ -284,48 +285,48 @@ test "a trial's steam and points go as they would for someone who kept count tic
       last_roles[threading.puff] = threading.role
     }
 
-    if race.arrivals.get(reached) is some(arrival) and arrival.verdict() != :cleared {
+    if run.arrivals.get(reached) is some(arrival) and arrival.verdict() != :cleared {
       chains = Map()
       steam *= 0.75
     }
 
-    expect race.now.player.steam.is_near(steam, 1e-12)
-    if race.threadings.size > threaded { expect points_of(race.leaps()) == points }
+    expect run.now.player.steam.is_near(steam, 1e-12)
+    if run.threadings.size > threaded { expect points_of(run.leaps()) == points }
   }
 
-  expect race.threadings == looked_back(race.film.frames)
-  while not race.is_played_out() { race.advance(seesaw(race)) }
-  expect points_of(race.leaps()) == points
+  expect run.threadings == looked_back(run.film.frames)
+  while not run.is_played_out() { run.advance(seesaw(run)) }
+  expect points_of(run.leaps()) == points
 }
 
 fn spare(born: Int) -> PuffId { PuffId { born, is_spare: true } }
 
 test "the spare puff appears 3 m ahead, and going through it is no leap and adds no steam" {
-  race = trial(:primrose, tighten, calls: [30])
-  frames = race.film.frames
+  run = trial(:primrose, tighten, calls: [30])
+  frames = run.film.frames
   puff = frames[30].ring_of(spare(30)) else panic("it was called for this tick")
   expect frames[30].player.x.round_to(2) == 3.22
   expect (puff.x.round_to(2), puff.y.round_to(2), puff.radius, puff.steam) == (6.22, 3.5, 1.5, 0.5)
-  expect race.threadings[0] == Threading { tick: 70, puff: spare(30), role: :inner }
+  expect run.threadings[0] == Threading { tick: 70, puff: spare(30), role: :inner }
   expect frames[70].player.steam < frames[69].player.steam
-  expect race.ending == Ending { tick: 1057, outcome: :faded }
-  expect race.threadings.size == 5 and race.leaps().is_empty()
+  expect run.ending == Ending { tick: 1057, outcome: :faded }
+  expect run.threadings.size == 5 and run.leaps().is_empty()
 }
 
 test "a ring that seesaws with the spare puff gets out of Primrose Hill's trial" {
-  race = trial(:primrose, seesaw, calls: [10])
-  leaps = race.leaps()
-  expect race.threadings[0] == Threading { tick: 49, puff: spare(10), role: :inner }
-  expect Partner.of(race, 49)?.id == spare(10)
+  run = trial(:primrose, seesaw, calls: [10])
+  leaps = run.leaps()
+  expect run.threadings[0] == Threading { tick: 49, puff: spare(10), role: :inner }
+  expect Partner.of(run, 49)?.id == spare(10)
   expect leaps[..6].map(leap => (leap.threading.tick, leap.threading.puff.is_spare))
     == [(98, true), (146, true), (198, true), (250, true), (296, true), (300, false)]
-  expect [98, 146, 198, 250, 296, 300].map(tick => points_of(race.leaps_by(tick)))
+  expect [98, 146, 198, 250, 296, 300].map(tick => points_of(run.leaps_by(tick)))
     == [1, 3, 6, 10, 15, 16]
-  expect race.ending == Ending { tick: 2787, outcome: :followed_engine }
-  expect (race.threadings.size, leaps.size, longest_chain(leaps), points_of(leaps))
+  expect run.ending == Ending { tick: 2787, outcome: :followed_engine }
+  expect (run.threadings.size, leaps.size, longest_chain(leaps), points_of(leaps))
     == (80, 75, 30, 298)
-  expect race.gates_cleared() == 1
-  expect [9.0, 9.9, 10.0].map(moment => race.film.at(moment).ring_of(spare(10)) is not none)
+  expect run.gates_cleared() == 1
+  expect [9.0, 9.9, 10.0].map(moment => run.film.at(moment).ring_of(spare(10)) is not none)
     == [false, false, true]
 }
 
@@ -344,30 +345,30 @@ test "a second call does nothing, and nor does one in the run-out or in a race" 
   expect trial(:primrose, tighten, calls: [1097, 1150]).film.frames
     == trial(:primrose, tighten).film.frames
 
-  var race = Race(:primrose)
-  while race.ending is none {
-    race.call_spare()
-    race.advance(tighten(race))
+  var run = Run(:primrose)
+  while run.ending is none {
+    run.call_spare()
+    run.advance(tighten(run))
   }
 
-  expect race.film.frames == flown(:primrose, tighten).film.frames
+  expect run.film.frames == flown(:primrose, tighten).film.frames
 }
 
 test "a spare puff that's born with one of the engine's is never taken for it" {
   tick = each(70, 330, 500)
-  race = trial(:primrose, seesaw, calls: [tick])
-  frame = race.film.frames[tick]
+  run = trial(:primrose, seesaw, calls: [tick])
+  frame = run.film.frames[tick]
   expect frame.puffs[frame.puffs.size - 2..].map(puff => puff.id)
     == [PuffId { born: tick }, spare(tick)]
   expect frame.ring_of(PuffId { born: tick }) == Course.primrose.puff(tick)
   expect frame.ring_of(spare(tick))?.x == frame.player.x + 3.0
 
   // In slow motion, neither slides toward the other.
-  for i, puff in race.film.at(F64(tick) + 0.5).puffs {
+  for i, puff in run.film.at(F64(tick) + 0.5).puffs {
     expect puff.ring.x.is_near(frame.puffs[i].ring.x, 0.2)
   }
 
-  end = race.ending?.tick else panic("a trial that has run out has ended")
-  expect race.threadings == looked_back(race.film.frames[..end + 1])
-  expect race.threadings.any(threading => threading.puff == spare(tick))
+  end = run.ending?.tick else panic("a trial that has run out has ended")
+  expect run.threadings == looked_back(run.film.frames[..end + 1])
+  expect run.threadings.any(threading => threading.puff == spare(tick))
 }

@@ -44,7 +44,7 @@ spec fn missed_ticks(arrivals: [Arrival]) -> [Int] {
 pub type Outcome = beat_engine | followed_engine | faded
 pub data Ending { tick: Int, outcome: Outcome }
 
-pub type Race {
+pub type Run {
   pub readonly course: Course,
   pub readonly event: Event,
   pub readonly now: Procession,
@@ -62,10 +62,10 @@ pub type Race {
   claim every i, arrival in @arrivals {
     arrival.gate == @course.gates()[i] and arrival.is_shown_in(@film.frames)
   }
-  // No gate that the ring got to while it was racing is left without a verdict.
-  claim 0 <= @last_raced_tick() <= @now.tick
+  // No gate that the ring got to before the end is left without a verdict.
+  claim 0 <= @last_flown_tick() <= @now.tick
   claim every i in @arrivals.size..@course.gates().size {
-    every tick in 0..=@last_raced_tick() {
+    every tick in 0..=@last_flown_tick() {
       not @course.gates()[i].is_reached_by(@film.frames[tick].player)
     }
   }
@@ -74,7 +74,7 @@ pub type Race {
     @arrivals.size == @course.gates().size
   }
   // The threadings are just the whole passages that the film shows up to the end, once each.
-  claim is_tally_of(@threadings, @film.frames[..@last_raced_tick() + 1])
+  claim is_tally_of(@threadings, @film.frames[..@last_flown_tick() + 1])
   claim @threadings.is_sorted_by(one => one.tick)
     and every one in @threadings { one.tick <= @now.tick }
   claim if @ending is none {
@@ -85,8 +85,8 @@ pub type Race {
   claim if @spare_tick is some(due) {
     @event == :trial and due <= (@ending?.tick else @now.tick + 1)
   }
-  // A race ends on the first tick when the ring is out or has faded.
-  claim every tick in 0..=@last_raced_tick() {
+  // A run ends on the first tick when the ring is out or has faded.
+  claim every tick in 0..=@last_flown_tick() {
     (@ending?.tick == tick) == (@is_ring_out(tick) or @film.frames[tick].player.has_faded())
   }
   // Getting out counts whatever steam is left, and beats the engine if the chimney is still inside.
@@ -96,47 +96,45 @@ pub type Race {
         == (@is_ring_out(ending.tick) and @is_chimney_inside(ending.tick))
   }
 
-pub spec fn Race.is_ring_out(self, tick: Int) -> Bool {
+pub spec fn Run.is_ring_out(self, tick: Int) -> Bool {
   @film.frames.get(tick) is some(frame) and frame.player.x >= @course.length
 }
 
-pub spec fn Race.is_chimney_inside(self, tick: Int) -> Bool {
+pub spec fn Run.is_chimney_inside(self, tick: Int) -> Bool {
   @course.chimney_x(F64(tick)) < @course.length
 }
 
-pub spec fn Race.last_raced_tick(self) -> Int { @ending?.tick else @now.tick }
+pub spec fn Run.last_flown_tick(self) -> Int { @ending?.tick else @now.tick }
 
-spec fn Race.chains(self) -> [(Threading, Int)] {
+spec fn Run.chains(self) -> [(Threading, Int)] {
   chained(@threadings, missed_ticks(@arrivals), @threadings.size)
 }
 
-pub fn Race.new(course: Course, event: Event = :race) -> Race {
+pub fn Run.new(course: Course, event: Event = :race) -> Run {
   claim result.event == event and result.spare_tick is none and result.now.tick == 0
 
   var now = Procession.at_start(course)
   spec unfollowed = now
   threadings = now.follow_passages()
   proof tally_goes_on([], [], unfollowed, unfollowed, now, threadings)
-  Race { course, event, now, film: Film(now), threadings }
+  Run { course, event, now, film: Film(now), threadings }
 }
 
-// Whether the race has ended, and the rings have had time to sail out into the open.
-pub fn Race.is_played_out(self) -> Bool {
+// Whether the run has ended, and the rings have had time to sail out into the open.
+pub fn Run.is_played_out(self) -> Bool {
   @ending is some(ending) and @now.tick >= ending.tick + run_out_ticks
 }
 
-pub fn Race.next_gate(self) -> Gate? { @course.gates().get(@arrivals.size) }
+pub fn Run.next_gate(self) -> Gate? { @course.gates().get(@arrivals.size) }
 
-pub fn Race.arrivals_by(self, tick: Int) -> List<Arrival> {
+pub fn Run.arrivals_by(self, tick: Int) -> List<Arrival> {
   @arrivals.filter(arrival => arrival.tick <= tick)
 }
 
-pub fn Race.gates_cleared(self) -> Size {
-  @arrivals.count(arrival => arrival.verdict() == :cleared)
-}
+pub fn Run.gates_cleared(self) -> Size { @arrivals.count(arrival => arrival.verdict() == :cleared) }
 
 // Only a trial has leaps.
-pub fn Race.leaps(self) -> List<Leap> {
+pub fn Run.leaps(self) -> List<Leap> {
   claim if @event == :trial { listed(result) == @chains() } else { result.is_empty() }
 
   if @event == :race { return [] }
@@ -144,13 +142,13 @@ pub fn Race.leaps(self) -> List<Leap> {
   leaps_among(@threadings, missed.map(arrival => arrival.tick))
 }
 
-pub fn Race.leaps_by(self, tick: Int) -> List<Leap> {
+pub fn Run.leaps_by(self, tick: Int) -> List<Leap> {
   @leaps().filter(leap => leap.threading.tick <= tick)
 }
 
-pub fn Race.has_spare(self) -> Bool { @event == :trial and @ending is none and @spare_tick is none }
+pub fn Run.has_spare(self) -> Bool { @event == :trial and @ending is none and @spare_tick is none }
 
-pub fn Race.call_spare(edit self) {
+pub fn Run.call_spare(edit self) {
   // Only the first call in a trial that's still on does anything, and it costs nothing.
   spec is_heard = old (@event == :trial and @ending is none and @spare_tick is none)
   claim @spare_tick == if is_heard { some(@now.tick + 1) } else { old @spare_tick }
@@ -162,7 +160,7 @@ pub fn Race.call_spare(edit self) {
   if @has_spare() { @spare_tick = @now.tick + 1 }
 }
 
-pub fn Race.advance(edit self, steering: Steering) {
+pub fn Run.advance(edit self, steering: Steering) {
   claim identical(@film.frames, old @film.frames + [@now])
   claim @spare_tick == old @spare_tick
 
@@ -211,14 +209,14 @@ pub fn Race.advance(edit self, steering: Steering) {
     identical((@ending, @threadings, @arrivals), old (@ending, @threadings, @arrivals))
   }
 
-  is_racing = @ending is none
-  if is_racing { @now.player = steering.applied_to(@now.player) }
+  is_on = @ending is none
+  if is_on { @now.player = steering.applied_to(@now.player) }
   @now.drift()
   @now.renew_puffs(@course, spare_tick: @spare_tick)
   prove @now.has_no_spare_but(@spare_tick)
 
   // A ring that has faded has ended its trial, so no spare puff can still be due.
-  prove if (old @now).player.has_faded() { not is_racing and @spare_tick != @now.tick }
+  prove if (old @now).player.has_faded() { not is_on and @spare_tick != @now.tick }
   prove if (old @now).player.has_faded() {
     identical(
       @now.puff_rings(),
@@ -226,7 +224,7 @@ pub fn Race.advance(edit self, steering: Steering) {
     )
   }
 
-  if is_racing {
+  if is_on {
     spec moved = @now
     prove moved.carries_on_from(old @now)
     found = thread_puffs(@event, @threadings, edit @now)
@@ -246,7 +244,7 @@ pub fn Race.advance(edit self, steering: Steering) {
 
   prove @now.has_no_spare_but(@spare_tick)
   @film.add(@now)
-  prove if is_racing { is_up_to_date(@now, @film.frames) }
+  prove if is_on { is_up_to_date(@now, @film.frames) }
 }
 
 fn ending_at(course: Course, now: Procession) -> Ending? {
