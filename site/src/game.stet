@@ -37,7 +37,7 @@ pub live tick = @moment.to_int_clamped(0, max(@run.ending?.tick else @run.now.ti
 pub live readings = Readings.of(@run, @tick)
 
 pub live countdown = (-@moment / F64(ticks_per_count)).ceil().to_int_clamped(0, 3)
-pub live can_call_spare = @phase == :flying and @countdown == 0 and @run.has_spare()
+pub live can_call_spare = @phase == :flying and @countdown == 0 and @run.can_call_spare()
 
 pub fn show_menu(course: Course) { choose(course, @event) }
 

@@ -8,10 +8,10 @@
 /* This starts 0.4 m below the floor, clear of a ring's steam. The figures are paint/camera.stet's. */
 .below-floor {
   --meter: min(100cqw / 15, 100cqh / 12.2);
-  --spare-height: calc(100cqh - 12.2 * var(--meter));
+  --extra-height: calc(100cqh - 12.2 * var(--meter));
   --space: clamp(0.1rem, 2.5cqh - 0.35rem, 0.35rem);
 
-  inset: calc((7.9 + 0.4) * var(--meter) + 0.35 * var(--spare-height)) 0.5rem var(--space);
+  inset: calc((7.9 + 0.4) * var(--meter) + 0.35 * var(--extra-height)) 0.5rem var(--space);
   display: flex;
   flex-direction: column;
   justify-content: end;

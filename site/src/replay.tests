@@ -1,7 +1,7 @@
 import test_tabs { BoundingBox, BrowserTab, css, role, wait }
 import ./layout { expect_words_clear, open_phone, windows, words }
 import ./playing { Trial, finish_race, fly_to_replay, open_game, pixels_per_meter }
-import ./rules/braid { Braid, place_of }
+import ./rules/braid { Braid, rank_of }
 import ./rules/flying { seesaw, trial }
 import ./rules/run { Run }
 import ./rules/steering { Steering }
@@ -148,11 +148,11 @@ test "each threading has a bead on the braid, and sparks fly once it counts" {
   tab = finish_race(["right"])
   wait(200ms)
   size = tab.bounding_box(css(".braid"))
-  pixels_per_place = (size.height - 18.0) / Braid.of(run.film).last_place()
+  pixels_per_rank = (size.height - 18.0) / Braid.of(run.film).last_rank()
   for threading in run.threadings {
     frame = run.film.frames[threading.tick]
     x = size.width * F64(threading.tick) / F64(run.now.tick)
-    color = tab.color_at(css(".braid"), x, 9.0 + place_of(frame.player, frame) * pixels_per_place)
+    color = tab.color_at(css(".braid"), x, 9.0 + rank_of(frame.player, frame) * pixels_per_rank)
     expect (color.r, color.g, color.b) == (255, 255, 255)
   }
 
@@ -171,11 +171,11 @@ test "on a trial's braid, a leap is pink and a plain threading is white" {
   wait(200ms)
 
   size = tab.bounding_box(css(".braid"))
-  pixels_per_place = (size.height - 18.0) / Braid.of(run.film).last_place()
+  pixels_per_rank = (size.height - 18.0) / Braid.of(run.film).last_rank()
   colors = [184, 234, 292, 350, 410, 472, 533].map(tick => {
     frame = run.film.frames[tick]
     x = size.width * F64(tick) / F64(run.now.tick)
-    color = tab.color_at(css(".braid"), x, 9.0 + place_of(frame.player, frame) * pixels_per_place)
+    color = tab.color_at(css(".braid"), x, 9.0 + rank_of(frame.player, frame) * pixels_per_rank)
     (color.r, color.g, color.b)
   })
 

@@ -11,16 +11,16 @@ import ./trails { strand_color }
 const margin = 9.0
 const background = "#17141a"
 
-// Turns ticks and places into pixels.
-data Axes { pixels_per_tick: F64, pixels_per_place: F64 }
+// Turns ticks and ranks into pixels.
+data Axes { pixels_per_tick: F64, pixels_per_rank: F64 }
 
-fn Axes.point(self, tick: Int, place: F64) -> (F64, F64) {
-  (F64(tick) * @pixels_per_tick, margin + place * @pixels_per_place)
+fn Axes.point(self, tick: Int, rank: F64) -> (F64, F64) {
+  (F64(tick) * @pixels_per_tick, margin + rank * @pixels_per_rank)
 }
 
 fn Axes.point_on_player(self, run: Run, tick: Int) -> (F64, F64) {
   frame = run.film.frames[tick]
-  @point(tick, braid.place_of(frame.player, frame))
+  @point(tick, braid.rank_of(frame.player, frame))
 }
 
 pub fn paint(canvas: HTMLCanvasElement, run: Run) {
@@ -29,7 +29,7 @@ pub fn paint(canvas: HTMLCanvasElement, run: Run) {
   strands = Braid.of(run.film)
   axes = Axes {
     pixels_per_tick: width / F64(max(run.film.last_tick(), 1)),
-    pixels_per_place: (height - 2.0 * margin) / max(strands.last_place(), 1.0),
+    pixels_per_rank: (height - 2.0 * margin) / max(strands.last_rank(), 1.0),
   }
 
   brush.box(pen, 0.0, 0.0, width, height, background)
@@ -38,7 +38,7 @@ pub fn paint(canvas: HTMLCanvasElement, run: Run) {
     line(pen, [(x, 0.0), (x, height)], 3.0, Aspect.after(arrival.verdict()).color.css(0.7))
   }
 
-  thickness = (axes.pixels_per_place * 0.3).clamp(1.0, 2.5)
+  thickness = (axes.pixels_per_rank * 0.3).clamp(1.0, 2.5)
   for id, strand in strands.puffs {
     paint_strand(pen, axes, strand, thickness, strand_color(id.born).css(0.8))
   }
@@ -66,6 +66,6 @@ fn paint_diamond(pen: Pen, x: F64, y: F64, reach: F64, color: Str) {
 
 // A dark edge makes each strand seem to pass over those that were painted before it.
 fn paint_strand(pen: Pen, axes: Axes, strand: Strand, thickness: F64, color: Str) {
-  line(pen, strand.map(((tick, place)) => axes.point(tick, place)), thickness * 2.0, background)
+  line(pen, strand.map(((tick, rank)) => axes.point(tick, rank)), thickness * 2.0, background)
   brush.stroke(pen, thickness, color)
 }

@@ -22,10 +22,10 @@ pub fn scale_for(width: F64, height: F64) -> Scale? {
 // A camera for a canvas of this many pixels, which has `x` at the share `across` of its width.
 pub fn Camera.new(width: F64, height: F64, x: F64, across: F64) -> Camera {
   scale = scale_for(width, height) else panic("only a canvas that has room is painted")
-  spare_height = height / scale - (highest - lowest)
+  extra_height = height / scale - (highest - lowest)
   Camera {
     left: x - across * width / scale,
-    top: highest + spare_height * 0.35,
+    top: highest + extra_height * 0.35,
     width: width / scale,
     height: height / scale,
     scale,

@@ -1,4 +1,4 @@
-// A whole run as a braid. Each ring is a strand, whose height is its place in the procession, so
+// A whole run as a braid. Each ring is a strand, whose height is its rank in the procession, so
 // two strands cross wherever one ring overtakes another.
 import ./film { Film }
 import ./procession { Procession, PuffId }
@@ -10,7 +10,7 @@ const ticks_per_point = 4
 const crossing_length = 2.4
 const arrival_ticks = 45.0
 
-// A strand's points are a tick and a place.
+// A strand's points are a tick and a rank.
 pub type Strand = List<(Int, F64)>
 
 pub data Braid { player: Strand, puffs: Map<PuffId, Strand> }
@@ -19,19 +19,19 @@ pub fn Braid.of(film: Film) -> Braid {
   var player = List<(Int, F64)>(), puffs = Map<PuffId, Strand>()
   for frame in film.frames {
     if frame.tick % ticks_per_point != 0 { continue }
-    player.push((frame.tick, place_of(frame.player, frame)))
+    player.push((frame.tick, rank_of(frame.player, frame)))
     for puff in frame.puffs {
-      puffs.get_or_insert(puff.id, []).push((frame.tick, place_of(puff.ring, frame)))
+      puffs.get_or_insert(puff.id, []).push((frame.tick, rank_of(puff.ring, frame)))
     }
   }
 
   Braid { player, puffs }
 }
 
-pub fn Braid.last_place(self) -> F64 {
+pub fn Braid.last_rank(self) -> F64 {
   var last = 0.0
   for strand in @puffs.values() + [@player] {
-    for (_, place) in strand { last = max(last, place) }
+    for (_, rank) in strand { last = max(last, rank) }
   }
 
   last
@@ -39,15 +39,15 @@ pub fn Braid.last_place(self) -> F64 {
 
 // How many rings are ahead of this one. One that's close by, new or nearly gone counts in part,
 // which keeps the strands smooth.
-pub fn place_of(ring: Ring, frame: Procession) -> F64 {
-  var place = share_ahead(frame.player, ring)
+pub fn rank_of(ring: Ring, frame: Procession) -> F64 {
+  var rank = share_ahead(frame.player, ring)
   for puff in frame.puffs {
     arrived = eased(F64(frame.tick - puff.id.born) / arrival_ticks)
     remaining = eased((puff.ring.steam - faintest_steam) / 0.005)
-    place += share_ahead(puff.ring, ring) * arrived * remaining
+    rank += share_ahead(puff.ring, ring) * arrived * remaining
   }
 
-  place
+  rank
 }
 
 fn share_ahead(other: Ring, ring: Ring) -> F64 {

@@ -20,7 +20,7 @@ test "two strands cross where one ring overtakes the other, and the rest run str
   expect braid.player == [(0, 2.0), (4, 1.5), (8, 1.0)]
   expect braid.puffs.values()[0] == [(0, 1.0), (4, 1.5), (8, 2.0)]
   expect braid.puffs.values()[1] == [(0, 0.0), (4, 0.0), (8, 0.0)]
-  expect braid.last_place() == 2.0
+  expect braid.last_rank() == 2.0
 }
 
 test "the spare puff has its own strand, though the engine puffs on the same tick" {

@@ -7,8 +7,8 @@ fn points_shown(leaps: [Leap], tick: Int) -> List<Int> {
   figures_on(leaps, tick).map(figure => figure.points)
 }
 
-fn leap_on(tick: Int, place: Size) -> Leap {
-  Leap { threading: Threading { tick, puff: PuffId { born: 0 }, role: :inner }, place }
+fn leap_on(tick: Int, link: Size) -> Leap {
+  Leap { threading: Threading { tick, puff: PuffId { born: 0 }, role: :inner }, link }
 }
 
 test "leaps that come one at a time each have their own figure" {

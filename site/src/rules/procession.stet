@@ -88,7 +88,7 @@ pub spec fn Procession.newborn_spare(self, due: Int?) -> [Ring] {
 }
 
 // Whether there's no spare puff here but the one that was due. No two share an id, so that's one.
-pub spec fn Procession.has_no_spare_but(self, due: Int?) -> Bool {
+pub spec fn Procession.has_no_spare_in_air_but(self, due: Int?) -> Bool {
   @tells_puffs_apart() and every puff in @puffs { not puff.id.is_spare or due == puff.id.born }
 }
 

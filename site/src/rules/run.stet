@@ -3,7 +3,7 @@ import ./course { Course, gates_are_inside }
 import ./event { Event }
 import ./film { Film }
 import ./gate { Gate, Verdict }
-import ./leap { Leap, chained, goes_on_from, is_leap, leaps_among, leaps_stand, listed }
+import ./leap { Leap, goes_on_from, is_leap, leaps_among, leaps_stand, leaps_with_links, listed }
 import ./outline { Outline, rounded }
 import ./procession { Procession, Threading }
 import ./ring { Ring, unfaded }
@@ -81,7 +81,7 @@ pub type Run {
     @now.tells_puffs_apart() and is_up_to_date(@now, @film.frames)
   }
   // There's at most one spare puff in the whole film, and only in a trial where it was called.
-  claim every frame in @film.frames { frame.has_no_spare_but(@spare_tick) }
+  claim every frame in @film.frames { frame.has_no_spare_in_air_but(@spare_tick) }
   claim if @spare_tick is some(due) {
     @event == :trial and due <= (@ending?.tick else @now.tick + 1)
   }
@@ -106,8 +106,8 @@ pub spec fn Run.is_chimney_inside(self, tick: Int) -> Bool {
 
 pub spec fn Run.last_flown_tick(self) -> Int { @ending?.tick else @now.tick }
 
-spec fn Run.chains(self) -> [(Threading, Int)] {
-  chained(@threadings, missed_ticks(@arrivals), @threadings.size)
+spec fn Run.leaps_with_links(self) -> [(Threading, Int)] {
+  leaps_with_links(@threadings, missed_ticks(@arrivals), @threadings.size)
 }
 
 pub fn Run.new(course: Course, event: Event = :race) -> Run {
@@ -135,7 +135,7 @@ pub fn Run.gates_cleared(self) -> Size { @arrivals.count(arrival => arrival.verd
 
 // Only a trial has leaps.
 pub fn Run.leaps(self) -> List<Leap> {
-  claim if @event == :trial { listed(result) == @chains() } else { result.is_empty() }
+  claim if @event == :trial { listed(result) == @leaps_with_links() } else { result.is_empty() }
 
   if @event == :race { return [] }
   missed = @arrivals.filter(arrival => arrival.verdict() != :cleared)
@@ -146,7 +146,9 @@ pub fn Run.leaps_by(self, tick: Int) -> List<Leap> {
   @leaps().filter(leap => leap.threading.tick <= tick)
 }
 
-pub fn Run.has_spare(self) -> Bool { @event == :trial and @ending is none and @spare_tick is none }
+pub fn Run.can_call_spare(self) -> Bool {
+  @event == :trial and @ending is none and @spare_tick is none
+}
 
 pub fn Run.call_spare(edit self) {
   // Only the first call in a trial that's still on does anything, and it costs nothing.
@@ -157,7 +159,7 @@ pub fn Run.call_spare(edit self) {
     old (@course, @event, @now, @film, @ending, @threadings, @arrivals),
   )
 
-  if @has_spare() { @spare_tick = @now.tick + 1 }
+  if @can_call_spare() { @spare_tick = @now.tick + 1 }
 }
 
 pub fn Run.advance(edit self, steering: Steering) {
@@ -192,8 +194,8 @@ pub fn Run.advance(edit self, steering: Steering) {
     identical(@now.player, steered.carried_by(air))
   }
 
-  // No leap is taken away, or scored again at another place in its chain.
-  claim @event == old @event and goes_on_from(@chains(), old @chains())
+  // No leap is taken away, or scored again as another link of its chain.
+  claim @event == old @event and goes_on_from(@leaps_with_links(), old @leaps_with_links())
 
   // Once the player's ring has faded, the puffs move just as they would if it weren't there.
   spec puffs = (old @now).puff_rings()
@@ -213,7 +215,7 @@ pub fn Run.advance(edit self, steering: Steering) {
   if is_on { @now.player = steering.applied_to(@now.player) }
   @now.drift()
   @now.renew_puffs(@course, spare_tick: @spare_tick)
-  prove @now.has_no_spare_but(@spare_tick)
+  prove @now.has_no_spare_in_air_but(@spare_tick)
 
   // A ring that has faded has ended its trial, so no spare puff can still be due.
   prove if (old @now).player.has_faded() { not is_on and @spare_tick != @now.tick }
@@ -242,7 +244,7 @@ pub fn Run.advance(edit self, steering: Steering) {
     )
   }
 
-  prove @now.has_no_spare_but(@spare_tick)
+  prove @now.has_no_spare_in_air_but(@spare_tick)
   @film.add(@now)
   prove if is_on { is_up_to_date(@now, @film.frames) }
 }

@@ -233,7 +233,7 @@ test "a ring that only tightens makes no leap in a trial, and fades" {
 test "a ring that seesaws in Primrose Hill's trial makes one chain of six leaps" {
   run = trial(:primrose, seesaw)
   expect run.threadings[0].tick == 184
-  expect run.leaps().map(leap => (leap.threading.tick, leap.place))
+  expect run.leaps().map(leap => (leap.threading.tick, leap.link))
     == [(234, 1), (292, 2), (350, 3), (410, 4), (472, 5), (533, 6)]
   expect run.ending == Ending { tick: 2952, outcome: :faded }
 }
