@@ -1,5 +1,5 @@
 // Helpers for the tests of what can be seen in a window.
-import test_tabs { BoundingBox, BrowserTab, css, open_blank_tab, wait }
+import test_tabs { BoundingBox, BrowserTab, css, open_blank_tab }
 import ./paint/camera { Camera }
 import ./rules/ring { roof }
 

@@ -2,9 +2,7 @@ import test_tabs { BoundingBox, BrowserTab, css, role, wait }
 import ./layout { expect_words_clear, open_phone, windows, words }
 import ./playing { Trial, finish_race, fly_to_replay, open_game, pixels_per_meter }
 import ./rules/braid { Braid, rank_of }
-import ./rules/flying { seesaw, trial }
-import ./rules/run { Run }
-import ./rules/steering { Steering }
+import ./rules/flying { flown, seesaw, tighten }
 
 with test_tabs
 
@@ -49,9 +47,7 @@ test "the finish replays the race from its start, slowly, and stops at its end" 
 
 test "the braid marks each gate at its time, and ends with the winner's strand on top" {
   set_time_limit(3m)
-  var run = Run(:primrose)
-  while not run.is_played_out() { run.advance(Steering { widen: -1.0 }) }
-
+  run = flown(:race, :primrose, tighten)
   tab = finish_race(["right"])
   tab.press_in("Replay position", "end")
   wait(200ms)
@@ -141,8 +137,7 @@ fn shows_spark(tab: BrowserTab, tick: Int, y: F64) -> Bool {
 
 test "each threading has a bead on the braid, and sparks fly once it counts" {
   set_time_limit(3m)
-  var run = Run(:primrose)
-  while not run.is_played_out() { run.advance(Steering { widen: -1.0 }) }
+  run = flown(:race, :primrose, tighten)
 
   // The braid has a margin of 9 pixels above and below.
   tab = finish_race(["right"])
@@ -163,10 +158,10 @@ test "each threading has a bead on the braid, and sparks fly once it counts" {
 
 test "on a trial's braid, a leap is pink and a plain threading is white" {
   set_time_limit(5m)
-  run = trial(:primrose, seesaw)
+  run = flown(:trial, :primrose, seesaw)
   tab = open_game()
-  var flown = Trial(tab, :primrose)
-  flown.fly_to(tab, 2951, seesaw)
+  var trial = Trial(tab, :primrose)
+  trial.fly_to(tab, 2951, seesaw)
   fly_to_replay(tab, [])
   wait(200ms)
 

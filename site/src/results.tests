@@ -1,17 +1,13 @@
 import test_tabs { BrowserTab, becomes_true, css, role, wait }
 import ./layout { encloses, open_phone, windows }
 import ./playing { Trial, finish_race, fly_to_replay, hold, open_game, start_race }
-import ./rules/flying { seesaw }
-import ./rules/run { Run }
-import ./rules/steering { Steering }
+import ./rules/flying { flown, seesaw, tighten, tighten_and_dive }
 
 with test_tabs
 
 test "a ring that only tightens beats the engine, but misses gates" {
   set_time_limit(3m)
-  var run = Run(:primrose)
-  while run.now.player.x < 200.0 { run.advance(Steering { widen: -1.0 }) }
-
+  run = flown(:race, :primrose, tighten, until: so_far => so_far.now.player.x >= 200.0)
   tab = finish_race(["right"])
   expect tab.texts(css(".results h2"))
     == ["First out, in {(F64(run.now.tick) / 60.0).to_fixed(2)} s!"]
@@ -29,9 +25,7 @@ test "a ring that only tightens beats the engine, but misses gates" {
 
 test "a ring that stays under the puffs fades, and earns nothing" {
   set_time_limit(3m)
-  var run = Run(:primrose)
-  while run.now.player.steam >= 0.15 { run.advance(Steering { widen: -1.0, climb: -1.0 }) }
-
+  run = flown(:race, :primrose, tighten_and_dive, until: so_far => so_far.now.player.steam < 0.15)
   tab = finish_race(["right", "down"])
   expect tab.texts(css(".results h2"))
     == ["Faded {200.0 - run.now.player.x.floor()} m from daylight"]

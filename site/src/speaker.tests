@@ -1,9 +1,7 @@
 import test_tabs { becomes_true, wait }
 import ./playing { Trial, fly_to_replay, open_game, shown_tick, start_race }
 import ./rules/cues { cues_on }
-import ./rules/flying { seesaw }
-import ./rules/run { Run }
-import ./rules/steering { Steering }
+import ./rules/flying { flown, seesaw, tighten }
 
 type Ear { heard: List<Cue> = [] }
 
@@ -36,9 +34,8 @@ test "a race sounds each event as it happens" {
   expect Sound.heard.count(cue => cue == :whistle) == 1
 
   // Nothing was left out or repeated on the way.
-  var run = Run(:primrose)
   last_tick = shown_tick(tab)
-  while run.now.tick < last_tick { run.advance(Steering { widen: -1.0 }) }
+  run = flown(:race, :primrose, tighten, until: so_far => so_far.now.tick == last_tick)
   expect Sound.heard[3..] == run.film.frames.flat_map(frame => cues_on(run, frame.tick))
 }
 

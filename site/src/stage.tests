@@ -1,6 +1,6 @@
 import test_tabs { BrowserTab, css, wait }
 import ./playing { Trial, open_game, pixels_per_meter, start_race }
-import ./rules/flying { seesaw }
+import ./rules/flying { flown, seesaw }
 import ./rules/pilot
 import ./rules/procession { Procession }
 
@@ -79,7 +79,7 @@ test "a trial marks the puff that was threaded, and shows a leap's points by the
 // A second and a half in, the pilot is near tick 1350, where two figures are at their brightest.
 test "behind the menu, the pilot's figures are ahead of its ring, with clear air between them" {
   set_time_limit(3m)
-  y = flying.trial(:primrose, pilot.steer).film.frames[1350].player.y
+  y = flown(:trial, :primrose, pilot.steer).film.frames[1350].player.y
   tab = open_game()
   tab.click("Trial")
   wait(1500ms)

@@ -1,4 +1,4 @@
-import ./flying { tighten, trial }
+import ./flying { flown, tighten }
 import ./procession { Puff }
 
 fn ring_at(x: F64, radius: F64) -> Ring { Ring { x, y: 3.0, radius, steam: 0.5 } }
@@ -24,7 +24,7 @@ test "two strands cross where one ring overtakes the other, and the rest run str
 }
 
 test "the spare puff has its own strand, though the engine puffs on the same tick" {
-  braid = Braid.of(trial(:primrose, tighten, calls: [500]).film)
+  braid = Braid.of(flown(:trial, :primrose, tighten, calls: [500]).film)
   for is_spare in [false, true] {
     strand = braid.puffs.get(PuffId { born: 500, is_spare }) else panic("each has a strand")
     expect strand[..3].map(point => point.0) == [500, 504, 508]

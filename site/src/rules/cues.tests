@@ -1,10 +1,7 @@
-import ./flying { seesaw, tighten, trial }
-import ./steering { Steering }
+import ./flying { flown, seesaw, shoot_and_widen, tighten }
 
 test "each threading and each gate is heard once, between two whistles" {
-  var run = Run(:primrose)
-  while not run.is_played_out() { run.advance(Steering { widen: -1.0 }) }
-
+  run = flown(:race, :primrose, tighten)
   heard = run.film.frames.flat_map(frame => cues_on(run, frame.tick))
   expect heard.count(cue => cue is :threading(_)) == run.threadings.size
   expect heard.filter(cue => cue is :whistle | :cleared | :missed | :sigh)
@@ -12,25 +9,21 @@ test "each threading and each gate is heard once, between two whistles" {
 }
 
 test "a puff that comes back through chimes a note higher, and a ring that fades sighs" {
-  var run = Run(:primrose)
-  while not run.is_played_out() {
-    run.advance(Steering { widen: if run.now.tick < 180 { -1.0 } else { 1.0 } })
-  }
-
+  run = flown(:race, :primrose, shoot_and_widen)
   heard = run.film.frames.flat_map(frame => cues_on(run, frame.tick))
   expect heard.filter(cue => cue is :whistle | :threading(_) | :sigh)
     == [:whistle, :threading(0), :threading(1), :sigh]
 }
 
 test "in a trial, each leap has its own sound, and only a plain threading chimes" {
-  run = trial(:primrose, seesaw)
+  run = flown(:trial, :primrose, seesaw)
   heard = run.film.frames[..600].flat_map(frame => cues_on(run, frame.tick))
   expect heard.filter(cue => cue is :threading(_) | :leap(_))
     == [:threading(0), :leap(1), :leap(2), :leap(3), :leap(4), :leap(5), :leap(5)]
 }
 
 test "every leap is heard once when several puffs have chains going" {
-  run = trial(:severn, seesaw)
+  run = flown(:trial, :severn, seesaw)
   heard = run.film.frames.flat_map(frame => cues_on(run, frame.tick))
   expect (heard.count(cue => cue is :leap(_)), heard.count(cue => cue is :threading(_))) == (53, 8)
 }
@@ -38,7 +31,7 @@ test "every leap is heard once when several puffs have chains going" {
 // The engine puffs on ticks 0 and 70.
 test "the spare puff sounds as the engine's do, even on the same tick as one" {
   (call, expected) = each((30, [0, 30, 70]), (70, [0, 70, 70]))
-  run = trial(:primrose, tighten, calls: [call])
+  run = flown(:trial, :primrose, tighten, calls: [call])
   heard = run.film.frames[..300].flat_map(frame => {
     cues_on(run, frame.tick).filter(cue => cue == :puff).map(_ => frame.tick)
   })

@@ -1,5 +1,5 @@
 import ./course { Course }
-import ./flying { seesaw, trial }
+import ./flying { flown, seesaw }
 import ./pilot
 import ./procession { PuffId, Threading }
 
@@ -12,7 +12,7 @@ fn leap_on(tick: Int, link: Size) -> Leap {
 }
 
 test "leaps that come one at a time each have their own figure" {
-  leaps = trial(:primrose, seesaw).leaps()
+  leaps = flown(:trial, :primrose, seesaw).leaps()
   expect [233, 234, 292, 350, 410, 472, 533, 587, 588].map(tick => points_shown(leaps, tick))
     == [[], [1], [2], [3], [4], [5], [5], [5], []]
 }
@@ -24,13 +24,13 @@ test "a figure adds up the leaps of its first twenty ticks, each as it comes" {
 }
 
 test "the pilot's ten quick leaps in Primrose Hill make three figures" {
-  leaps = trial(:primrose, pilot.steer).leaps()
+  leaps = flown(:trial, :primrose, pilot.steer).leaps()
   expect leaps.count(leap => 1311 <= leap.threading.tick <= 1364) == 10
   expect points_shown(leaps, 1364) == [5 + 5 + 3, 5 + 5 + 5 + 5, 4]
 }
 
 test "however quickly the pilot leaps, no two figures are in one row" {
-  run = trial(each(Course.all), pilot.steer)
+  run = flown(:trial, each(Course.all), pilot.steer)
   leaps = run.leaps()
   for tick in 0..=run.now.tick {
     rows = figures_on(leaps, tick).map(figure => figure.row)

@@ -1,16 +1,15 @@
-import ./flying { seesaw, trial }
+import ./flying { flown, seesaw, tighten }
 import ./pilot
-import ./steering { Steering }
 
 test "a puff is the partner from its first threading, and the turn passes at each one" {
-  run = trial(:primrose, seesaw)
+  run = flown(:trial, :primrose, seesaw)
   expect [183, 184, 233, 234].map(tick => Partner.of(run, tick)?.turn)
     == [none, some(Turn.puff), some(Turn.puff), some(Turn.player)]
   expect Partner.of(run, 184)?.id == run.threadings[0].puff
 }
 
 test "a puff that's left 6 m behind is no partner, and the next one that's threaded is" {
-  run = trial(:primrose, _ => Steering { widen: -1.0 })
+  run = flown(:trial, :primrose, tighten)
   first = run.threadings[0].puff
   parted = run.film.frames.find_where(frame => {
     frame.ring_of(first) is some(ring) and frame.player.x - ring.x > 6.0
@@ -21,18 +20,17 @@ test "a puff that's left 6 m behind is no partner, and the next one that's threa
 }
 
 test "a puff that has faded is no partner" {
-  run = trial(:primrose, seesaw)
+  run = flown(:trial, :primrose, seesaw)
   first = run.threadings[0].puff
   expect Partner.of(run, 561)?.id == first
   expect run.film.frames[562].ring_of(first) is none and Partner.of(run, 562) is none
 }
 
 test "a race has no partner, and nor has a trial that's over" {
-  var run = Run(:primrose)
-  while run.threadings.is_empty() { run.advance(seesaw(run)) }
+  run = flown(:race, :primrose, seesaw, until: so_far => so_far.threadings.size > 0)
   expect Partner.of(run, run.now.tick) is none
 
-  won = trial(:primrose, pilot.steer)
+  won = flown(:trial, :primrose, pilot.steer)
   end = won.ending?.tick else panic("a trial that has run out has ended")
   expect Partner.of(won, end) is not none and Partner.of(won, end + 1) is none
 }

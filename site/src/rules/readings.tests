@@ -1,61 +1,57 @@
-import ./flying { seesaw, slip_past, trial }
+import ./flying {
+  coast, flown, seesaw, slip_past, tighten, tighten_and_dive, widen, widen_and_climb,
+}
 import ./ring { Ring }
-import ./steering { Steering }
 import ./trial_score { TrialScore }
 
-fn flown_to(distance: F64, steering: Steering) -> Run {
-  var run = Run(:primrose)
-  while run.now.player.x < distance { run.advance(steering) }
-  run
-}
-
 test "the advice for a gate comes once it's in sight, and says what to change" {
-  (distance, steering, expected) = each(
-    (27.0, Steering {}, "none"),
-    (29.0, Steering { widen: -1.0 }, "Hoop ahead: hold steady"),
-    (29.0, Steering { widen: 1.0 }, "Hoop ahead: tighten"),
-    (29.0, Steering { widen: -1.0, climb: -1.0 }, "Hoop ahead: climb"),
-    (29.0, Steering { widen: 1.0, climb: 1.0 }, "Hoop ahead: tighten and dive"),
-    (72.0, Steering { widen: -1.0 }, "none"),
-    (94.0, Steering { widen: -1.0 }, "Signal ahead: widen"),
-    (134.0, Steering { widen: 1.0 }, "Hoop ahead: tighten and climb"),
-    (176.0, Steering { widen: -1.0 }, "none"),
+  (distance, steer, expected) = each(
+    (27.0, coast, "none"),
+    (29.0, tighten, "Hoop ahead: hold steady"),
+    (29.0, widen, "Hoop ahead: tighten"),
+    (29.0, tighten_and_dive, "Hoop ahead: climb"),
+    (29.0, widen_and_climb, "Hoop ahead: tighten and dive"),
+    (72.0, tighten, "none"),
+    (94.0, tighten, "Signal ahead: widen"),
+    (134.0, widen, "Hoop ahead: tighten and climb"),
+    (176.0, tighten, "none"),
   )
-  run = flown_to(distance, steering)
+  run = flown(:race, :primrose, steer, until: so_far => so_far.now.player.x >= distance)
   expect (Readings.of(run, run.now.tick).advice else "none") == expected
 }
 
 test "a tick reads the same in the replay as it did at the time" {
-  steering = Steering { widen: -1.0 }
-  earlier = flown_to(each(0.0, 30.0, 50.0, 96.0), steering)
+  distance = each(0.0, 30.0, 50.0, 96.0)
+  earlier = flown(:race, :primrose, tighten, until: so_far => so_far.now.player.x >= distance)
+  later = flown(:race, :primrose, tighten, until: so_far => so_far.now.player.x >= 150.0)
   tick = earlier.now.tick
-  expect Readings.of(flown_to(150.0, steering), tick) == Readings.of(earlier, tick)
+  expect Readings.of(later, tick) == Readings.of(earlier, tick)
 }
 
 test "a verdict shows from the tick of its gate, for three seconds" {
-  run = flown_to(90.0, Steering {})
+  run = flown(:race, :primrose, coast, until: so_far => so_far.now.player.x >= 90.0)
   tick = run.arrivals[0].tick
   expect Readings.of(run, tick + each(0, 179)).latest_arrival == run.arrivals[0]
   expect Readings.of(run, tick + each(-1, 180)).latest_arrival is none
 }
 
 test "in a trial, the steam goes up at a leap, and not at a plain threading" {
-  run = trial(:primrose, seesaw)
+  run = flown(:trial, :primrose, seesaw)
   expect [183, 184, 233, 234].map(tick => Readings.of(run, tick).steam_percent) == [70, 70, 67, 85]
 }
 
 test "the points read as they stood on each tick" {
-  primrose = trial(:primrose, seesaw)
+  primrose = flown(:trial, :primrose, seesaw)
   expect [233, 234, 292, 350, 410, 472, 533].map(tick => Readings.of(primrose, tick).points)
     == [0, 1, 3, 6, 10, 15, 20]
 
-  severn = trial(:severn, seesaw)
+  severn = flown(:trial, :severn, seesaw)
   expect [413, 472, 473, 661, 875, 3880].map(tick => Readings.of(severn, tick).points)
     == [15, 15, 16, 25, 36, 147]
 }
 
 test "a leap doesn't take a verdict down" {
-  run = trial(:severn, seesaw)
+  run = flown(:trial, :severn, seesaw)
   expect Readings.of(run, each(469, 473, 648)).latest_arrival == run.arrivals[0]
 }
 
@@ -79,8 +75,8 @@ test "the hint turns round only once the marked puff is more than 24 whole centi
 }
 
 test "a ring that drops back behind the marked puff is told to go through it again" {
-  run = trial(:primrose, flown => {
-    if flown.now.tick < 310 { slip_past(flown) } else { Steering { widen: 1.0 } }
+  run = flown(:trial, :primrose, so_far => {
+    if so_far.now.tick < 310 { slip_past(so_far) } else { widen(so_far) }
   })
 
   for tick in 303..394 { expect hint_on(run, tick) == drop_back }
@@ -88,7 +84,7 @@ test "a ring that drops back behind the marked puff is told to go through it aga
 }
 
 test "the hint says to drop back for as long as the puff is behind, and changes no score" {
-  run = trial(:woodhead, seesaw, calls: [600])
+  run = flown(:trial, :woodhead, seesaw, calls: [600])
   for tick in 2373..=2477 {
     expect (hint_on(run, tick) == drop_back) == (2374 <= tick <= 2476)
   }

@@ -1,4 +1,7 @@
-import ./flying { seesaw, tighten, trial }
+import ./flying {
+  coast, flown, has_ended, seesaw, shoot_and_widen, tighten, tighten_and_climb, tighten_and_dive,
+  widen, widen_and_dive,
+}
 import ./leap { longest_chain, points_of }
 import ./partner { Partner }
 import ./pilot
@@ -6,24 +9,18 @@ import ./procession { PuffId }
 import ./ring { Ring }
 import ./threading { Role }
 
-fn flown(course: Course, steer: fn(Run) -> Steering) -> Run {
-  var run = Run(course)
-  while run.ending is none { run.advance(steer(run)) }
-  run
-}
-
 test "the pilot can clear every gate and beat the engine in each tunnel" {
-  run = flown(each(Course.all), pilot.steer)
+  run = flown(:race, each(Course.all), pilot.steer)
   expect run.ending?.outcome == :beat_engine
   expect run.gates_cleared() == run.course.gates().size
 }
 
 test "a ring that nobody steers fades before the end" {
-  expect flown(each(Course.all), _ => Steering {}).ending?.outcome == :faded
+  expect flown(:race, each(Course.all), coast).ending?.outcome == :faded
 }
 
 test "a ring that threads nothing fades before the end" {
-  run = flown(each(Course.all), _ => Steering { widen: 1.0 })
+  run = flown(:race, each(Course.all), widen)
   expect run.threadings.is_empty() and run.ending?.outcome == :faded
 }
 
@@ -31,7 +28,7 @@ test "a threading adds steam, and a missed gate takes a quarter" {
   var run = Run(:kilsby)
   while run.arrivals.is_empty() {
     (steam, count) = (run.now.player.steam, run.threadings.size)
-    run.advance(Steering { widen: -1.0 })
+    run.advance(tighten(run))
     gained = min(steam + 0.15 * F64(run.threadings.size - count), 1.0)
     expect run.now.player.steam.is_near(
       gained * if run.arrivals.is_empty() { 1.0 } else { 0.75 },
@@ -90,15 +87,13 @@ test "a race counts just the threadings that a look back over its frames finds" 
   course: Course,
   pushes: List<(Push, Push)>,
 ) {
-  run = flown(course, so_far => pushed(so_far, pushes))
+  run = flown(:race, course, so_far => pushed(so_far, pushes), until: has_ended)
   expect run.threadings == looked_back(run.film.frames)
 }
 
 // Random steering seldom lets a puff through, so this shoots the first one and then opens up.
 test "a puff that comes back through the player's ring is a threading too, and adds steam" {
-  run = flown(:primrose, so_far => Steering {
-    widen: if so_far.now.tick < 180 { -1.0 } else { 1.0 },
-  })
+  run = flown(:race, :primrose, shoot_and_widen, until: has_ended)
 
   frames = run.film.frames
   first = frames[0].puffs[0].id
@@ -110,7 +105,7 @@ test "a puff that comes back through the player's ring is a threading too, and a
 }
 
 test "in a race, an unsteered ring and every puff go just where the air carries them" {
-  frames = flown(each(Course.all), _ => Steering {}).film.frames
+  frames = flown(:race, each(Course.all), coast, until: has_ended).film.frames
   for tick in 1..frames.size {
     (before, after) = (frames[tick - 1], frames[tick])
     air = before.air()
@@ -124,7 +119,7 @@ test "in a race, an unsteered ring and every puff go just where the air carries 
 }
 
 test "threading a puff slings a ring along faster than it could go alone" {
-  run = flown(:primrose, pilot.steer)
+  run = flown(:race, :primrose, pilot.steer)
   frame = run.film.frames[run.threadings[1].tick]
   alone = frame.player.carried_by([frame.player]).x - frame.player.x
   threading = frame.player.carried_by(frame.air()).x - frame.player.x
@@ -132,7 +127,7 @@ test "threading a puff slings a ring along faster than it could go alone" {
 }
 
 test "a gate is judged on the first tick that the ring reaches it, as the ring is then" {
-  run = flown(each(Course.all), pilot.steer)
+  run = flown(:race, each(Course.all), pilot.steer)
   for arrival in run.arrivals {
     expect arrival.ring == Outline.of(run.film.frames[arrival.tick].player)
     expect Outline.of(run.film.frames[arrival.tick - 1].player).x < arrival.gate.x
@@ -165,14 +160,8 @@ test "the engine wins a dead heat, and daylight counts even on the last of the s
   expect ending_at(:primrose, now)?.outcome == outcome
 }
 
-fn played_out(course: Course, steer: fn(Run) -> Steering) -> Run {
-  var run = Run(course)
-  while not run.is_played_out() { run.advance(steer(run)) }
-  run
-}
-
 test "a ring that fades inside a puff doesn't tow it" {
-  run = played_out(:woodhead, _ => Steering { climb: 1.0 })
+  run = flown(:race, :woodhead, _ => Steering { climb: 1.0 })
   expect run.ending == Ending { tick: 906, outcome: :faded }
   expect run.film.frames[906].player.x.is_near(73.33, 0.005)
   expect run.threadings.is_empty() and run.gates_cleared() == 0
@@ -183,8 +172,8 @@ test "a ring that fades inside a puff doesn't tow it" {
 }
 
 test "a ring that fades in the open after the finish pulls on no puff either" {
-  run = played_out(:severn, so_far => {
-    if so_far.now.tick < 2310 { pilot.steer(so_far) } else { Steering { widen: -1.0 } }
+  run = flown(:race, :severn, so_far => {
+    if so_far.now.tick < 2310 { pilot.steer(so_far) } else { tighten(so_far) }
   })
 
   before = run.film.frames.first_where(frame => frame.player.has_faded()) else panic("it fades")
@@ -198,7 +187,7 @@ test "a ring that fades in the open after the finish pulls on no puff either" {
 // The camera follows the player's ring, which covers 5 cm a tick on the draft alone.
 test "a faded ring drifts on smoothly to the end of the run-out" {
   steering = Steering { widen: each(0.0, 1.0), climb: each(-1.0, 0.0, 1.0) }
-  run = played_out(each(Course.all), _ => steering)
+  run = flown(:race, each(Course.all), _ => steering)
   end = run.ending else panic("a race that's played out has ended")
   expect end.outcome == :faded
 
@@ -211,19 +200,19 @@ test "a faded ring drifts on smoothly to the end of the run-out" {
 
 // A change to any of these would make the players' saved times unfair.
 test "a race that's flown by held keys comes out as it always has" {
-  (course, steering, tick, outcome, threadings, cleared) = each(
-    (Course.primrose, Steering { widen: -1.0 }, 1781, Outcome.beat_engine, 16, 1),
-    (Course.kilsby, Steering { widen: -1.0, climb: 1.0 }, 970, Outcome.faded, 0, 0),
-    (Course.severn, Steering {}, 1845, Outcome.faded, 3, 0),
-    (Course.woodhead, Steering { widen: 1.0, climb: -1.0 }, 2408, Outcome.faded, 0, 0),
+  (course, steer, tick, outcome, threadings, cleared) = each(
+    (Course.primrose, tighten, 1781, Outcome.beat_engine, 16, 1),
+    (Course.kilsby, tighten_and_climb, 970, Outcome.faded, 0, 0),
+    (Course.severn, coast, 1845, Outcome.faded, 3, 0),
+    (Course.woodhead, widen_and_dive, 2408, Outcome.faded, 0, 0),
   )
-  run = flown(course, _ => steering)
+  run = flown(:race, course, steer)
   expect run.ending == Ending { tick, outcome }
   expect (run.threadings.size, run.gates_cleared()) == (threadings, cleared)
 }
 
 test "a ring that only tightens makes no leap in a trial, and fades" {
-  run = trial(:primrose, _ => Steering { widen: -1.0 })
+  run = flown(:trial, :primrose, tighten)
   expect run.threadings.map(threading => threading.tick) == [184, 527, 538, 553]
   expect run.leaps().is_empty()
   expect run.ending == Ending { tick: 1096, outcome: :faded }
@@ -231,7 +220,7 @@ test "a ring that only tightens makes no leap in a trial, and fades" {
 }
 
 test "a ring that seesaws in Primrose Hill's trial makes one chain of six leaps" {
-  run = trial(:primrose, seesaw)
+  run = flown(:trial, :primrose, seesaw)
   expect run.threadings[0].tick == 184
   expect run.leaps().map(leap => (leap.threading.tick, leap.link))
     == [(234, 1), (292, 2), (350, 3), (410, 4), (472, 5), (533, 6)]
@@ -239,7 +228,7 @@ test "a ring that seesaws in Primrose Hill's trial makes one chain of six leaps"
 }
 
 test "a ring that seesaws gets out of Severn's trial, though every gate ends its chains" {
-  run = trial(:severn, seesaw)
+  run = flown(:trial, :severn, seesaw)
   leaps = run.leaps()
   expect (run.arrivals[0].tick, run.gates_cleared()) == (469, 0)
   expect (leaps[5].threading.tick, leaps[5].threading.puff, leaps[5].points())
@@ -250,7 +239,7 @@ test "a ring that seesaws gets out of Severn's trial, though every gate ends its
 }
 
 test "a race has no leaps, though the rings swap roles" {
-  run = flown(:primrose, seesaw)
+  run = flown(:race, :primrose, seesaw)
   expect run.threadings[..2].map(threading => threading.role) == [:inner, :outer]
   expect run.leaps().is_empty()
 }
@@ -302,7 +291,7 @@ test "a trial's steam and points go as they would for someone who kept count tic
 fn spare(born: Int) -> PuffId { PuffId { born, is_spare: true } }
 
 test "the spare puff appears 3 m ahead, and going through it is no leap and adds no steam" {
-  run = trial(:primrose, tighten, calls: [30])
+  run = flown(:trial, :primrose, tighten, calls: [30])
   frames = run.film.frames
   puff = frames[30].ring_of(spare(30)) else panic("it was called for this tick")
   expect frames[30].player.x.round_to(2) == 3.22
@@ -314,7 +303,7 @@ test "the spare puff appears 3 m ahead, and going through it is no leap and adds
 }
 
 test "a ring that seesaws with the spare puff gets out of Primrose Hill's trial" {
-  run = trial(:primrose, seesaw, calls: [10])
+  run = flown(:trial, :primrose, seesaw, calls: [10])
   leaps = run.leaps()
   expect run.threadings[0] == Threading { tick: 49, puff: spare(10), role: :inner }
   expect Partner.of(run, 49)?.id == spare(10)
@@ -331,32 +320,29 @@ test "a ring that seesaws with the spare puff gets out of Primrose Hill's trial"
 }
 
 test "the spare puff is shifted just enough to fit under the roof, or over the floor" {
-  (climb, ring_y, puff_y) = each((1.0, 6.5, 5.5), (-1.0, 0.5, 1.5))
-  frame = trial(:primrose, _ => Steering { widen: -1.0, climb }, calls: [90]).film.frames[90]
+  (steer, ring_y, puff_y) = each((tighten_and_climb, 6.5, 5.5), (tighten_and_dive, 0.5, 1.5))
+  frame = flown(:trial, :primrose, steer, calls: [90]).film.frames[90]
   puff = frame.ring_of(spare(90)) else panic("it was called for this tick")
   expect (frame.player.y.round_to(2), puff.y, puff.x.round_to(2)) == (ring_y, puff_y, 13.03)
 }
 
 test "a second call does nothing, and nor does one in the run-out or in a race" {
-  expect trial(:primrose, tighten, calls: [30, 31, 600]).film.frames
-    == trial(:primrose, tighten, calls: [30]).film.frames
+  expect flown(:trial, :primrose, tighten, calls: [30, 31, 600]).film.frames
+    == flown(:trial, :primrose, tighten, calls: [30]).film.frames
 
   // This ring fades on tick 1096.
-  expect trial(:primrose, tighten, calls: [1097, 1150]).film.frames
-    == trial(:primrose, tighten).film.frames
+  expect flown(:trial, :primrose, tighten, calls: [1097, 1150]).film.frames
+    == flown(:trial, :primrose, tighten).film.frames
 
-  var run = Run(:primrose)
-  while run.ending is none {
-    run.call_spare()
-    run.advance(tighten(run))
-  }
-
-  expect run.film.frames == flown(:primrose, tighten).film.frames
+  // This race ends on tick 1781.
+  every_tick = List.filled_by(1781, i => i + 1)
+  expect flown(:race, :primrose, tighten, calls: every_tick).film.frames
+    == flown(:race, :primrose, tighten).film.frames
 }
 
 test "a spare puff that's born with one of the engine's is never taken for it" {
   tick = each(70, 330, 500)
-  run = trial(:primrose, seesaw, calls: [tick])
+  run = flown(:trial, :primrose, seesaw, calls: [tick])
   frame = run.film.frames[tick]
   expect frame.puffs[frame.puffs.size - 2..].map(puff => puff.id)
     == [PuffId { born: tick }, spare(tick)]

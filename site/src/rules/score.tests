@@ -1,37 +1,34 @@
-import ./flying { seesaw, trial }
+import ./flying { coast, flown, has_ended, seesaw, tighten, widen_and_climb }
 import ./pilot
 import ./steering { Steering }
 
 fn goals_met(steer: fn(Run) -> Steering) -> (List<Goal>, Int) {
-  var run = Run(:primrose)
-  while run.ending is none {
-    expect Score.of(run) is none
-    run.advance(steer(run))
-  }
+  run = flown(:race, :primrose, so_far => {
+    expect Score.of(so_far) is none
+    steer(so_far)
+  }, until: has_ended)
 
   (Goal.all.filter(goal => goal.is_met_by(run)), Score.of(run)?.stars else 0)
 }
 
 test "a star is earned for each goal that's met" {
   expect goals_met(pilot.steer) == ([:escape, :clear_gates, :beat_engine], 3)
-  expect goals_met(_ => Steering { widen: -1.0 }) == ([:escape, :beat_engine], 2)
-  expect goals_met(_ => Steering {}) == ([], 0)
+  expect goals_met(tighten) == ([:escape, :beat_engine], 2)
+  expect goals_met(coast) == ([], 0)
 }
 
 test "one missed gate costs the star for clearing them all" {
-  var run = Run(:primrose)
-  while run.arrivals.size < 3 { run.advance(pilot.steer(run)) }
-  while run.ending is none { run.advance(Steering { widen: -1.0 }) }
+  run = flown(:race, :primrose, so_far => {
+    if so_far.arrivals.size < 3 { pilot.steer(so_far) } else { tighten(so_far) }
+  })
 
   expect run.gates_cleared() == 3
   expect Goal.all.filter(goal => goal.is_met_by(run)) == [:escape, :beat_engine]
 }
 
 test "a ring that dawdles after the last gate loses to the engine" {
-  met = goals_met(run => if run.next_gate() is none {
-    Steering { widen: 1.0, climb: 1.0 }
-  } else {
-    pilot.steer(run)
+  met = goals_met(run => {
+    if run.next_gate() is none { widen_and_climb(run) } else { pilot.steer(run) }
   })
 
   expect met == ([:escape, :clear_gates], 2)
@@ -51,9 +48,8 @@ test "a run is saved under its own tunnel's name" {
     (Course.severn, "severn"),
     (Course.woodhead, "woodhead"),
   )
-  var run = Run(course), bests = Bests {}
-  while run.ending is none { run.advance(pilot.steer(run)) }
-
+  run = flown(:race, course, pilot.steer, until: has_ended)
+  var bests = Bests {}
   expect bests.enter(run)
   expect not bests.enter(run)
   expect bests.scores.size == 1
@@ -73,7 +69,7 @@ test "a trial's third star is for 50 points, and the engine doesn't matter" {
 }
 
 test "a trial that earns stars sets no record for the race" {
-  run = trial(:severn, seesaw)
+  run = flown(:trial, :severn, seesaw)
   var bests = Bests {}
   expect stars_of(run) == 2
   expect not bests.enter(run)

@@ -1,6 +1,5 @@
-import ./flying { seesaw, trial }
+import ./flying { flown, seesaw, tighten }
 import ./pilot
-import ./steering { Steering }
 
 const severn_seesaw = TrialScore { stars: 2, points: 147, ticks: 3880 }
 
@@ -18,7 +17,7 @@ test "trials go by stars, then points, then the shorter time, and a tie beats no
 }
 
 test "a trial is saved once, under its own tunnel's name" {
-  run = trial(:severn, seesaw)
+  run = flown(:trial, :severn, seesaw)
   var bests = TrialBests {}
   expect bests.enter(run)
   expect not bests.enter(run)
@@ -26,12 +25,10 @@ test "a trial is saved once, under its own tunnel's name" {
 }
 
 test "neither a trial that fades nor a race sets a record for the trial" {
-  var run = Run(:primrose), bests = TrialBests {}
-  while run.ending is none { run.advance(pilot.steer(run)) }
-
-  expect not bests.enter(run)
-  expect not bests.enter(trial(:primrose, _ => Steering { widen: -1.0 }))
-  expect not bests.enter(trial(:primrose, seesaw))
+  var bests = TrialBests {}
+  expect not bests.enter(flown(:race, :primrose, pilot.steer))
+  expect not bests.enter(flown(:trial, :primrose, tighten))
+  expect not bests.enter(flown(:trial, :primrose, seesaw))
   expect bests == TrialBests {}
 }
 
@@ -51,5 +48,5 @@ test "a damaged trial loses only itself" {
 }
 
 test "the pilot can win three stars in each tunnel's trial" {
-  expect TrialScore.of(trial(each(Course.all), pilot.steer))?.stars == 3
+  expect TrialScore.of(flown(:trial, each(Course.all), pilot.steer))?.stars == 3
 }
