@@ -1,7 +1,7 @@
-import test_tabs { BrowserTab, becomes_true, css, wait }
-import ./layout { open_phone }
+import test_tabs { BrowserTab, css, wait }
 import ./playing {
-  finish_race, fly_to_replay, hold, open_game, pixels_per_meter, shows_rims, shows_ring, start_race,
+  finish_race, fly_to_replay, hold, open_game, open_phone, pixels_per_meter, shows_rims, shows_ring,
+  start_race, start_trial, wait_for_result,
 }
 import ./rules/ring { tick_seconds }
 
@@ -127,9 +127,7 @@ test "every button that shows while steering acts once, however it's pressed" {
   set_time_limit(10m)
   way = each(Press.all)
   tab = open_phone(390, 800)
-  tab.click("Trial")
-  tab.click("Fly")
-  wait(2200ms)
+  start_trial(tab)
   buttons = ["Spare puff", "Mute", "Pause"]
   expect tab.count(css("button")) == buttons.size
   for button in buttons {
@@ -210,7 +208,7 @@ test "a drag that's held through the replay in a short window doesn't break the 
   tab.point_at(css(".tunnel"), 100.0, 50.0)
   tab.pointer_down()
   tab.point_at(css(".tunnel"), 200.0, 150.0)
-  expect becomes_true(1m, () => tab.count(css(".deck")) == 1)
+  wait_for_result(tab)
 
   for x in [200.0, 210.0] { tab.point_at(css("main"), x, 150.0) }
   tab.press("r")

@@ -1,5 +1,5 @@
-import test_tabs { becomes_true, css, open_blank_tab, role, wait }
-import ./playing { Trial, hold, open_game, start_race }
+import test_tabs { becomes_true, css, role, wait }
+import ./playing { Trial, hold, open_game, open_phone, start_race, start_run }
 import ./rules/flying { seesaw }
 
 with test_tabs
@@ -87,8 +87,7 @@ test "the route marks each gate at its distance" {
 
 test "in a trial, the Points gauge takes the Engine's place, even on an upright phone" {
   tab = open_game()
-  tab.click("Trial")
-  tab.click("Fly")
+  start_run(tab, :trial)
   expect tab.texts(css(".gauges dt")) == ["Steam", "Speed", "Threadings", "Gates", "Points", "Time"]
   expect tab.texts(css(".gauges dd")) == ["100%", "0 km/h", "0", "0 of 4", "0", "0.00 s"]
   tab.resize(320, 568)
@@ -98,10 +97,7 @@ test "in a trial, the Points gauge takes the Engine's place, even on an upright 
 // By tick 1500, most of the gauges are as wide as they get.
 test "at any width, a trial's gauges and buttons are all in view, and none hides another" {
   set_time_limit(5m)
-  tab = open_blank_tab()
-  if each(false, true) { tab.add_touch_screen() }
-  tab.visit("/")
-  tab.set_frame_rate(10)
+  tab = if each(false, true) { open_phone(1000, 610) } else { open_game() }
   var trial = Trial(tab, :primrose)
   trial.call_for(tab, 10, seesaw)
   trial.fly_to(tab, 1500, seesaw)

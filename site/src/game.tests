@@ -1,15 +1,10 @@
-import test_tabs { BrowserTab, becomes_true, css, open_blank_tab, wait }
-import ./playing { Trial, fly_to_replay, hold, open_game, shows_ring, shown_tick }
+import test_tabs { BrowserTab, becomes_true, css, wait }
+import ./playing {
+  Trial, fly_to_replay, hold, open_game, open_phone, shown_tick, shows_ring, start_trial,
+}
 import ./rules/flying { seesaw, tighten }
 
 with test_tabs
-
-// Starts Primrose Hill's trial, and waits out the countdown.
-fn start_trial(tab: BrowserTab) {
-  tab.click("Trial")
-  tab.click("Fly")
-  wait(2200ms)
-}
 
 // Whether steam is drawn at a point, in a picture that has the player's ring at the share `across`.
 fn is_steam(tab: BrowserTab, across: F64, ahead: F64, y: F64) -> Bool {
@@ -149,11 +144,7 @@ test "a call just before a pause is answered after it, unless the trial is start
 
 test "on a phone, a tap on the button brings the puff, even while another finger is steering" {
   is_steering = each(false, true)
-  tab = open_blank_tab()
-  tab.add_touch_screen()
-  tab.visit("/")
-  tab.resize(390, 800)
-  tab.set_frame_rate(10)
+  tab = open_phone(390, 800)
   start_trial(tab)
   expect not shows_spare(tab)
   if is_steering {

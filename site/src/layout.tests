@@ -1,5 +1,5 @@
 // Helpers for the tests of what can be seen in a window.
-import test_tabs { BoundingBox, BrowserTab, css, open_blank_tab }
+import test_tabs { BoundingBox, BrowserTab, css }
 import ./paint/camera { Camera }
 import ./rules/ring { roof }
 
@@ -12,16 +12,6 @@ pub fn windows() -> List<(Int, Int)> {
   widths
     .flat_map(width => heights.map(height => (width, height)))
     .filter(((width, height)) => max(width, height) >= 568)
-}
-
-// A touch screen has taller buttons, which leave less room for the rest.
-pub fn open_phone(width: Int, height: Int) -> BrowserTab {
-  tab = open_blank_tab()
-  tab.add_touch_screen()
-  tab.visit("/")
-  tab.resize(width, height)
-  tab.set_frame_rate(10)
-  tab
 }
 
 pub fn encloses(outer: BoundingBox, inner: BoundingBox) -> Bool {

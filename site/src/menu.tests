@@ -1,12 +1,10 @@
 import json
 import test_tabs { BrowserTab, becomes_true, css, role, wait }
-import ./playing { Trial, fly_to_replay, hold, open_game, start_race }
+import ./playing { Trial, choose_tunnel, fly_to_replay, hold, open_game, start_race, start_run }
 import ./rules/flying { take_turns }
 import ./rules/score { Score }
 
 with test_tabs
-
-fn choose(tab: BrowserTab, title: Str) { tab.click(css("[role=tab]", text: title)) }
 
 fn stars_shown(tab: BrowserTab) -> List<Int> {
   List.filled_by(4, i => tab.count(css("[role=tab]:nth-of-type({i + 1}) .earned")))
@@ -14,8 +12,9 @@ fn stars_shown(tab: BrowserTab) -> List<Int> {
 
 test "the chosen tunnel is the one that's flown, and only the first has tips" {
   tab = open_game()
+  expect tab.texts(role(:tab)) == ["Primrose Hill", "Kilsby", "Severn", "Woodhead"]
   expect tab.texts(css(".facts")) == ["200 m · 4 gates"] and tab.count(css(".earned")) == 0
-  choose(tab, "Severn")
+  choose_tunnel(tab, :severn)
   expect tab.texts(css(".facts")) == ["290 m · 8 gates"]
   tab.click("Fly")
   expect tab.texts(role(:heading)) == ["Severn"] and tab.is_visible("0 of 8")
@@ -26,7 +25,7 @@ test "each tunnel shows its own best run" {
   tab = open_game()
   tab.store(:local, "bests", `{"scores":{"kilsby":{"stars":3,"ticks":2415}}}`)
   expect tab.texts(css(".facts")) == ["200 m · 4 gates"]
-  choose(tab, "Kilsby")
+  choose_tunnel(tab, :kilsby)
   expect tab.texts(css(".facts")) == ["250 m · 6 gates · best run 40.25 s"]
   expect tab.count(css("[aria-selected=true] .earned")) == 3 and tab.count(css(".earned")) == 3
 }
@@ -90,9 +89,8 @@ test "stars are kept, even if the page is reloaded just after the line" {
 test "runs in two tabs at once are each saved for their own tunnel" {
   set_time_limit(3m)
   (first, second) = (open_game(), open_game())
-  for (tab, title) in [(first, "Kilsby"), (second, "Severn")] {
-    choose(tab, title)
-    tab.click("Fly")
+  for (tab, course) in [(first, Course.kilsby), (second, Course.severn)] {
+    start_run(tab, :race, course: course)
     tab.resize(320, 240)
     tab.key_down("right")
   }
@@ -103,13 +101,13 @@ test "runs in two tabs at once are each saved for their own tunnel" {
   expect second.texts(css(".results h2")) == ["Out after the engine, in 46.63 s"]
 
   second.reload()
-  for (title, stars, facts) in [
-    ("Primrose Hill", 0, "200 m · 4 gates"),
-    ("Kilsby", 2, "250 m · 6 gates · best run 38.60 s"),
-    ("Severn", 1, "290 m · 8 gates · best run 46.63 s"),
-    ("Woodhead", 0, "340 m · 10 gates"),
+  for (course, stars, facts) in [
+    (Course.primrose, 0, "200 m · 4 gates"),
+    (Course.kilsby, 2, "250 m · 6 gates · best run 38.60 s"),
+    (Course.severn, 1, "290 m · 8 gates · best run 46.63 s"),
+    (Course.woodhead, 0, "340 m · 10 gates"),
   ] {
-    choose(second, title)
+    choose_tunnel(second, course)
     expect second.texts(css(".facts")) == [facts]
     expect second.count(css("[aria-selected=true] .earned")) == stars
     expect second.count(css(".earned")) == 3
@@ -121,7 +119,7 @@ fn chosen_event(tab: BrowserTab) -> List<Text> { tab.texts(css(".events [aria-pr
 test "the menu opens on Race, and explains the trial without a word of beating the train" {
   tab = open_game()
   expect chosen_event(tab) == ["Race"] and tab.has_text(css(".pitch"), "beat the train")
-  choose(tab, "Severn")
+  choose_tunnel(tab, :severn)
   tab.click("Trial")
   expect chosen_event(tab) == ["Trial"] and tab.texts(css(".facts")) == ["290 m · 8 gates"]
   expect tab.has_text(css(".pitch"), "only leaps bring steam and points")
@@ -133,8 +131,7 @@ test "the menu opens on Race, and explains the trial without a word of beating t
 test "R, Start again and the pause's Menu keep the event" {
   event = each(Event.all)
   tab = open_game()
-  tab.click(event.label)
-  tab.click("Fly")
+  start_run(tab, event)
   tab.press("r")
   expect tab.is_visible("Points") == (event == :trial)
   tab.click("Pause")
@@ -153,7 +150,7 @@ test "each event shows its own records, and a damaged one of either kind loses o
     "trials",
     `{"scores":{"primrose":{"stars":2},"kilsby":{"stars":3,"points":50,"ticks":4200}}}`,
   )
-  choose(tab, "Kilsby")
+  choose_tunnel(tab, :kilsby)
   expect stars_shown(tab) == [1, 0, 0, 0] and tab.texts(css(".facts")) == ["250 m · 6 gates"]
   tab.click("Trial")
   expect stars_shown(tab) == [0, 3, 0, 0]

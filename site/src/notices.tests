@@ -1,6 +1,6 @@
 import test_tabs { BrowserTab, becomes_true, css, role, wait }
-import ./layout { expect_words_clear, open_phone, windows, words }
-import ./playing { Trial, open_game, wait_for_tick, start_race }
+import ./layout { expect_words_clear, windows, words }
+import ./playing { Trial, open_game, open_phone, start_race, start_run, wait_for_tick }
 import ./rules/flying { seesaw, seesaw_and_climb, slip_past }
 
 test "a trial's banner never praises beating the engine" {
@@ -85,8 +85,7 @@ test "in a window of any shape, neither the hint nor a button hides a notice" wi
 
 test "on a sideways phone, the first tip is clear of a ring that's at the roof" with test_tabs {
   tab = open_phone(667, 375)
-  tab.click(each("Race", "Trial"))
-  tab.click("Fly")
+  start_run(tab, each(Event.all))
   for key in ["right", "up"] { tab.key_down(key) }
   wait_for_tick(tab, 90)
   for (width, height) in [(568, 320), (667, 375), (844, 390)] {

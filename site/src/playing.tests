@@ -1,6 +1,7 @@
 // Helpers for the page's tests.
-import test_tabs { BrowserTab, becomes_true, css, open_tab, wait }
+import test_tabs { BrowserTab, becomes_true, css, open_blank_tab, open_tab, wait }
 import ./rules/course { Course }
+import ./rules/event { Event }
 import ./rules/run { Run }
 import ./rules/steering { Steering }
 
@@ -11,13 +12,44 @@ pub fn open_game() -> BrowserTab {
   tab
 }
 
-// Starts a race, and waits out the countdown.
+// A touch screen has taller buttons, which leave less room for the rest.
+pub fn open_phone(width: Int, height: Int) -> BrowserTab {
+  tab = open_blank_tab()
+  tab.add_touch_screen()
+  tab.visit("/")
+  tab.resize(width, height)
+  tab.set_frame_rate(10)
+  tab
+}
+
+pub fn choose_tunnel(tab: BrowserTab, course: Course) {
+  tab.click(css("[role=tab]", text: course.title))
+}
+
+// Clicks through the menu, which starts the countdown.
+pub fn start_run(tab: BrowserTab, event: Event, course: Course = :primrose) {
+  tab.click(event.label)
+  choose_tunnel(tab, course)
+  tab.click("Fly")
+}
+
+// Opens the game, starts Primrose Hill's race, and waits for just as long as the countdown takes.
 pub fn start_race() -> BrowserTab {
   tab = open_game()
   wait(200ms)
-  tab.click("Fly")
+  start_run(tab, :race)
   wait(2s)
   tab
+}
+
+// Starts Primrose Hill's trial, and waits until the spare puff can be called.
+pub fn start_trial(tab: BrowserTab) {
+  start_run(tab, :trial)
+  wait(2200ms)
+}
+
+pub fn wait_for_result(tab: BrowserTab) {
+  expect becomes_true(1m, () => tab.count(css(".deck")) == 1)
 }
 
 pub fn hold(tab: BrowserTab, key: Str, time: Duration) {
@@ -37,7 +69,7 @@ pub fn finish_race(keys: [Str]) -> BrowserTab {
 pub fn fly_to_replay(tab: BrowserTab, keys: [Str]) {
   tab.resize(320, 240)
   for key in keys { tab.key_down(key) }
-  expect becomes_true(1m, () => tab.count(css(".deck")) == 1)
+  wait_for_result(tab)
   for key in keys { tab.key_up(key) }
   tab.resize(1000, 610)
 }
@@ -67,9 +99,7 @@ pub type Trial { pub readonly twin: Run, keys: List<Text> = ["right"] }
 
 // Starts a trial from the menu, with → held. A small window makes it quicker.
 pub fn Trial.new(tab: BrowserTab, course: Course) -> Trial {
-  tab.click("Trial")
-  tab.click(css("[role=tab]", text: course.title))
-  tab.click("Fly")
+  start_run(tab, :trial, course: course)
   tab.resize(320, 240)
   tab.key_down("right")
   Trial { twin: Run(course, event: :trial) }

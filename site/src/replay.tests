@@ -1,7 +1,10 @@
 import test_tabs { BoundingBox, BrowserTab, css, role, wait }
-import ./layout { expect_words_clear, open_phone, windows, words }
-import ./playing { Trial, finish_race, fly_to_replay, open_game, pixels_per_meter }
+import ./layout { expect_words_clear, windows, words }
+import ./playing {
+  Trial, finish_race, fly_to_replay, open_game, open_phone, pixels_per_meter, start_run,
+}
 import ./rules/braid { Braid, rank_of }
+import ./rules/event { Event }
 import ./rules/flying { flown, seesaw, tighten }
 
 with test_tabs
@@ -71,8 +74,7 @@ fn is_in_window(tab: BrowserTab, target: Str) -> Bool {
 test "in a window of any shape, the replay can be watched while its slider is in reach" {
   set_time_limit(3m)
   tab = open_game()
-  tab.click(each("Race", "Trial"))
-  tab.click("Fly")
+  start_run(tab, each(Event.all))
   fly_to_replay(tab, ["right"])
   for width in [320, 390, 568, 640, 844, 1280] {
     for height in [800, 568, 390, 320, 240] {
@@ -90,11 +92,9 @@ test "in a window of any shape, the replay can be watched while its slider is in
 }
 
 // Flies Severn along the floor until the ring fades, and then watches it come to the first signal.
-fn watch_first_signal(event: Str, width: Int, height: Int) -> BrowserTab {
+fn watch_first_signal(event: Event, width: Int, height: Int) -> BrowserTab {
   tab = open_phone(width, height)
-  tab.click(event)
-  tab.click(css("[role=tab]", text: "Severn"))
-  tab.click("Fly")
+  start_run(tab, event, course: :severn)
   fly_to_replay(tab, ["right", "down"])
   tab.resize(width, height)
   tab.click("Gate report")
@@ -106,7 +106,7 @@ const missed_signal = "Signal missed on size and position: too tight, too low"
 
 test "on a small phone, the replay's verdict is clear of the ring for its three seconds" {
   set_time_limit(3m)
-  (event, width, height) = each(("Trial", 320, 568), ("Race", 375, 553))
+  (event, width, height) = each((Event.trial, 320, 568), (Event.race, 375, 553))
   tab = watch_first_signal(event, width, height)
   for (tick, is_up) in [(402, false), (403, true), (582, true), (583, false)] {
     tab.type("Replay position", "{tick}")
@@ -117,7 +117,7 @@ test "on a small phone, the replay's verdict is clear of the ring for its three 
 
 test "in any window, the replay's label and verdict are whole, apart and clear of the air" {
   set_time_limit(5m)
-  tab = watch_first_signal(each("Trial", "Race"), 1000, 610)
+  tab = watch_first_signal(each(Event.all), 1000, 610)
   tab.type("Replay position", "403")
   for (width, height) in windows() {
     tab.resize(width, height)

@@ -1,6 +1,9 @@
 import test_tabs { BrowserTab, becomes_true, css, role, wait }
-import ./layout { encloses, open_phone, windows }
-import ./playing { Trial, finish_race, fly_to_replay, hold, open_game, start_race }
+import ./layout { encloses, windows }
+import ./playing {
+  Trial, finish_race, fly_to_replay, hold, open_game, open_phone, start_race, start_run,
+  wait_for_result,
+}
 import ./rules/flying { flown, seesaw, tighten, tighten_and_dive }
 
 with test_tabs
@@ -113,12 +116,11 @@ test "a trial that gets out gives its figures and its goals, and its replay has 
 }
 
 // Holds → in Primrose Hill until the result opens, in a window of this size.
-fn open_result(event: Str, width: Int, height: Int) -> BrowserTab {
+fn open_result(event: Event, width: Int, height: Int) -> BrowserTab {
   tab = open_phone(width, height)
-  tab.click(event)
-  tab.click("Fly")
+  start_run(tab, event)
   tab.key_down("right")
-  expect becomes_true(1m, () => tab.count(css(".deck")) == 1)
+  wait_for_result(tab)
   wait(500ms)
   tab
 }
@@ -135,7 +137,7 @@ fn expect_result_readable(tab: BrowserTab) {
 test "on a sideways phone, a trial's result opens at its headline, and Enter flies again" {
   set_time_limit(5m)
   (width, height) = each((667, 375), (568, 320))
-  tab = open_result("Trial", width, height)
+  tab = open_result(:trial, width, height)
   expect tab.texts(css(".results h2")) == ["Faded 105 m from daylight"]
   expect_result_readable(tab)
   tab.press("enter")
@@ -145,7 +147,7 @@ test "on a sideways phone, a trial's result opens at its headline, and Enter fli
 // A result that opens unscrolled in the smallest windows has no cause to scroll in a larger one.
 test "in any window, a result has its whole headline in view, and a legend of five lines at most" {
   set_time_limit(10m)
-  event = each("Race", "Trial")
+  event = each(Event.all)
   (first_width, first_height) = each((568, 320), (320, 568))
   tab = open_result(event, first_width, first_height)
   expect_result_readable(tab)
@@ -162,7 +164,7 @@ test "a key that's still down from steering doesn't scroll the result, but a new
   for key in ["right", "down"] { tab.key_down(key) }
   wait(3s)
   tab.key_repeat("down")
-  expect becomes_true(1m, () => tab.count(css(".deck")) == 1)
+  wait_for_result(tab)
   for _ in 0..10 { tab.key_repeat("down") }
   wait(500ms)
   expect_result_readable(tab)
