@@ -1,5 +1,6 @@
 import test_tabs { css, wait }
-import ./playing { hold, open_game, pixels_per_meter, shows_ring, start_race }
+import ./picture { Picture, shows_ring }
+import ./playing { hold, open_game, start_race }
 
 with test_tabs
 
@@ -11,7 +12,7 @@ test "the ring waits over the train while the race is counted in" {
   expect tab.texts(css(".countdown")) == ["1"] and shows_ring(tab, 2.5, 4.5)
 
   // This is the maroon side of a carriage, 2.76 m below the rings.
-  side = tab.color_at(css(".tunnel"), 200.0, (7.9 + 2.76) * pixels_per_meter(tab))
+  side = Picture(tab).color_at(-2.2, -2.76)
   expect (side.r, side.g, side.b) == (0x43, 0x1b, 0x1f)
   wait(500ms)
   expect tab.count(css(".countdown")) == 0

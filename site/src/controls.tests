@@ -1,7 +1,7 @@
 import test_tabs { BrowserTab, css, wait }
+import ./picture { Picture, shows_rims, shows_ring }
 import ./playing {
-  finish_race, fly_to_replay, hold, open_game, open_phone, pixels_per_meter, shows_rims, shows_ring,
-  start_race, start_trial, wait_for_result,
+  finish_race, fly_to_replay, hold, open_game, open_phone, start_race, start_trial, wait_for_result,
 }
 import ./rules/ring { tick_seconds }
 
@@ -28,7 +28,7 @@ test "each key moves the ring while it's held, and no longer" {
 
 test "dragging up lifts the ring as far, and dragging left widens it" {
   tab = start_race()
-  meter = pixels_per_meter(tab)
+  meter = Picture(tab).meter
   tab.point_at(css(".tunnel"), 700.0, 300.0)
   tab.pointer_down()
   tab.point_at(css(".tunnel"), 700.0 - 2.0 * meter, 300.0 - meter)
@@ -50,7 +50,7 @@ test "a second finger neither steers nor ends the first one's drag" {
   tab.finger_down(css(".tunnel"), 500.0, 300.0, finger: 2)
   tab.finger_move(css(".tunnel"), 400.0, 100.0, finger: 2)
   tab.finger_up(finger: 2)
-  tab.finger_move(css(".tunnel"), 700.0, 300.0 + pixels_per_meter(tab))
+  tab.finger_move(css(".tunnel"), 700.0, 300.0 + Picture(tab).meter)
   wait(600ms)
   expect shows_ring(tab, 1.5, 3.5)
 }
@@ -241,7 +241,7 @@ fn grab(tab: BrowserTab) -> Hand {
 
 // Both of these are in meters.
 fn Hand.drag(edit self, right: F64 = 0.0, up: F64 = 0.0) {
-  meter = pixels_per_meter(@tab)
+  meter = Picture(@tab).meter
   @x += right * meter
   @y -= up * meter
   @tab.point_at(css("main"), @x, @y)

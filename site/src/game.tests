@@ -1,23 +1,15 @@
 import test_tabs { BrowserTab, becomes_true, css, wait }
-import ./playing {
-  Trial, fly_to_replay, hold, open_game, open_phone, shown_tick, shows_ring, start_trial,
-}
+import ./picture { Picture, across_in_run, across_when_watching, shows_ring }
+import ./playing { Trial, fly_to_replay, hold, open_game, open_phone, shown_tick, start_trial }
 import ./rules/flying { seesaw, tighten }
 
 with test_tabs
 
-// Whether steam is drawn at a point, in a picture that has the player's ring at the share `across`.
-fn is_steam(tab: BrowserTab, across: F64, ahead: F64, y: F64) -> Bool {
-  size = tab.bounding_box(css(".tunnel"))
-  meter = min(size.width / 15.0, size.height / 12.2)
-  top = 7.9 + (size.height / meter - 12.2) * 0.35
-  tab.color_at(css(".tunnel"), size.width * across + ahead * meter, (top - y) * meter).b > 150
-}
-
 // Whether a new puff is drawn 3 m ahead of a ring that's at its starting height. One call's frame
 // is a tenth of a second, in which the ring gains a little on it.
-fn shows_spare(tab: BrowserTab, across: F64 = 0.3) -> Bool {
-  [2.0, 3.5, 5.0].map(y => is_steam(tab, across, 2.9, y)) == [true, false, true]
+fn shows_spare(tab: BrowserTab, across: F64 = across_in_run) -> Bool {
+  picture = Picture(tab, across: across)
+  [2.0, 3.5, 5.0].map(y => picture.is_steam(2.9, y)) == [true, false, true]
 }
 
 test "Space in the countdown or a pause uses nothing up, and only the first call after counts" {
@@ -92,7 +84,7 @@ test "a trial that's won with the spare puff is saved, and its replay has the pu
   for tick in [9, 10] {
     tab.type("Replay position", "{tick}")
     wait(200ms)
-    expect shows_spare(tab, across: 0.6) == (tick == 10)
+    expect shows_spare(tab, across: across_when_watching) == (tick == 10)
   }
 }
 

@@ -138,20 +138,3 @@ pub fn Trial.call_for(edit self, tab: BrowserTab, tick: Int, steer: fn(Run) -> S
   tab.press("space")
   @twin.call_spare()
 }
-
-// The canvas covers 12.2 m from top to bottom.
-pub fn pixels_per_meter(tab: BrowserTab) -> F64 { tab.bounding_box(css(".tunnel")).height / 12.2 }
-
-// Whether the player's gold ring is drawn with its bottom and top at these heights, in meters.
-pub fn shows_ring(tab: BrowserTab, bottom: F64, top: F64) -> Bool {
-  shows_rims(tab, bottom, top) and not is_gold(tab, (bottom + top) / 2.0)
-}
-
-pub fn shows_rims(tab: BrowserTab, bottom: F64, top: F64) -> Bool {
-  is_gold(tab, bottom) and is_gold(tab, top)
-}
-
-fn is_gold(tab: BrowserTab, y: F64) -> Bool {
-  color = tab.color_at(css(".tunnel"), 300.0, (7.9 - y) * pixels_per_meter(tab))
-  color.r > 200 and color.r > color.b + 40
-}

@@ -1,11 +1,11 @@
 import test_tabs { BoundingBox, BrowserTab, css, role, wait }
 import ./layout { expect_words_clear, windows, words }
-import ./playing {
-  Trial, finish_race, fly_to_replay, open_game, open_phone, pixels_per_meter, start_run,
-}
+import ./picture { Picture, across_when_watching }
+import ./playing { Trial, finish_race, fly_to_replay, open_game, open_phone, start_run }
 import ./rules/braid { Braid, rank_of }
 import ./rules/event { Event }
 import ./rules/flying { flown, seesaw, tighten }
+import ./rules/run { Run }
 
 with test_tabs
 
@@ -130,26 +130,34 @@ test "in any window, the replay's label and verdict are whole, apart and clear o
 fn shows_spark(tab: BrowserTab, tick: Int, y: F64) -> Bool {
   tab.type("Replay position", "{tick}")
   wait(200ms)
-  row = (7.9 - y) * pixels_per_meter(tab)
-  colors = List.filled_by(40, i => tab.color_at(css(".tunnel"), 560.0 + 2.0 * F64(i), row))
+  picture = Picture(tab, across: across_when_watching)
+  colors = List.filled_by(40, i => picture.color_at(F64(2 * i - 40) / picture.meter, y))
   colors.any(color => (color.r, color.g, color.b) == (0xff, 0xe9, 0xb0))
 }
+
+// The color of the player's strand at each of these ticks. The braid has a margin of 9 pixels above
+// and below.
+fn bead_colors(tab: BrowserTab, run: Run, ticks: [Int]) -> List<(Int, Int, Int)> {
+  wait(200ms)
+  size = tab.bounding_box(css(".braid"))
+  pixels_per_rank = (size.height - 18.0) / Braid.of(run.film).last_rank()
+  ticks.map(tick => {
+    frame = run.film.frames[tick]
+    x = size.width * F64(tick) / F64(run.now.tick)
+    color = tab.color_at(css(".braid"), x, 9.0 + rank_of(frame.player, frame) * pixels_per_rank)
+    (color.r, color.g, color.b)
+  })
+}
+
+const white = (255, 255, 255)
+const pink = (255, 143, 224)
 
 test "each threading has a bead on the braid, and sparks fly once it counts" {
   set_time_limit(3m)
   run = flown(:race, :primrose, tighten)
-
-  // The braid has a margin of 9 pixels above and below.
   tab = finish_race(["right"])
-  wait(200ms)
-  size = tab.bounding_box(css(".braid"))
-  pixels_per_rank = (size.height - 18.0) / Braid.of(run.film).last_rank()
-  for threading in run.threadings {
-    frame = run.film.frames[threading.tick]
-    x = size.width * F64(threading.tick) / F64(run.now.tick)
-    color = tab.color_at(css(".braid"), x, 9.0 + rank_of(frame.player, frame) * pixels_per_rank)
-    expect (color.r, color.g, color.b) == (255, 255, 255)
-  }
+  ticks = run.threadings.map(threading => threading.tick)
+  expect bead_colors(tab, run, ticks) == List.filled(ticks.size, white)
 
   tick = run.threadings[0].tick
   y = run.film.frames[tick].player.y
@@ -163,16 +171,6 @@ test "on a trial's braid, a leap is pink and a plain threading is white" {
   var trial = Trial(tab, :primrose)
   trial.fly_to(tab, 2951, seesaw)
   fly_to_replay(tab, [])
-  wait(200ms)
-
-  size = tab.bounding_box(css(".braid"))
-  pixels_per_rank = (size.height - 18.0) / Braid.of(run.film).last_rank()
-  colors = [184, 234, 292, 350, 410, 472, 533].map(tick => {
-    frame = run.film.frames[tick]
-    x = size.width * F64(tick) / F64(run.now.tick)
-    color = tab.color_at(css(".braid"), x, 9.0 + rank_of(frame.player, frame) * pixels_per_rank)
-    (color.r, color.g, color.b)
-  })
-
-  expect colors == [(255, 255, 255)] + List.filled(6, (255, 143, 224))
+  expect bead_colors(tab, run, [184, 234, 292, 350, 410, 472, 533])
+    == [white] + List.filled(6, pink)
 }
