@@ -66,23 +66,6 @@ test "a race gives no hint after a threading" with test_tabs {
   expect tab.texts(css(".tally")) == ["1"] and tab.count(css(".hint")) == 0
 }
 
-test "in a window of any shape, neither the hint nor a button hides a notice" with test_tabs {
-  set_time_limit(3m)
-  tab = open_game()
-  var trial = Trial(tab, :severn)
-  trial.fly_to(tab, 648, seesaw)
-  expect tab.texts(role(:status)) == ["Signal missed on size: too tight"]
-  for (width, height) in [(320, 240), (320, 568), (568, 320), (844, 390), (1280, 800)] {
-    tab.resize(width, height)
-    stage = tab.bounding_box(css(".stage"))
-    [verdict, advice, hint] = tab.bounding_boxes(css(".notices p")) else panic("all three show")
-    expect not hint.overlaps(verdict) and not hint.overlaps(advice)
-    expect verdict.y >= stage.y and hint.y + hint.height <= F64(height) + 0.5
-    button = tab.bounding_box("Spare puff")
-    expect button.y + button.height <= stage.y
-  }
-}
-
 test "on a sideways phone, the first tip is clear of a ring that's at the roof" with test_tabs {
   tab = open_phone(667, 375)
   start_run(tab, each(Event.all))
@@ -95,19 +78,28 @@ test "on a sideways phone, the first tip is clear of a ring that's at the roof" 
   }
 }
 
-test "a verdict, the advice and the hint are all clear of the air at once" with test_tabs {
+test "a verdict, the advice and the hint are clear of the air and the buttons" with test_tabs {
   set_time_limit(3m)
-  tab = open_phone(667, 375)
+  tab = if each(false, true) { open_phone(667, 375) } else { open_game() }
   var trial = Trial(tab, :severn)
   trial.fly_to(tab, 648, seesaw)
-  for (width, height) in [(320, 568), (568, 320), (667, 375), (1280, 800)] {
+  expect tab.texts(role(:status)) == ["Signal missed on size: too tight"]
+  for (width, height) in [(320, 240), (320, 568), (568, 320), (667, 375), (844, 390), (1280, 800)] {
     tab.resize(width, height)
     expect tab.texts(words()) == [
       "Signal missed on size: too tight",
       "Hoop ahead: tighten and dive",
       "Its turn: widen to let it through",
     ]
-    expect_words_clear(tab)
+
+    // The first window is too small to keep the air clear, but the rest holds even there.
+    if max(width, height) >= 568 { expect_words_clear(tab) }
+    stage = tab.bounding_box(css(".stage"))
+    [verdict, advice, hint] = tab.bounding_boxes(css(".notices p")) else panic("all three show")
+    expect not hint.overlaps(verdict) and not hint.overlaps(advice)
+    expect verdict.y >= stage.y and hint.y + hint.height <= F64(height) + 0.5
+    button = tab.bounding_box("Spare puff")
+    expect button.y + button.height <= stage.y
   }
 }
 

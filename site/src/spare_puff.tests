@@ -1,6 +1,8 @@
+// The spare puff on the page. Its rules are tested in rules/run.tests.
 import test_tabs { BrowserTab, becomes_true, css, wait }
 import ./picture { Picture, across_in_run, across_when_watching, shows_ring }
 import ./playing { Trial, fly_to_replay, hold, open_game, open_phone, shown_tick, start_trial }
+import ./rules/event { Event }
 import ./rules/flying { seesaw, tighten }
 
 with test_tabs
