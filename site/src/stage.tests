@@ -1,4 +1,5 @@
-import test_tabs { BrowserTab, wait }
+import test_tabs { BrowserTab, css, wait }
+import ./lettering { figures_behind_ring }
 import ./picture { Picture, across_when_watching }
 import ./playing { Trial, open_game, start_race }
 import ./rules/flying { flown, seesaw }
@@ -78,4 +79,18 @@ test "behind the menu, the pilot's figures are ahead of its ring, with clear air
   ahead = List.filled_by(50, i => 1.0 + 0.06 * F64(i))
   is_written = [0.95, 0.5, 0.0, -0.95].map(rise => ahead.any(x => picture.is_pink(x, y + rise)))
   expect is_written == [true, false, true, false]
+}
+
+// These are the fourth and the sixth leap of a chain, and their figures are in the rows 0 and 2.
+test "the figure by the ring reads as its leap's points" {
+  set_time_limit(5m)
+  tab = open_game()
+  var trial = Trial(tab, :primrose)
+  trial.fly_to(tab, 400, seesaw)
+  tab.resize(1000, 610)
+  for (tick, figure, points) in [(415, "+4", "10"), (538, "+5", "20")] {
+    trial.fly_to(tab, tick, seesaw)
+    expect figures_behind_ring(Picture(tab), trial.twin.film.frames[tick].player.y) == [figure]
+    expect tab.texts(css(".points")) == [points]
+  }
 }
