@@ -26,6 +26,30 @@ test "each key moves the ring while it's held, and no longer" {
   expect shows_ring(tab, bottom, top)
 }
 
+test "opposite keys cancel out, and two keys for one direction do no more than one" {
+  tab = start_race()
+  for key in ["up", "down"] { tab.key_down(key) }
+  wait(500ms)
+  expect shows_ring(tab, 2.5, 4.5)
+
+  tab.key_up("down")
+  tab.key_down("w")
+  wait(200ms)
+  tab.key_up("up")
+  wait(300ms)
+  tab.key_up("w")
+  wait(300ms)
+  expect shows_ring(tab, 3.9, 5.9)
+}
+
+test "a key steers with Shift down, but not with Ctrl or Alt" {
+  (modifier, bottom, top) = each(("ctrl", 2.5, 4.5), ("alt", 2.5, 4.5), ("shift", 3.9, 5.9))
+  tab = start_race()
+  tab.key_down(modifier)
+  hold(tab, "up", 500ms)
+  expect shows_ring(tab, bottom, top)
+}
+
 test "dragging up lifts the ring as far, and dragging left widens it" {
   tab = start_race()
   meter = Picture(tab).meter

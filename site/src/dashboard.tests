@@ -1,6 +1,6 @@
 import test_tabs { becomes_true, css, role, wait }
-import ./playing { Trial, hold, open_game, open_phone, start_race, start_run }
-import ./rules/flying { seesaw }
+import ./playing { Trial, hold, open_game, open_phone, start_race, start_run, wait_for_tick }
+import ./rules/flying { seesaw, tighten }
 
 with test_tabs
 
@@ -110,5 +110,29 @@ test "at any width, a trial's gauges and buttons are all in view, and none hides
       expect 0.0 <= box.x and box.x + box.width <= F64(width)
       expect not boxes[..i].any(other => other.overlaps(box))
     }
+  }
+}
+
+test "the Engine gauge says level while the ring is within half a meter of the chimney" {
+  set_time_limit(3m)
+  tab = open_game()
+  start_run(tab, :race)
+  tab.resize(320, 240)
+  tab.key_down("right")
+  wait_for_tick(tab, 1320)
+  tab.resize(1000, 610)
+  for (tick, gap) in [(1337, "1 m ahead"), (1338, "level"), (1355, "level"), (1356, "1 m behind")] {
+    wait_for_tick(tab, tick)
+    expect tab.texts(css(".gauges > div"))[4] == "Engine {gap}"
+  }
+}
+
+test "the Steam gauge turns red at 20%" {
+  set_time_limit(3m)
+  tab = open_game()
+  var trial = Trial(tab, :primrose)
+  for (tick, steam, red_gauges) in [(687, "21%", 0), (688, "20%", 1)] {
+    trial.fly_to(tab, tick, tighten)
+    expect tab.texts(css(".steam dd")) == [steam] and tab.count(css(".steam.low")) == red_gauges
   }
 }

@@ -174,3 +174,27 @@ test "on a trial's braid, a leap is pink and a plain threading is white" {
   expect bead_colors(tab, run, [184, 234, 292, 350, 410, 472, 533])
     == [white] + List.filled(6, pink)
 }
+
+fn chosen_pace(tab: BrowserTab) -> List<Text> { tab.texts(css(".replay [aria-pressed=true]")) }
+
+fn ticks_in_two_seconds(tab: BrowserTab) -> Int {
+  tab.type("Replay position", "100")
+  tab.click("Play the replay")
+  wait(2s)
+  position(tab) - 100
+}
+
+test "the replay's speed is kept for the next run, but not after a reload" {
+  set_time_limit(5m)
+  keys = ["right", "down"]
+  tab = finish_race(keys)
+  tab.click("⅛×")
+  tab.click("Fly again")
+  fly_to_replay(tab, keys)
+  expect chosen_pace(tab) == ["⅛×"] and ticks_in_two_seconds(tab) == 15
+
+  tab.reload()
+  start_run(tab, :race)
+  fly_to_replay(tab, keys)
+  expect chosen_pace(tab) == ["½×"] and ticks_in_two_seconds(tab) == 60
+}

@@ -1,10 +1,10 @@
 import test_tabs { BrowserTab, becomes_true, css, role, wait }
 import ./layout { encloses, windows }
 import ./playing {
-  Trial, finish_race, fly_to_replay, hold, open_game, open_phone, start_race, start_run,
+  Trial, finish_race, fly_to_replay, hold, open_game, open_phone, shown_tick, start_race, start_run,
   wait_for_result,
 }
-import ./rules/flying { flown, seesaw, tighten, tighten_and_dive }
+import ./rules/flying { flown, seesaw, slip_past, tighten, tighten_and_dive }
 
 with test_tabs
 
@@ -173,4 +173,32 @@ test "a key that's still down from steering doesn't scroll the result, but a new
   tab.key_up("down")
   tab.press("down")
   expect becomes_true(10s, () => tab.bounding_box(css(".results h2")).y < top)
+}
+
+test "a trial's result says one point and one leap in the singular" {
+  set_time_limit(3m)
+  tab = open_game()
+  var trial = Trial(tab, :primrose)
+  trial.fly_to(tab, 234, slip_past)
+  expect becomes_true(1m, () => tab.is_visible("Out of steam"))
+  wait(200ms)
+  expect shown_tick(tab) == 1147
+  fly_to_replay(tab, [])
+  expect tab.texts(css(".results h2")) == ["Faded 110 m from daylight"]
+  expect tab.texts(css(".leaps")) == ["1 point · 1 leap · longest chain 1"]
+  expect tab.texts(css(".totals")) == ["2 threadings · 0 of 4 gates"]
+}
+
+test "getting out of the last tunnel after the engine earns one star, and there's no next tunnel" {
+  set_time_limit(5m)
+  tab = open_game()
+  start_run(tab, :race, course: :woodhead)
+  tab.resize(320, 240)
+  tab.key_down("right")
+  wait(10s)
+  fly_to_replay(tab, [])
+  expect tab.texts(css(".results h2")) == ["Out after the engine, in 58.37 s"]
+  expect tab.texts(css(".totals")) == ["25 threadings · 1 of 10 gates · new best"]
+  expect tab.count(css(".earned")) == 1
+  expect tab.texts(css(".results button")) == ["Fly again", "Gate report", "Menu"]
 }

@@ -192,3 +192,25 @@ test "the menu, the first tip and the pause mention Space just in a trial" {
   tab.click("Pause")
   expect tab.has_text(css("dialog"), "Space") == (chosen == :trial)
 }
+
+// On tick 187, an old puff comes out through the ring just as the ring comes out through the spare.
+test "two threadings on one tick both count, and the spare puff is marked as the younger" {
+  set_time_limit(3m)
+  tab = open_game()
+  var trial = Trial(tab, :kilsby)
+  trial.call_for(tab, 120, seesaw)
+  tab.resize(1000, 610)
+  trial.fly_to(tab, 186, seesaw)
+  expect tab.texts(css(".tally, .points")) == ["1", "0"]
+  trial.fly_to(tab, 187, seesaw)
+  expect tab.texts(css(".tally, .points")) == ["3", "1"]
+  expect tab.texts(css(".hint")) == ["Its turn: widen to let it through"]
+
+  (frame, picture) = (trial.twin.film.frames[187], Picture(tab))
+  marked = frame.puffs.filter(puff => {
+    ahead = puff.ring.x - frame.player.x
+    ahead.abs() < 6.0 and picture.is_pink(ahead, puff.ring.top() + 0.55)
+  })
+
+  expect marked.map(puff => (puff.id.born, puff.id.is_spare)) == [(120, true)]
+}

@@ -34,3 +34,12 @@ test "a race has no partner, and nor has a trial that's over" {
   end = won.ending?.tick else panic("a trial that has run out has ended")
   expect Partner.of(won, end) is not none and Partner.of(won, end + 1) is none
 }
+
+test "of two puffs that are threaded on one tick, the younger is the partner" {
+  run = flown(:trial, :kilsby, seesaw, calls: [120])
+  spare = PuffId { born: 120, is_spare: true }
+  [older, younger] = run.threadings.filter(one => one.tick == 187) else panic("there are two")
+  expect (older.puff.is_spare, older.role) == (false, :outer)
+  expect (younger.puff, younger.role) == (spare, :inner)
+  expect Partner.of(run, 187) is some(partner) and (partner.id, partner.turn) == (spare, :puff)
+}
