@@ -5,8 +5,8 @@ import ./game
 import ./records
 import ./rules/course { Course }
 import ./rules/event { Event }
+import ./rules/goal { goals_of }
 import ./rules/readings { time_of }
-import ./rules/score { goals_of }
 
 table blurb(course: Course) -> Str {
   :primrose => "Roomy gates, and tips as you go."

@@ -5,10 +5,10 @@ import ./game
 import ./report { Report }
 import ./rules/course { Course }
 import ./rules/event { Event }
+import ./rules/goal { goals_of }
 import ./rules/leap { Leap, longest_chain, points_of }
 import ./rules/run { Ending }
 import ./rules/readings { time_of }
-import ./rules/score { goals_of }
 
 fn headline(ending: Ending) -> Text {
   shortfall = game.course.length - game.run.film.frames[ending.tick].player.x

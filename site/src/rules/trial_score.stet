@@ -1,9 +1,10 @@
 // Which of two trials was the better. Their records are kept apart from the races'.
 import json { Json }
 import ./course { Course }
+import ./goal { Goal, Stars, stars_of }
 import ./leap { points_of }
 import ./run { Run }
-import ./score { Goal, Stars, readable_scores, stars_of }
+import ./score { readable_scores }
 
 pub data TrialScore { stars: Stars, points: Int, ticks: Int }
 pub TrialScore is Json
