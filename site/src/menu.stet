@@ -6,29 +6,12 @@ import ./records
 import ./rules/course { Course }
 import ./rules/event { Event }
 import ./rules/goal { goals_of }
-import ./rules/readings { time_of }
 
 table blurb(course: Course) -> Str {
   :primrose => "Roomy gates, and tips as you go."
   :kilsby   => "The puffs wander, and the gates close in."
   :severn   => "Long climbs and dives under the river."
   :woodhead => "Thin beams, tiny hoops and no rest."
-}
-
-fn stars_won(course: Course) -> Int {
-  match game.event {
-    :race => records.best_in(course)?.stars else 0
-    :trial => records.best_trial_in(course)?.stars else 0
-  }
-}
-
-fn best_run(course: Course) -> Text? {
-  match game.event {
-    :race => records.best_in(course).map(best => time_of(best.ticks))
-    :trial => records.best_trial_in(course).map(best => {
-      "{best.points.with_noun("point", "points")} in {time_of(best.ticks)}"
-    })
-  }
 }
 
 pub view Menu() {
@@ -79,14 +62,14 @@ view Tunnels() {
     >
       view label(course) {
         {course.title}
-        <Stars count={stars_won(course)}/>
+        <Stars count={records.best_in(game.event, course)?.stars else 0}/>
       }
     </tabs.Tabs>
     <tabs.Panel id="tunnels">
       <p>{blurb(game.course)}</p>
       <p class="muted facts">
         "{game.course.length} m · {game.course.gates().size} gates"
-        if best_run(game.course) is some(best) { " · best run {best}" }
+        if records.best_in(game.event, game.course) is some(best) { " · best run {best.words}" }
       </p>
     </tabs.Panel>
   </div>

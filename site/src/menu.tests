@@ -2,7 +2,7 @@ import json
 import test_tabs { BrowserTab, becomes_true, css, role, wait }
 import ./playing { Trial, choose_tunnel, fly_to_replay, hold, open_game, start_race, start_run }
 import ./rules/flying { take_turns }
-import ./rules/score { Score }
+import ./rules/score { RaceScore }
 
 with test_tabs
 
@@ -47,7 +47,7 @@ test "whichever records can't be read, and for whatever reason, the rest are sho
       var entries = List<Text>(), expected = List<Int>()
       for i, (name, stars) in earned {
         is_whole = (bits >> i) % 2 == 1
-        record: Text = if is_whole { json.encode(Score { stars, ticks: 2400 }) } else { damage }
+        record: Text = if is_whole { json.encode(RaceScore { stars, ticks: 2400 }) } else { damage }
         entries.push("{json.quote(name)}:{record}")
         expected.push(if is_whole { stars } else { 0 })
       }

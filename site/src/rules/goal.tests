@@ -1,15 +1,15 @@
 import ./flying { coast, flown, has_ended, tighten, widen_and_climb }
 import ./pilot
-import ./score { Score }
+import ./score { RaceScore, Score }
 import ./steering { Steering }
 
 fn goals_met(steer: fn(Run) -> Steering) -> (List<Goal>, Int) {
   run = flown(:race, :primrose, so_far => {
-    expect Score.of(so_far) is none
+    expect RaceScore.of(so_far) is none
     steer(so_far)
   }, until: has_ended)
 
-  (Goal.all.filter(goal => goal.is_met_by(run)), Score.of(run)?.stars else 0)
+  (Goal.all.filter(goal => goal.is_met_by(run)), RaceScore.of(run)?.stars else 0)
 }
 
 test "a star is earned for each goal that's met" {

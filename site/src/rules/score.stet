@@ -1,89 +1,88 @@
-// Which of two races was the better.
+// What a run scores in each event, and which of two scores is the better.
 import json { Json }
-import ./course { Course }
+import ./event { Event }
 import ./goal { Goal, Stars, stars_of }
+import ./leap { points_of }
 import ./run { Run }
 
-pub data Score { stars: Stars, ticks: Int }
-pub Score is Json
+pub trait Score: Json + Equal + Copy + Owned {
+  const event: Event
 
-// Only a race has one of these. A trial has a TrialScore.
-pub fn Score.of(run: Run) -> Score? {
-  claim (result is not none) == (run.event == :race and run.is_ring_out(run.last_flown_tick()))
-  claim if result is some(score) {
-    score.stars
-        == [Goal.escape, Goal.clear_gates, Goal.beat_engine].count(goal => goal.is_met_by(run))
-      and score.ticks == run.last_flown_tick()
-  }
+  // A run has a score only in its own event, and only if the ring got out.
+  of(run: Run) -> Self?
+    claim (result is not none)
+      == (run.event == Self.event and run.is_ring_out(run.last_flown_tick()))
 
-  if run.event != :race { return none }
-  Score { stars: try stars_of(run), ticks: try run.ending?.tick }
+  // The claims go by this, so that they don't share a slip in `beats`.
+  spec is_as_good_as(self, other: Self) -> Bool
+
+  beats(self, best: Self?) -> Bool
+    claim result == not (best is some(other) and other.is_as_good_as(self))
 }
 
-// Stars come before time, so that skipping the gates can't set a record.
-pub fn Score.beats(self, best: Score?) -> Bool {
-  other = best else return true
-  @stars > other.stars or (@stars == other.stars and @ticks < other.ticks)
+pub data RaceScore { stars: Stars, ticks: Int }
+pub RaceScore is Json
+
+pub RaceScore is Score {
+  event = :race
+
+  fn of(run: Run) -> RaceScore? {
+    claim if result is some(score) {
+      score.stars
+          == [Goal.escape, Goal.clear_gates, Goal.beat_engine].count(goal => goal.is_met_by(run))
+        and score.ticks == run.last_flown_tick()
+    }
+
+    if run.event != :race { return none }
+    RaceScore { stars: try stars_of(run), ticks: try run.ending?.tick }
+  }
+
+  // Time is only given up for a star.
+  spec fn is_as_good_as(self, other: RaceScore) -> Bool {
+    @stars >= other.stars and (@ticks <= other.ticks or @stars > other.stars)
+  }
+
+  // Stars come before time, so that skipping the gates can't set a record.
+  fn beats(self, best: RaceScore?) -> Bool {
+    other = best else return true
+    if @stars != other.stars { return @stars > other.stars }
+    @ticks < other.ticks
+  }
 }
 
-// The best score in each tunnel, by the tunnel's name.
-pub data Bests { scores: Map<Text, Score> = Map() }
-pub Bests is Json { is_saved = true }
+pub data TrialScore { stars: Stars, points: Int, ticks: Int }
+pub TrialScore is Json
 
-data UnreadBests { scores: Map<Text, json.RawJson> = Map() }
-UnreadBests is Json
+pub TrialScore is Score {
+  event = :trial
 
-pub fn Bests.from_saved(text: Str) -> Bests? {
-  if json.try_decode<Bests>(text) is some(whole) { return whole }
-  Bests { scores: try readable_scores<Score>(text) }
-}
+  fn of(run: Run) -> TrialScore? {
+    claim if result is some(score) {
+      score.stars
+          == [Goal.escape, Goal.clear_gates, Goal.score_points].count(goal => goal.is_met_by(run))
+        and score.points == points_of(run.leaps())
+        and score.ticks == run.last_flown_tick()
+    }
 
-// Each score is read by itself, so that a damaged one doesn't take the others with it.
-pub fn readable_scores<S: Json + Owned>(text: Str) -> Map<Text, S>? {
-  unread = try json.try_decode<UnreadBests>(text)
-  var scores = Map<Text, S>()
-  for name, entry in unread.scores {
-    if json.try_decode<S>(entry.text()) is some(score) { scores[name] = score }
+    if run.event != :trial { return none }
+    TrialScore {
+      stars: try stars_of(run),
+      points: points_of(run.leaps()),
+      ticks: try run.ending?.tick,
+    }
   }
 
-  scores
-}
-
-pub fn Bests.best_in(self, course: Course) -> Score? { @scores.get(course.name) }
-
-// Keeps a race's score if it's a new best, and returns whether it is.
-pub fn Bests.enter(edit self, run: Run) -> Bool {
-  claim result == (Score.of(run) is some(score) and score.beats(old @best_in(run.course)))
-
-  // A trial never touches a race's record.
-  claim if run.event == :trial { not result and identical(self, old self) }
-
-  // A run counts in the tunnel where it was flown, and in no other.
-  claim every course: Course {
-    @best_in(course)
-      == if result and course == run.course { Score.of(run) } else { (old self).best_in(course) }
+  // Points are only given up for a star, and time for a star or a point.
+  spec fn is_as_good_as(self, other: TrialScore) -> Bool {
+    @stars >= other.stars
+      and (@points >= other.points or @stars > other.stars)
+      and (@ticks <= other.ticks or @stars > other.stars or @points > other.points)
   }
 
-  // No race ever costs the player a star that they've earned, in this tunnel or another. A best
-  // time only gets slower in return for more stars.
-  claim every name, before in old @scores {
-    @scores.get(name) is some(after)
-      and after.stars >= before.stars
-      and not before.beats(after)
-      and (after.ticks <= before.ticks or after.stars > before.stars)
+  fn beats(self, best: TrialScore?) -> Bool {
+    other = best else return true
+    if @stars != other.stars { return @stars > other.stars }
+    if @points != other.points { return @points > other.points }
+    @ticks < other.ticks
   }
-
-  claim if Score.of(run) is some(score) { not score.beats(@best_in(run.course)) }
-
-  // Whatever `beats` says, a run is never passed over for a worse record, or for none.
-  claim if Score.of(run) is some(score) {
-    @scores.get(run.course.name) is some(best)
-      and best.stars >= score.stars
-      and (best.ticks <= score.ticks or best.stars > score.stars)
-  }
-
-  score = Score.of(run) else return false
-  is_best = score.beats(@best_in(run.course))
-  if is_best { @scores[run.course.name] = score }
-  is_best
 }

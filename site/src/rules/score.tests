@@ -1,32 +1,27 @@
-import ./flying { flown, has_ended, seesaw }
+import ./course { Course }
+import ./flying { flown }
 import ./pilot
 
 test "more stars beat a faster time, and a tie beats nothing" {
-  best = Score { stars: 2, ticks: 1800 }
-  expect each(Score { stars: 3, ticks: 2500 }, Score { stars: 2, ticks: 1799 }).beats(best)
-  expect not each(Score { stars: 1, ticks: 100 }, best).beats(best)
+  best = RaceScore { stars: 2, ticks: 1800 }
+  expect each(RaceScore { stars: 3, ticks: 2500 }, RaceScore { stars: 2, ticks: 1799 }).beats(best)
+  expect not each(RaceScore { stars: 1, ticks: 100 }, best).beats(best)
 }
 
-// These names are in players' browsers, so a tunnel that's renamed would lose its record.
-test "a run is saved under its own tunnel's name" {
-  (course, name) = each(
-    (Course.primrose, "primrose"),
-    (Course.kilsby, "kilsby"),
-    (Course.severn, "severn"),
-    (Course.woodhead, "woodhead"),
+test "trials go by stars, then points, then the shorter time, and a tie beats nothing" {
+  (stars, points, ticks, is_best) = each(
+    (2, 146, 3000, false),
+    (2, 147, 3880, false),
+    (2, 147, 3881, false),
+    (1, 200, 3000, false),
+    (2, 147, 3879, true),
+    (2, 148, 4200, true),
+    (3, 50, 4200, true),
   )
-  run = flown(:race, course, pilot.steer, until: has_ended)
-  var bests = Bests {}
-  expect bests.enter(run)
-  expect not bests.enter(run)
-  expect bests.scores.size == 1
-    and bests.scores.get(name) == Score { stars: 3, ticks: run.now.tick }
+  best = TrialScore { stars: 2, points: 147, ticks: 3880 }
+  expect TrialScore { stars, points, ticks }.beats(best) == is_best
 }
 
-test "a trial that earns stars sets no record for the race" {
-  run = flown(:trial, :severn, seesaw)
-  var bests = Bests {}
-  expect stars_of(run) == 2
-  expect not bests.enter(run)
-  expect bests == Bests {}
+test "the pilot can win three stars in each tunnel's trial" {
+  expect TrialScore.of(flown(:trial, each(Course.all), pilot.steer))?.stars == 3
 }
