@@ -41,11 +41,11 @@ pub fn is_steering_key(event: KeyEvent) -> Bool {
 }
 
 // Every screen calls this, since a key that's pressed there may still be down when a run begins.
-pub fn press_key(event: KeyEvent) {
+pub fn hold_key(event: KeyEvent) {
   if is_steering_key(event) { @held_keys.add(event.code) }
 }
 
-pub fn release_key(event: KeyEvent, ring: Ring) {
+pub fn let_go_of_key(event: KeyEvent, ring: Ring) {
   if not @held_keys.has(event.code) { return }
   @held_keys.swap_remove(event.code)
   if @held_keys.is_empty() { carry_on_from(ring) }

@@ -53,11 +53,13 @@ pub view Report(on.close) {
     on.close()
   }
 
+  // A keydown never leaves a dialog. This one has no shortcuts and leaves its keys to the browser,
+  // so it doesn't call keyboard.press. But a key that goes down here may steer the next run.
   <dialog.Dialog
     class="report"
     aria-label="Gate report"
     on.close={on.close()}
-    on.keydown={controls.press_key(event)}
+    on.keydown={controls.hold_key(event)}
   >
     <h2>"Gate report"</h2>
     <data_table.Table table={@table} label="Gates" empty="Your ring faded before the first gate.">

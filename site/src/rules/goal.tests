@@ -1,6 +1,6 @@
 import ./flying { coast, flown, has_ended, tighten, widen_and_climb }
 import ./pilot
-import ./score { RaceScore, Score }
+import ./score { RaceScore }
 import ./steering { Steering }
 
 fn goals_met(steer: fn(Run) -> Steering) -> (List<Goal>, Int) {

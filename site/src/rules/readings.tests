@@ -2,7 +2,7 @@ import ./flying {
   coast, flown, seesaw, slip_past, tighten, tighten_and_dive, widen, widen_and_climb,
 }
 import ./ring { Ring }
-import ./score { Score, TrialScore }
+import ./score { TrialScore }
 
 test "the advice for a gate comes once it's in sight, and says what to change" {
   (distance, steer, expected) = each(
