@@ -162,79 +162,38 @@ pub fn Run.call_spare(edit self) {
   if @can_call_spare() { @spare_tick = @now.tick + 1 }
 }
 
+// One tick. The rings drift on after the end, but nobody steers and nothing more counts.
 pub fn Run.advance(edit self, steering: Steering) {
   claim identical(@film.frames, old @film.frames + [@now])
-  claim @spare_tick == old @spare_tick
-
-  // Once the player has steered, one air with every ring in it carries them all, and nothing else
-  // moves any. Only a threading or a missed gate does more to the player's steam.
-  spec steered = if old @ending is none {
-    steering.applied_to(old @now.player)
-  } else {
-    old @now.player
-  }
-
-  spec air = [steered] + (old @now).puff_rings()
-  claim identical(@now.player, Ring { ..steered.carried_by(air), steam: @now.player.steam })
-  claim identical(
-    @now.puff_rings(),
-    unfaded((old @now).puff_rings().map(ring => ring.carried_by(air)))
-      + @now.newborn(@course)
-      + @now.newborn_spare(@spare_tick),
-  )
-  claim if @threadings.size == old @threadings.size
-      and are_cleared_from(@arrivals, old @arrivals.size) {
-    identical(@now.player, steered.carried_by(air))
-  }
-
-  // In a trial, a threading that's no leap brings no steam.
-  claim if @event == :trial
-      and are_cleared_from(@arrivals, old @arrivals.size)
-      and every one in @threadings[old @threadings.size..] { not is_leap(one, old @threadings) } {
-    identical(@now.player, steered.carried_by(air))
-  }
-
-  // No leap is taken away, or scored again as another link of its chain.
-  claim @event == old @event and goes_on_from(@leaps_with_links(), old @leaps_with_links())
-
-  // Once the player's ring has faded, the puffs move just as they would if it weren't there.
-  spec puffs = (old @now).puff_rings()
-  claim if (old @now).player.has_faded() {
-    identical(
-      @now.puff_rings(),
-      unfaded(puffs.map(ring => ring.carried_by(puffs))) + @now.newborn(@course),
-    )
-  }
-
-  // The rings drift on after the end, but nothing more counts.
-  claim if old @ending is not none {
-    identical((@ending, @threadings, @arrivals), old (@ending, @threadings, @arrivals))
-  }
+  claim @event == old @event and @spare_tick == old @spare_tick
+  claim @has_moved_by_one_law(old self, steering)
+  claim @has_only_earned_steam(old self, steering)
+  claim @ignores_faded_ring(old self)
+  claim @keeps_what_was_counted(old self)
 
   is_on = @ending is none
   if is_on { @now.player = steering.applied_to(@now.player) }
   @now.drift()
   @now.renew_puffs(@course, spare_tick: @spare_tick)
-  prove @now.has_no_spare_in_air_but(@spare_tick)
-
-  // A ring that has faded has ended its trial, so no spare puff can still be due.
-  prove if (old @now).player.has_faded() { not is_on and @spare_tick != @now.tick }
-  prove if (old @now).player.has_faded() {
-    identical(
-      @now.puff_rings(),
-      unfaded(puffs.map(ring => ring.carried_by(puffs))) + @now.newborn(@course),
-    )
-  }
-
+  spec moved = @now  // This is kept only for the proof below.
   if is_on {
-    spec moved = @now
-    prove moved.carries_on_from(old @now)
     found = thread_puffs(@event, @threadings, edit @now)
+    @threadings.append(found)
     judge_gates(@course, edit @now, edit @arrivals)
     @ending = ending_at(@course, @now)
+  }
+
+  @film.add(@now)
+
+  // The rest is proof, and doesn't run. It carries each of Run's claims on to the new frame: the
+  // spare puff's, the gates', the threadings' and then the leaps'. Each step keeps a search short.
+  prove moved.has_no_spare_in_air_but(@spare_tick)
+  prove every arrival in @arrivals { arrival.is_shown_in(@film.frames) }
+  if is_on {
     proof gates_are_inside(@course, @now.player)
-    proof tally_goes_on(@film.frames, @threadings, old @now, moved, @now, found)
-    @threadings.append(found)
+    spec added = @threadings[old @threadings.size..]
+    proof tally_goes_on(old @film.frames, old @threadings, old @now, moved, @now, added)
+    prove is_up_to_date(@now, @film.frames)
     proof leaps_stand(
       old @threadings,
       missed_ticks(old @arrivals),
@@ -243,10 +202,63 @@ pub fn Run.advance(edit self, steering: Steering) {
       @threadings.size,
     )
   }
+}
 
-  prove @now.has_no_spare_in_air_but(@spare_tick)
-  @film.add(@now)
-  prove if is_on { is_up_to_date(@now, @film.frames) }
+// The player's ring once it has been steered, which it is only until the run ends.
+spec fn Run.steered(self, steering: Steering) -> Ring {
+  if @ending is none { steering.applied_to(@now.player) } else { @now.player }
+}
+
+// Once the player has steered, one air with every ring in it carries them all, and nothing else
+// moves any.
+spec fn Run.has_moved_by_one_law(self, before: Run, steering: Steering) -> Bool {
+  steered = before.steered(steering)
+  air = [steered] + before.now.puff_rings()
+  identical(@now.player, Ring { ..steered.carried_by(air), steam: @now.player.steam })
+    and identical(
+      @now.puff_rings(),
+      unfaded(before.now.puff_rings().map(ring => ring.carried_by(air)))
+        + @now.newborn(@course)
+        + @now.newborn_spare(@spare_tick),
+    )
+}
+
+// The player's steam fades as a puff's does, unless a gate was missed or a threading brought more.
+// In a trial, a threading that's no leap brings none.
+spec fn Run.has_only_earned_steam(self, before: Run, steering: Steering) -> Bool {
+  steered = before.steered(steering)
+  air = [steered] + before.now.puff_rings()
+  has_no_leap = every i in before.threadings.size..@threadings.size {
+    not is_leap(@threadings[i], before.threadings)
+  }
+
+  if are_cleared_from(@arrivals, before.arrivals.size)
+      and (@threadings.size == before.threadings.size or (@event == :trial and has_no_leap)) {
+    identical(@now.player, steered.carried_by(air))
+  }
+}
+
+// Once the player's ring has faded, the puffs move just as they would if it weren't there.
+spec fn Run.ignores_faded_ring(self, before: Run) -> Bool {
+  puffs = before.now.puff_rings()
+  if before.now.player.has_faded() {
+    identical(
+      @now.puff_rings(),
+      unfaded(puffs.map(ring => ring.carried_by(puffs))) + @now.newborn(@course),
+    )
+  }
+}
+
+// No leap is taken away, or scored again as another link of its chain, and nothing counts after the
+// end.
+spec fn Run.keeps_what_was_counted(self, before: Run) -> Bool {
+  goes_on_from(@leaps_with_links(), before.leaps_with_links())
+    and if before.ending is not none {
+      identical(
+        (@ending, @threadings, @arrivals),
+        (before.ending, before.threadings, before.arrivals),
+      )
+    }
 }
 
 fn ending_at(course: Course, now: Procession) -> Ending? {
@@ -263,6 +275,19 @@ fn ending_at(course: Course, now: Procession) -> Ending? {
 
 // Returns the threadings that this tick completes, and gives the player's ring their steam.
 fn thread_puffs(event: Event, earlier: [Threading], edit now: Procession) -> List<Threading> {
+  claim if (old now).tells_puffs_apart() { now.has_followed(old now, result) }
+
+  // A threading moves no ring, and makes no puff a spare.
+  claim now.tick == old now.tick and identical(now.puff_rings(), old now.puff_rings())
+  claim identical(now.player, Ring { ..old now.player, steam: now.player.steam })
+  claim every due: Int? {
+    if (old now).has_no_spare_in_air_but(due) { now.has_no_spare_in_air_but(due) }
+  }
+
+  claim if every one in result { event == :trial and not is_leap(one, earlier) } {
+    identical(now.player, old now.player)
+  }
+
   threadings = now.follow_passages()
   scoops = threadings.count(threading => event == :race or is_leap(threading, earlier))
   if scoops > 0 {
