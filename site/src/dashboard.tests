@@ -8,7 +8,7 @@ test "the gauges at the start" {
   tab = open_game()
   tab.click("Fly")
   expect tab.texts(css(".gauges dd")) == ["100%", "0 km/h", "0", "0 of 4", "44 m ahead", "0.00 s"]
-  expect tab.has_text(css(".lesson"), "You're the gold ring.")
+  expect tab.has_text(css(".tip"), "You're the gold ring.")
 
   // The engine starts 44 m into a tunnel of 200.
   (route, engine) = (tab.bounding_box(css(".route")), tab.bounding_box(css(".route .engine")))

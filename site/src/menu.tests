@@ -18,7 +18,7 @@ test "the chosen tunnel is the one that's flown, and only the first has tips" {
   expect tab.texts(css(".facts")) == ["290 m · 8 gates"]
   tab.click("Fly")
   expect tab.texts(role(:heading)) == ["Severn"] and tab.is_visible("0 of 8")
-  expect tab.count(css(".lesson")) == 0
+  expect tab.count(css(".tip")) == 0
 }
 
 test "each tunnel shows its own best run" {

@@ -1,17 +1,20 @@
-.below-floor, .banner, .lesson {
+.below-floor, .banner, .tip {
   position: absolute;
   margin: 0;
   text-align: center;
   pointer-events: none;
 }
 
-/* This starts 0.4 m below the floor, clear of a ring's steam. The figures are paint/camera.stet's. */
+/* This finds the floor as Camera.new does, from the camera's figures, which notices.stet sets on it.
+   It starts `--clearance` meters lower, so as to be clear of a ring's steam. */
 .below-floor {
-  --meter: min(100cqw / 15, 100cqh / 12.2);
-  --extra-height: calc(100cqh - 12.2 * var(--meter));
+  --clearance: 0.4;
+  --meter: min(100cqw / var(--least-width), 100cqh / var(--least-height));
+  --extra-height: calc(100cqh - var(--least-height) * var(--meter));
+  --top: calc((var(--highest) + var(--clearance)) * var(--meter) + var(--share-above) * var(--extra-height));
   --space: clamp(0.1rem, 2.5cqh - 0.35rem, 0.35rem);
 
-  inset: calc((7.9 + 0.4) * var(--meter) + 0.35 * var(--extra-height)) 0.5rem var(--space);
+  inset: var(--top) 0.5rem var(--space);
   display: flex;
   flex-direction: column;
   justify-content: end;
@@ -26,7 +29,7 @@
   margin-bottom: auto;
 }
 
-.notices p, .caption {
+.notices p, .tip, .replay-label {
   /* These grow into place, since one that began too large would cover its neighbors. */
   --land-from: 0.9;
 
@@ -44,16 +47,16 @@ p.cleared { color: var(--cleared) }
 p.missed { color: var(--missed) }
 .advice { color: #b5d2ff }
 .hint { color: var(--leap) }
-.caption { font-size: clamp(0.85rem, min(2.6vmin, 5cqh), 1.1rem); color: #ffe9b0 }
-.corner { width: fit-content }
-.lesson { inset: auto 0 0; width: fit-content; margin: 0 auto }
+.tip, .replay-label { font-size: clamp(0.85rem, min(2.6vmin, 5cqh), 1.1rem); color: #ffe9b0 }
+.replay-label { width: fit-content }
+.tip { inset: auto 0 0; width: fit-content; margin: 0 auto }
 .gives-way { visibility: hidden }
 
 /* A short window has no room for a row each. */
 @media (height < 35rem) and (orientation: landscape) {
   .notices { flex-flow: row wrap; justify-content: center }
-  .below-floor:has(.corner) { display: grid; grid-template-columns: auto 1fr; column-gap: 0.4rem }
-  .corner { order: -1; align-self: start }
+  .below-floor:has(.replay-label) { display: grid; grid-template-columns: auto 1fr; column-gap: 0.4rem }
+  .replay-label { order: -1; align-self: start }
 }
 
 .banner {

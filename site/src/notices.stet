@@ -1,11 +1,12 @@
 // The words that are laid over the tunnel.
 import browser
 import ./game
+import ./paint/camera
 import ./rules/event { Event }
 import ./rules/run { Arrival, Outcome }
 
 // What the first tunnel teaches, by how many meters have been flown.
-table lesson_at(event: Event, distance: Int) -> Str? {
+table tip_at(event: Event, distance: Int) -> Str? {
   :race  | 0..=27   => "You're the gold ring. Tighten it with → or by dragging right, and fly through the puffs."
   :trial | 0..=17   => "You're the gold ring. Tighten it with → or by dragging right, and fly through a puff. Space calls one spare puff."
   :trial | 18..=37  => "Widen with ← to let the marked puff through, then go through it again. Each swap is a leap."
@@ -26,14 +27,20 @@ table banner(event: Event, outcome: Outcome) -> Str {
 
 pub view Notices() {
   live is_steering = game.phase == :flying and game.run.ending is none
-  live lesson = lesson_at(game.event, game.readings.distance.to_int_clamped())
+  live tip = tip_at(game.event, game.readings.distance.to_int_clamped())
 
   if game.run.ending is some(ending) {
     if game.phase != :replay { <p class="banner">{banner(game.event, ending.outcome)}</p> }
   } else if game.countdown > 0 {
     <p class="banner countdown" key={game.countdown}>"{game.countdown}"</p>
   }
-  <div class="below-floor">
+  <div
+    class="below-floor"
+    style.--least-width="{camera.least_width}"
+    style.--least-height="{camera.least_height}"
+    style.--highest="{camera.highest}"
+    style.--share-above="{camera.share_above}"
+  >
     <div class="notices">
       <div role="status">
         if game.readings.latest_arrival is some(arrival) {
@@ -43,10 +50,10 @@ pub view Notices() {
       if @is_steering and game.readings.advice is some(advice) { <p class="advice">{advice}</p> }
       if @is_steering and game.readings.hint is some(hint) { <p class="hint">{hint}</p> }
     </div>
-    if @is_steering and game.course == :primrose and @lesson is some(lesson) {
-      <Tip lesson={lesson}/>
+    if @is_steering and game.course == :primrose and @tip is some(tip) {
+      <Tip words={tip}/>
     }
-    if game.phase == :replay { <p class="caption corner">"Slow-motion replay"</p> }
+    if game.phase == :replay { <p class="replay-label">"Slow-motion replay"</p> }
   </div>
 }
 
@@ -54,7 +61,7 @@ pub view Notices() {
 const least_gap = 2
 
 // A tip that gives way keeps its place unseen, so that it can tell when there's room again.
-view Tip(lesson: Str) {
+view Tip(words: Str) {
   var gives_way = false
 
   fn watch_room(tip: HTMLElement) {
@@ -67,7 +74,7 @@ view Tip(lesson: Str) {
     for element in [room, notices, tip] { observer.observe(element) }
   }
 
-  <p class="caption lesson" class.gives-way={@gives_way} on.mount={watch_room(element)}>{lesson}</p>
+  <p class="tip" class.gives-way={@gives_way} on.mount={watch_room(element)}>{words}</p>
 }
 
 view Verdict(arrival: Arrival) {

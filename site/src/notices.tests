@@ -9,7 +9,7 @@ test "a trial's banner never praises beating the engine" {
 }
 
 test "each of a trial's tips that speaks of steam says that only leaps bring it" {
-  tips = List.filled_by(200, distance => lesson_at(:trial, distance) else "")
+  tips = List.filled_by(200, distance => tip_at(:trial, distance) else "")
   expect tips.any(tip => tip.contains("steam"))
   expect tips.all(tip => not tip.contains("steam") or tip.contains("Only leaps bring steam"))
 }
@@ -23,7 +23,7 @@ test "the first tunnel teaches the trial, and the hint says whose turn it is" wi
   trial.fly_to(tab, 184, seesaw)
   tab.resize(568, 320)
   expect tab.texts(css(".hint")) == ["Its turn: widen to let it through"] and tab.is_visible("70%")
-  expect tab.has_text(css(".lesson"), "Each swap is a leap.")
+  expect tab.has_text(css(".tip"), "Each swap is a leap.")
   trial.fly_to(tab, 233, seesaw)
   expect tab.texts(css(".points")) == ["0"] and tab.is_visible("67%")
   trial.fly_to(tab, 234, seesaw)
@@ -108,7 +108,7 @@ fn expect_clear_in_any_window(tab: BrowserTab, notices: [Text], has_tip: Bool = 
     tab.resize(width, height)
     expect_words_clear(tab)
     expect tab.texts(css(".notices p")) == notices
-    expect tab.is_visible(css(".lesson")) == has_tip
+    expect tab.is_visible(css(".tip")) == has_tip
   }
 
   tab.resize(320, 240)
@@ -135,10 +135,10 @@ test "in any window, the tip and the notices are whole, apart and clear of the a
 
   // In a window that's shorter still, the tip gives way, and only until the verdict has gone.
   tab.resize(568, 280)
-  expect not tab.is_visible(css(".lesson"))
+  expect not tab.is_visible(css(".tip"))
   expect_words_clear(tab)
   expect becomes_true(4s, () => tab.count(css("p.missed")) == 0)
-  expect tab.has_text(css(".lesson"), "Only leaps bring steam") and tab.count(css(".hint")) == 1
+  expect tab.has_text(css(".tip"), "Only leaps bring steam") and tab.count(css(".hint")) == 1
   expect_words_clear(tab)
 }
 
@@ -164,7 +164,7 @@ test "all through the tips, the smallest windows keep the air clear" with test_t
   var tips = Set<Text>()
   for _ in 0..19 {
     expect_words_clear(tab)
-    for tip in tab.texts(css(".lesson")) { tips.add(tip) }
+    for tip in tab.texts(css(".tip")) { tips.add(tip) }
     wait(1s)
   }
 

@@ -86,7 +86,7 @@ test "in a window of any shape, the replay can be watched while its slider is in
 
       // The player's ring is three fifths of the way across, at any height.
       lane = BoundingBox { x: 0.6 * F64(width) - 10.0, y: 0.0, width: 20.0, height: F64(height) }
-      expect not tab.bounding_box(css(".caption")).overlaps(lane)
+      expect not tab.bounding_box(css(".replay-label")).overlaps(lane)
     }
   }
 }

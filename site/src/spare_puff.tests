@@ -188,7 +188,7 @@ test "the menu, the first tip and the pause mention Space just in a trial" {
   tab.click(chosen.label)
   expect tab.has_text(css(".title-card"), "Space") == (chosen == :trial)
   tab.click("Fly")
-  expect tab.has_text(css(".lesson"), "Space") == (chosen == :trial)
+  expect tab.has_text(css(".tip"), "Space") == (chosen == :trial)
   tab.click("Pause")
   expect tab.has_text(css("dialog"), "Space") == (chosen == :trial)
 }

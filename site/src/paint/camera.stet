@@ -1,12 +1,16 @@
-// Which part of the tunnel a canvas shows. notices.css finds the floor by the same figures.
+// Which part of the tunnel a canvas shows. notices.stet gives its style sheet these figures.
 
 // The picture always covers these heights, from under the track to above the roof.
 const lowest = -4.3
-const highest = 7.9
+pub const highest = 7.9
+pub const least_height: F64 = highest - lowest
 
 // A tall screen shows more rock above and below, so that there's still this much room to look
 // ahead.
-const least_width = 15.0
+pub const least_width = 15.0
+
+// This share of that extra rock goes above.
+pub const share_above = 0.35
 
 // CSS pixels to a meter, which it's always safe to divide by.
 pub type Scale = F64 where it > 0.0
@@ -16,16 +20,16 @@ pub data Camera { left: F64, top: F64, width: F64, height: F64, scale: Scale }
 
 // A canvas that has no room has no scale.
 pub fn scale_for(width: F64, height: F64) -> Scale? {
-  Scale.of(min(width / least_width, height / (highest - lowest)))
+  Scale.of(min(width / least_width, height / least_height))
 }
 
 // A camera for a canvas of this many pixels, which has `x` at the share `across` of its width.
 pub fn Camera.new(width: F64, height: F64, x: F64, across: F64) -> Camera {
   scale = scale_for(width, height) else panic("only a canvas that has room is painted")
-  extra_height = height / scale - (highest - lowest)
+  extra_height = height / scale - least_height
   Camera {
     left: x - across * width / scale,
-    top: highest + extra_height * 0.35,
+    top: highest + extra_height * share_above,
     width: width / scale,
     height: height / scale,
     scale,
